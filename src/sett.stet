@@ -33,6 +33,8 @@ pub proof fn is_mirrored(sett: Sett, run: u32, offset: u8) {
     == sett.thread((run + 1) * sett_size - 1 - offset)
 }
 
+pub fn Sett.count(self, color: Color) -> Size { @threads.count(thread => thread == color) }
+
 // Returns a letter for each thread, as in "GGGGKKBBBBBY".
 pub fn Sett.letters(self) -> Text { @threads.map(color => "{Char(color.letter)}").join("") }
 
