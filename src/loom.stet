@@ -1,0 +1,168 @@
+// A loom, with its warp and the work that's booked on it. A job takes its yarn when it's booked,
+// so that all it needs afterward is time.
+import ./calendar { Time, Week }
+import ./piece { Piece, Yard }
+import ./plaid { Plaid }
+import ./sett { Color, Sett }
+import ./yarn { Preference, Store, YardOfYarn, Yards }
+
+pub const threading_days = 3
+
+// The part of a warp that no piece has been booked on yet.
+pub data Warp { stripes: Sett, yards: List<YardOfYarn> } where yards.size > 0
+
+pub type Work = threading(stripes: Sett, yards: Yards) | weaving(Piece)
+
+pub data Job { work: Work, starts: Time, ends: Time } where starts < ends
+
+pub type Refusal =
+  | still_warped(yards_left: Int)
+  | no_warp
+  | warp_too_short(yards_left: Int)
+  | week_is_full
+  | season_ends_first
+
+pub type Loom {
+  pub readonly warp: Warp? = none,
+  pub readonly jobs: List<Job> = [],
+  pub readonly booked_until: Time = 0,
+}
+  // It does one job at a time, and each for as long as that takes.
+  claim every at in 1..@jobs.size { @jobs[at - 1].ends <= @jobs[at].starts }
+  claim every job in @jobs { job.ends <= @booked_until and takes_its_time(job) }
+
+spec fn takes_its_time(job: Job) -> Bool {
+  job.ends - job.starts == match job.work {
+    :threading(_, _) => 9
+    :weaving(cloth) => cloth.yards.size
+  }
+}
+
+pub fn Loom.new() -> Loom { Loom {} }
+
+pub fn Loom.warp_left(self) -> Size { @warp?.yards.size else 0 }
+
+pub fn Loom.free_at(self, week: Week) -> Time { max(@booked_until, calendar.start_of(week)) }
+
+// Returns when a new job would start and end. It has to start this week, so nothing that's booked
+// ever needs to be canceled to make way for a later order.
+fn Loom.next_slot(self, week: Week, shifts: Yards) -> (Time, Time) {
+  starts = @free_at(week)
+  if starts >= calendar.end_of(week) { fail Refusal.week_is_full }
+  ends = Time.of(starts + shifts) else fail Refusal.season_ends_first
+  (starts, ends)
+}
+
+pub fn Loom.thread(
+  edit self,
+  edit store: Store,
+  week: Week,
+  stripes: Sett,
+  yards: Yards,
+  preference: Preference,
+) -> Job {
+  claim if fails { self == old self and store == old store }
+  claim if succeeds {
+    old @warp is none
+      and @warp is some(warp)
+      and warp.stripes == stripes
+      and warp.yards.size == yards
+  }
+
+  claim if succeeds {
+    @jobs == old @jobs + [result] and result.work == :threading(stripes, yards)
+  }
+
+  claim if succeeds { result.starts >= calendar.start_of(week) }
+  claim if succeeds {
+    every color: Color {
+      store.stock(color) == (old store).stock(color) - stripes.count(color) * yards
+    }
+  }
+
+  if @warp is some(warp) { fail Refusal.still_warped(warp.yards.size) }
+  (starts, ends) = @next_slot(week, threading_days * calendar.shifts_a_day)
+  @warp = Warp { stripes, yards: store.draw(stripes, yards, preference) }
+  job = Job { work: :threading(stripes, yards), starts, ends }
+  @jobs.push(job)
+  @booked_until = ends
+  job
+}
+
+pub fn Loom.weave(
+  edit self,
+  edit store: Store,
+  week: Week,
+  label: Str,
+  weft: Sett,
+  yards: Yards,
+  preference: Preference,
+) -> Job {
+  claim if fails { self == old self and store == old store }
+  claim if succeeds {
+    @jobs == old @jobs + [result] and result.starts >= calendar.start_of(week)
+  }
+
+  claim if succeeds {
+    every color: Color {
+      store.stock(color) == (old store).stock(color) - weft.count(color) * yards
+    }
+  }
+
+  // The piece is made of the next yards of the warp, and the rest of it stays as it was.
+  claim if succeeds {
+    old @warp is some(before)
+      and result.work is :weaving(cloth)
+      and cloth.plaid == Plaid { warp: before.stripes, weft }
+      and cloth.yards.size == yards
+      and (every at, yard in cloth.yards {
+        yard.warp == before.yards[at] and yarn.follows(yard.weft, weft)
+      })
+      and @warp_left() == before.yards.size - yards
+      and if @warp is some(after) {
+        after.stripes == before.stripes and after.yards == before.yards[yards..]
+      }
+  }
+
+  warp = @warp else fail Refusal.no_warp
+  if warp.yards.size < yards { fail Refusal.warp_too_short(warp.yards.size) }
+  (starts, ends) = @next_slot(week, yards)
+  picks = store.draw(weft, yards, preference)
+  cloth = Piece {
+    label,
+    plaid: Plaid { warp: warp.stripes, weft },
+    yards: List.filled_by(yards, at => Yard { warp: warp.yards[at], weft: picks[at] }),
+  }
+
+  @warp = if warp.yards.size == yards {
+    none
+  } else {
+    Warp { stripes: warp.stripes, yards: copy warp.yards[yards..] }
+  }
+
+  job = Job { work: :weaving(cloth), starts, ends }
+  @jobs.push(job)
+  @booked_until = ends
+  job
+}
+
+// Gives up the warp that no piece is booked on, and returns it as waste.
+pub fn Loom.cut_off(edit self) -> Warp {
+  claim fails == (old @warp is none)
+  claim @warp is none and @jobs == old @jobs
+
+  @warp.take() else fail Refusal.no_warp
+}
+
+// Removes and returns the jobs that are done by Friday night.
+pub fn Loom.finish_week(edit self, week: Week) -> List<Job> {
+  claim result + @jobs == old @jobs and @warp == old @warp
+  claim every job in result { job.ends <= calendar.end_of(week) }
+
+  var done = List<Job>()
+  while @jobs.first() is some(job) and job.ends <= calendar.end_of(week) {
+    done.push(@jobs.remove(0))
+  }
+
+  done
+}
