@@ -1,16 +1,40 @@
 // Reads the lines that the player types.
+import ./mill { Batch, Side }
 import ./plaid { Plaid }
-import ./sett { Sett, sett_size }
+import ./sett { Color, Sett, sett_size }
+import ./yarn { BatchSize, Preference, Yards }
 
-pub type Command = swatch(Plaid) | help | quit
+pub data Plan { side: Side, yards: Yards, stripes: Sett, preference: Preference }
 
-pub table Verb | usage: Str             | purpose: Str {
-  swatch       | "swatch WARP [/ WEFT]" | "draw how two setts would cross"
-  help         | "help"                 | "list the commands"
-  quit         | "quit"                 | "leave the mill"
+pub type Command =
+  | dye(List<Batch>)
+  | warp(Plan)
+  | weave(Plan)
+  | cut(Side)
+  | next
+  | swatch(Plaid)
+  | help
+  | quit
+
+pub table Verb | usage: Str              | purpose: Str {
+  dye          | "dye COLOR HANKS ..."   | "dye a batch of each color"
+  warp         | "warp LOOM YARDS SETT"  | "thread the left or right loom"
+  weave        | "weave LOOM YARDS SETT" | "weave a piece with this weft"
+  cut          | "cut LOOM"              | "throw away what's left of a warp"
+  next         | "next"                  | "run the looms until Friday night"
+  swatch       | "swatch WARP [/ WEFT]"  | "draw how two setts would cross"
+  help         | "help"                  | "list the commands"
+  quit         | "quit"                  | "leave the mill"
 }
 
-pub type Mistake = unknown_verb | usage(Verb) | bad_sett(sett.BadSett)
+pub type Mistake =
+  | unknown_verb
+  | usage(Verb)
+  | bad_sett(sett.BadSett)
+  | bad_loom
+  | bad_yards
+  | bad_color
+  | bad_batch_size
 
 pub fn Mistake.message(self) -> Text {
   match self {
@@ -19,17 +43,65 @@ pub fn Mistake.message(self) -> Text {
     :bad_sett(:unknown_color) => "Write stripes like G4 K2 B6, in the colors K, B, G, R, Y and W."
     :bad_sett(:bad_count) => "A stripe is 1 to {sett_size} threads wide."
     :bad_sett(:wrong_total(total)) => "A sett has {sett_size} threads, and that one has {total}."
+    :bad_loom => "The looms are called left and right."
+    :bad_yards => "Give a length from 1 to {yarn.longest_warp} yards."
+    :bad_color => "The colors are K (black), B (blue), G (green), R (red), Y (yellow), W (white)."
+    :bad_batch_size => "The vat holds 1 to {yarn.vat_hanks} hanks."
   }
 }
 
 pub fn parse(line: Str) -> Command {
   words = line.lower_ascii().words().map(word => copy word)
   verb = Verb.from_name(words.first() else "") else fail Mistake.unknown_verb
-  match (verb, words[1..]) {
-    (:swatch, [_, ..]) => :swatch(parse_plaid(words[1..].join(" ")))
+  rest = words[1..]
+  match (verb, rest) {
+    (:dye, [_, _, ..]) if rest.size % 2 == 0 => :dye(parse_batches(rest))
+    (:warp, [side, _, _, ..]) => :warp(parse_plan(side, rest[1..]))
+    (:weave, [side, _, _, ..]) => :weave(parse_plan(side, rest[1..]))
+    (:cut, [side]) => :cut(parse_side(side))
+    (:next, []) => :next
+    (:swatch, [_, ..]) => :swatch(parse_plaid(rest.join(" ")))
     (:help, []) => :help
     (:quit, []) => :quit
     else => fail Mistake.usage(verb)
+  }
+}
+
+fn parse_batches(words: [Text]) -> List<Batch> {
+  var batches = List<Batch>()
+  for pair in words.chunks(2) {
+    color = parse_color(pair[0]) else fail Mistake.bad_color
+    hanks = BatchSize.of(pair[1].to_int() else fail Mistake.bad_batch_size)
+    batches.push(Batch { color, hanks: hanks else fail Mistake.bad_batch_size })
+  }
+
+  batches
+}
+
+fn parse_color(word: Str) -> Color? {
+  if word.size == 1 { Color.from_letter(word[0]) } else { Color.from_name(word) }
+}
+
+fn parse_side(word: Str) -> Side {
+  match word {
+    "left" | "l" => :left
+    "right" | "r" => :right
+    else => fail Mistake.bad_loom
+  }
+}
+
+fn parse_plan(side: Str, words: [Text]) -> Plan {
+  var rest = words, preference = Preference.even
+  if rest.last() is some("dregs") {
+    preference = :dregs
+    rest = rest[..rest.size - 1]
+  }
+
+  Plan {
+    side: parse_side(side),
+    yards: Yards.of(rest[0].to_int() else fail Mistake.bad_yards) else fail Mistake.bad_yards,
+    stripes: parse_sett(rest[1..].join(" ")),
+    preference,
   }
 }
 

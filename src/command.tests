@@ -7,3 +7,21 @@ expect parse("swatch G12 /") fails :bad_sett(:wrong_total(0))
 expect parse("quit now") fails :usage(:quit)
 expect parse("dance") fails :unknown_verb
 expect parse("") fails :unknown_verb
+
+expect parse("dye G 120 black 300")
+  == :dye([Batch { color: :green, hanks: 120 }, Batch { color: :black, hanks: 300 }])
+
+expect parse("dye G 120 K") fails :usage(:dye)
+expect parse("dye G 301") fails :bad_batch_size
+expect parse("dye G 0") fails :bad_batch_size
+expect parse("dye mauve 10") fails :bad_color
+
+expect parse("warp left 60 G6 B6")
+  == :warp(Plan { side: :left, yards: 60, stripes: stripes("G6B6"), preference: :even })
+
+expect parse("weave r 1 R12 dregs")
+  == :weave(Plan { side: :right, yards: 1, stripes: stripes("R12"), preference: :dregs })
+
+expect parse("warp left 61 G12") fails :bad_yards
+expect parse("weave left -1 G12") fails :bad_yards
+expect parse("cut middle") fails :bad_loom

@@ -14,7 +14,7 @@ fn print_lines(lines: [Text]) {
 
 fn play() {
   var game = Session.new(), input = io.stdin()
-  while not game.is_over {
+  while not game.is_over() {
     line = input.read_line() else return
     print_lines(game.answer(line.utf8_lossy()))
   }

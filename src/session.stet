@@ -1,24 +1,54 @@
 // One sitting at the game: a line goes in, and the lines to print come out.
 import unicode
 import ./command { Command, Verb }
+import ./loom
+import ./mill { Mill }
 import ./sett { sett_size }
+import ./wording
+import ./yarn
 
-pub type Session { pub readonly is_over: Bool = false }
+pub type Session { mill: Mill, has_quit: Bool = false }
 
-pub fn Session.new() -> Session { Session {} }
+pub fn Session.new() -> Session { Session { mill: Mill.new() } }
+
+pub fn Session.is_over(self) -> Bool { @has_quit or @mill.is_closed }
 
 pub fn Session.answer(edit self, line: Str) -> List<Text> {
+  require not @is_over()
+
   if line.is_blank() { return [] }
   parsed = command.parse(line) catch mistake { return [mistake.message()] }
-  @obey(parsed)
+  @obey(parsed) catch e {
+    [
+      match e {
+        yarn.Shortage(shortage) => wording.shortage(shortage)
+        loom.Refusal(refusal) => wording.loom_refusal(refusal)
+        mill.Refusal(refusal) => wording.mill_refusal(refusal)
+      },
+    ]
+  }
 }
 
 fn Session.obey(edit self, command: Command) -> List<Text> {
   match command {
+    :dye(batches) => {
+      lots = @mill.dye(batches)
+      [wording.dyed(batches, lots, @mill.cash)]
+    }
+    :warp(plan) => {
+      job = @mill.thread(plan.side, plan.stripes, plan.yards, plan.preference)
+      [wording.booked(plan.side, job)]
+    }
+    :weave(plan) => {
+      job = @mill.weave(plan.side, plan.stripes, plan.yards, plan.preference)
+      [wording.booked(plan.side, job)]
+    }
+    :cut(side) => ["You cut off {wording.yards(@mill.cut_off(side))} of warp as waste."]
+    :next => ["Week {@mill.run_week().week} is over."]
     :swatch(plaid) => plaid.swatch(6 * sett_size, 2 * sett_size).map(row => row.utf8_lossy())
     :help => help()
     :quit => {
-      @is_over = true
+      @has_quit = true
       []
     }
   }

@@ -1,0 +1,51 @@
+// The sentences that answer a command.
+import ./calendar
+import ./loom { Job }
+import ./mill { Batch, Side }
+import ./yarn
+
+pub fn pounds(amount: Int) -> Text {
+  if amount < 0 { "-£{(-amount).with_commas()}" } else { "£{amount.with_commas()}" }
+}
+
+pub fn yards(count: Int) -> Text { count.with_noun("yard", "yards") }
+
+pub fn dyed(batches: [Batch], lots: [Int], cash: Int) -> Text {
+  named = List.filled_by(batches.size, at => {
+    "{batches[at].hanks} {batches[at].color.name} (lot {lots[at]})"
+  })
+
+  "Dyed {named.join(", ")} for {pounds(mill.dyeing_cost(batches))}. You have {pounds(cash)}."
+}
+
+pub fn job(job: Job) -> Text {
+  what = match job.work {
+    :threading(stripes, length) => "threading {yards(length)} of {stripes.letters()}"
+    :weaving(cloth) => "weaving piece {cloth.label}, {yards(cloth.yards.size)}"
+  }
+
+  "{what}, until {calendar.day_ending(job.ends)}"
+}
+
+pub fn booked(side: Side, work: Job) -> Text { "The {side.name} loom is {job(work)}." }
+
+pub fn shortage(shortage: yarn.Shortage) -> Text {
+  amounts = shortage.missing.map(((color, hanks)) => "{Char(color.letter)} {hanks}")
+  "There isn't enough yarn. Hanks missing: {amounts.join(" ")}"
+}
+
+pub fn loom_refusal(refusal: loom.Refusal) -> Text {
+  match refusal {
+    :still_warped(left) => "That loom still has {yards(left)} of warp. Weave it or cut it first."
+    :no_warp => "That loom has no warp to spare."
+    :warp_too_short(left) => "That loom has only {yards(left)} of warp to spare."
+    :week_is_full => "That loom is booked for the rest of this week."
+    :season_ends_first => "The season would be over before that was done."
+  }
+}
+
+pub fn mill_refusal(refusal: mill.Refusal) -> Text {
+  match refusal {
+    :cannot_afford(cost, cash) => "That would cost {pounds(cost)}, and you have {pounds(cash)}."
+  }
+}
