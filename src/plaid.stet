@@ -1,5 +1,5 @@
 // What two setts make where they cross. An end is one warp thread, and a pick is one weft thread.
-import ./sett { Color, Sett }
+import ./sett { Color, Sett, sett_size }
 
 pub data Plaid { warp: Sett, weft: Sett }
 
@@ -36,4 +36,52 @@ pub fn Plaid.swatch(self, ends: u8, picks: u8) -> List<List<u8>> {
 spec fn shows(letter: u8, warp: Color, weft: Color, is_warp_on_top: Bool) -> Bool {
   if warp == weft { return letter == warp.letter }
   letter - 'a' == (if is_warp_on_top { warp } else { weft }).letter - 'A'
+}
+
+pub type Percent = Int where 0 <= it <= 100
+
+// From a step back, green over blue looks like blue over green. So this counts the colors that two
+// crossings have in common, whichever is on top.
+fn Crossing.colors_shared(self, other: Crossing) -> Int {
+  if @over == other.over {
+    return if @under == other.under { 2 } else { 1 }
+  }
+
+  if @over == other.under {
+    return if @under == other.over { 2 } else { 1 }
+  }
+
+  if @under == other.over or @under == other.under { 1 } else { 0 }
+}
+
+// Lays the sample on the cloth, so many threads in from its corner, and compares each crossing.
+// The rest of both is a mirror image of this square.
+fn Plaid.likeness_at(self, sample: Plaid, ends_in: u8, picks_in: u8) -> Percent {
+  spec is_same = self == sample and ends_in == 0 and picks_in == 0
+  claim if is_same { result == 100 }
+
+  var shared_colors = 0
+  for pick in 0..sett_size {
+    invariant if is_same { shared_colors == 2 * sett_size * pick }
+
+    for end in 0..sett_size {
+      invariant if is_same { shared_colors == 2 * (sett_size * pick + end) }
+
+      shared_colors += @crossing(end + ends_in, pick + picks_in)
+        .colors_shared(sample.crossing(end, pick))
+    }
+  }
+
+  100 * shared_colors / (2 * sett_size * sett_size)
+}
+
+// How much of the sample this cloth has. A sett and its reverse weave the same stripes, so the
+// sample is tried from both ends of the warp's sett and of the weft's.
+pub fn Plaid.likeness(self, sample: Plaid) -> Percent {
+  claim if self == sample { result == 100 }
+
+  max(
+    max(@likeness_at(sample, 0, 0), @likeness_at(sample, sett_size, 0)),
+    max(@likeness_at(sample, 0, sett_size), @likeness_at(sample, sett_size, sett_size)),
+  )
 }
