@@ -1,6 +1,6 @@
 // Woven cloth. Each yard remembers the hanks that went into it.
 import ./plaid { Plaid }
-import ./yarn { YardOfYarn }
+import ./yarn { Hank, YardOfYarn }
 
 pub data Yard { warp: YardOfYarn, weft: YardOfYarn }
 
@@ -14,3 +14,46 @@ pub fn label(pieces_before: Size) -> Text {
 }
 
 expect [0, 25, 26, 27, 51, 52].map(number => label(number)) == ["A", "Z", "AA", "AB", "AZ", "BA"]
+
+pub spec fn yardage(pieces: [Piece]) -> Int { pieces.sum(cloth => cloth.yards.size) }
+
+pub fn total_yards(pieces: [Piece]) -> Int {
+  claim result == yardage(pieces)
+
+  pieces.sum(cloth => cloth.yards.size)
+}
+
+// Takes pieces in order until it has enough, and cuts the last one to length. Returns what it took
+// and what's left. Both parts of a piece that's cut keep its letter.
+pub fn measure_off(pieces: [Piece], yards: Size) -> (List<Piece>, List<Piece>) {
+  proved require yards <= yardage(pieces)
+  claim yardage(result.0) == yards and yardage(result.1) == yardage(pieces) - yards
+  claim result.0.size <= pieces.size
+  claim if pieces is [only] and yards > 0 {
+    result.0 is [part] and part.plaid == only.plaid and part.yards == only.yards[..yards]
+  }
+
+  var taken = List<Piece>(), kept = List<Piece>(), needed = yards
+  for at, cloth in pieces {
+    invariant yardage(taken) == yards - needed and taken.size <= at
+    invariant yardage(taken) + yardage(kept) == yardage(pieces[..at])
+    invariant needed == 0 or yardage(kept) == 0
+
+    cut = min(needed, cloth.yards.size)
+    if cut > 0 { taken.push(Piece { ..cloth, yards: cloth.yards[..cut] }) }
+    if cut < cloth.yards.size { kept.push(Piece { ..cloth, yards: cloth.yards[cut..] }) }
+    needed -= cut
+  }
+
+  (taken, kept)
+}
+
+// Each extra lot of a color shows, as a streak in the warp or a bar in the weft. A warp and a weft
+// from different lots blend evenly, so the two are counted apart.
+pub fn lot_changes(yards: [Yard]) -> Size {
+  extra_lots(yards.flat_map(yard => yard.warp)) + extra_lots(yards.flat_map(yard => yard.weft))
+}
+
+fn extra_lots(hanks: [Hank]) -> Size {
+  Set.of(hanks).size - Set.of(hanks.map(hank => hank.color)).size
+}

@@ -1,0 +1,68 @@
+// Buyers, their orders, and what they make of the cloth that they're offered.
+import ./calendar { Week }
+import ./piece { Piece }
+import ./plaid { Percent, Plaid }
+import ./yarn { Yards }
+
+// A buyer scores cloth by its likeness to their sample, less `eye` for each change of dye lot.
+// `rate` is what they pay for a yard that scores 100.
+pub table Buyer | needs: Percent | eye: Percent | wants_one_piece: Bool | rate: Int
+    | shortest: Yards | longest: Yards {
+  laird     | 100 | 6 | true  | 105 | 5  | 10
+  kiltmaker | 95  | 5 | true  | 90  | 7  | 9
+  pipe_band | 91  | 4 | true  | 76  | 14 | 22
+  tailor    | 87  | 3 | true  | 70  | 5  | 12
+  draper    | 83  | 2 | true  | 60  | 10 | 18
+  innkeeper | 80  | 3 | false | 56  | 9  | 16
+  theater   | 74  | 1 | false | 50  | 6  | 12
+  quilter   | 62  | 1 | false | 44  | 3  | 6
+}
+
+pub fn Buyer.title(self) -> Text { @name.replace("_", " ") }
+
+// It's open until Friday night of the week that it's due.
+pub data Order { number: Int, buyer: Buyer, sample: Plaid, yards: Yards, due: Week }
+
+pub fn Order.full_price(self) -> Int { @yards * @buyer.rate }
+
+pub data Verdict { likeness: Percent, lot_changes: Size, score: Int }
+
+// `taken` is what the buyer leaves with, and `kept` is the rest of what they were offered.
+pub data Deal { taken: List<Piece>, kept: List<Piece>, verdict: Verdict, price: Int }
+
+pub type Objection = separate_pieces | too_short(yards_offered: Int) | too_far_off(Verdict)
+
+pub fn Order.consider(self, offered: [Piece]) -> Deal {
+  claim if succeeds { is_honest(self, result) }
+  claim if succeeds {
+    piece.yardage(result.kept) == piece.yardage(offered) - @yards
+  }
+
+  if @buyer.wants_one_piece and offered.size > 1 { fail Objection.separate_pieces }
+  length = piece.total_yards(offered)
+  if length < @yards { fail Objection.too_short(length) }
+
+  (taken, kept) = piece.measure_off(offered, @yards)
+  verdict = @judge(taken)
+  if verdict.score < @buyer.needs { fail Objection.too_far_off(verdict) }
+  Deal { taken, kept, verdict, price: @full_price() * verdict.score / 100 }
+}
+
+// What a buyer can count on, in any deal.
+pub spec fn is_honest(order: Order, deal: Deal) -> Bool {
+  piece.yardage(deal.taken) == order.yards
+    and (if order.buyer.wants_one_piece { deal.taken.size == 1 })
+    and deal.verdict.score >= order.buyer.needs
+    and 0 < deal.price <= order.yards * order.buyer.rate
+}
+
+// Several pieces are only as like the sample as the worst of them.
+fn Order.judge(self, taken: [Piece]) -> Verdict {
+  claim result.score == result.likeness - @buyer.eye * result.lot_changes
+  claim every cloth in taken { result.likeness <= cloth.plaid.likeness(@sample) }
+
+  likeness = taken.map(cloth => cloth.plaid.likeness(@sample)).min()
+    else panic("an order is for a yard or more")
+  lot_changes = piece.lot_changes(taken.flat_map(cloth => cloth.yards))
+  Verdict { likeness, lot_changes, score: likeness - @buyer.eye * lot_changes }
+}

@@ -1,0 +1,77 @@
+import ./piece { Yard }
+import ./sett { Sett }
+import ./yarn { Hank }
+
+const stripes = sett.parse("G6 K2 B4")
+const sample = Plaid { warp: stripes, weft: stripes }
+
+fn order_from(buyer: Buyer, yards: Yards) -> Order {
+  Order { number: 1, buyer, sample, yards, due: 1 }
+}
+
+fn hanks(threads: Sett, green_lot: Int) -> List<Hank> {
+  threads.threads.map(color => Hank { color, lot: if color == :green { green_lot } else { 99 } })
+}
+
+// It has a yard for each number, which is the lot of that yard's green weft.
+fn woven(label: Str, green_lots: [Int], warp: Sett = stripes) -> Piece {
+  yards = green_lots.map(lot => Yard { warp: hanks(warp, 1), weft: hanks(stripes, lot) })
+  Piece { label, plaid: Plaid { warp, weft: stripes }, yards }
+}
+
+test "exact cloth from single lots gets any buyer's full price" {
+  order = order_from(each(Buyer.all), 2)
+  expect order.consider([woven("A", [2, 2])]).price == order.full_price()
+}
+
+test "remnants never make up one continuous piece" {
+  remnants = [woven("A", [1, 1]), woven("B", [1, 1, 1])]
+  expect order_from(:draper, 4).consider(remnants) fails :separate_pieces
+  expect order_from(:draper, 4).consider(remnants[1..]) fails :too_short(3)
+
+  deal = order_from(:innkeeper, 4).consider(remnants)
+  expect deal.taken == [woven("A", [1, 1]), woven("B", [1, 1])]
+  expect deal.kept == [woven("B", [1])]
+}
+
+test "a near match suits some buyers, at a lower price" {
+  near = [woven("A", [1, 1], sett.parse("G6 K R B4"))]
+  expect order_from(:laird, 2).consider(near) fails :too_far_off(Verdict {
+    likeness: 95,
+    lot_changes: 0,
+    score: 95,
+  })
+
+  expect order_from(:kiltmaker, 2).consider(near).price == 171
+}
+
+test "a change of lot counts only in the yards that the buyer gets" {
+  barred = [woven("A", [1, 1, 2, 3])]
+  expect order_from(:kiltmaker, 2).consider(barred).verdict.score == 100
+  expect order_from(:kiltmaker, 3).consider(barred).verdict.score == 95
+  expect order_from(:kiltmaker, 4).consider(barred) fails :too_far_off(Verdict {
+    likeness: 100,
+    lot_changes: 2,
+    score: 90,
+  })
+}
+
+test "pieces are judged by the worst, and their lots are compared with each other" {
+  pieces = [woven("A", [1]), woven("B", [2], sett.parse("G6 R2 B4"))]
+  expect order_from(:innkeeper, 2).consider(pieces).verdict
+    == Verdict { likeness: 91, lot_changes: 1, score: 88 }
+}
+
+test "every yard that's offered is either taken or kept, once" (
+  lengths: List<Yards>,
+  yards: Yards,
+) {
+  var pieces = List<Piece>()
+  for length in lengths + [yards] {
+    pieces.push(woven("{pieces.size}", List.filled_by(length, at => pieces.size * 100 + at)))
+  }
+
+  (taken, kept) = piece.measure_off(pieces, yards)
+  expect (taken + kept).flat_map(cloth => cloth.yards.map(yard => (cloth.label, yard)))
+    == pieces.flat_map(cloth => cloth.yards.map(yard => (cloth.label, yard)))
+}
