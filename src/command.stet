@@ -11,6 +11,8 @@ pub type Command =
   | warp(Plan)
   | weave(Plan)
   | cut(Side)
+  | sell(order: Int, labels: List<Text>)
+  | rag(List<Text>)
   | next
   | swatch(Plaid)
   | help
@@ -21,6 +23,8 @@ pub table Verb | usage: Str              | purpose: Str {
   warp         | "warp LOOM YARDS SETT"  | "thread the left or right loom"
   weave        | "weave LOOM YARDS SETT" | "weave a piece with this weft"
   cut          | "cut LOOM"              | "throw away what's left of a warp"
+  sell         | "sell ORDER PIECE ..."  | "offer cloth from the shelf to a buyer"
+  rag          | "rag PIECE ..."         | "sell remnants to the ragman"
   next         | "next"                  | "run the looms until Friday night"
   swatch       | "swatch WARP [/ WEFT]"  | "draw how two setts would cross"
   help         | "help"                  | "list the commands"
@@ -33,6 +37,7 @@ pub type Mistake =
   | bad_sett(sett.BadSett)
   | bad_loom
   | bad_yards
+  | bad_order
   | bad_color
   | bad_batch_size
 
@@ -45,6 +50,7 @@ pub fn Mistake.message(self) -> Text {
     :bad_sett(:wrong_total(total)) => "A sett has {sett_size} threads, and that one has {total}."
     :bad_loom => "The looms are called left and right."
     :bad_yards => "Give a length from 1 to {yarn.longest_warp} yards."
+    :bad_order => "Name an order by its number."
     :bad_color => "The colors are K (black), B (blue), G (green), R (red), Y (yellow), W (white)."
     :bad_batch_size => "The vat holds 1 to {yarn.vat_hanks} hanks."
   }
@@ -59,6 +65,8 @@ pub fn parse(line: Str) -> Command {
     (:warp, [side, _, _, ..]) => :warp(parse_plan(side, rest[1..]))
     (:weave, [side, _, _, ..]) => :weave(parse_plan(side, rest[1..]))
     (:cut, [side]) => :cut(parse_side(side))
+    (:sell, [number, _, ..]) => :sell(parse_order(number), parse_labels(rest[1..]))
+    (:rag, [_, ..]) => :rag(parse_labels(rest))
     (:next, []) => :next
     (:swatch, [_, ..]) => :swatch(parse_plaid(rest.join(" ")))
     (:help, []) => :help
@@ -89,6 +97,10 @@ fn parse_side(word: Str) -> Side {
     else => fail Mistake.bad_loom
   }
 }
+
+fn parse_order(word: Str) -> Int { word.to_int() else fail Mistake.bad_order }
+
+fn parse_labels(words: [Text]) -> List<Text> { words.map(word => word.upper_ascii()) }
 
 fn parse_plan(side: Str, words: [Text]) -> Plan {
   var rest = words, preference = Preference.even

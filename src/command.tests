@@ -25,3 +25,7 @@ expect parse("weave r 1 R12 dregs")
 expect parse("warp left 61 G12") fails :bad_yards
 expect parse("weave left -1 G12") fails :bad_yards
 expect parse("cut middle") fails :bad_loom
+
+expect parse("sell 3 a Bc") == :sell(3, ["A", "BC"])
+expect parse("sell A 3") fails :bad_order
+expect parse("rag") fails :usage(:rag)

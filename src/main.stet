@@ -4,7 +4,9 @@ import io
 import ./session { Session }
 
 // Run a two-loom tartan mill for a season. Type help once it has started.
-data Options {}
+data Options {
+  seed: Int?,  // play the same season again
+}
 
 Options is cli.Cli
 
@@ -12,8 +14,8 @@ fn print_lines(lines: [Text]) {
   for line in lines { Console.print(line) }
 }
 
-fn play() {
-  var game = Session.new(), input = io.stdin()
+fn play(seed: Int) {
+  var game = Session.new(seed), input = io.stdin()
   while not game.is_over() {
     line = input.read_line() else return
     print_lines(game.answer(line.utf8_lossy()))
@@ -21,7 +23,10 @@ fn play() {
 }
 
 fn main() -> u8 {
-  _ = cli.read<Options>("tartan-mill") catch e { return cli.report(e) }
-  play() catch e { return io.report(1, "tartan-mill: {e}") }
+  options = cli.read<Options>("tartan-mill") catch e { return cli.report(e) }
+  play(options.seed else Random.below(1_000_000)) catch e {
+    return io.report(1, "tartan-mill: {e}")
+  }
+
   0
 }

@@ -1,6 +1,8 @@
 // The whole mill, and everything that the player can do to it.
 import ./calendar { Week, season_weeks }
 import ./loom { Job, Loom, Warp }
+import ./market { Market }
+import ./order { Deal, Order }
 import ./piece { Piece }
 import ./sett { Color, Sett }
 import ./yarn { BatchSize, Preference, Store, Yards }
@@ -9,14 +11,23 @@ import ./yarn { BatchSize, Preference, Store, Yards }
 pub const starting_cash = 2500
 pub const vat_fee = 50
 pub const hank_price = 1
+pub const rag_price = 10
 
 pub type Side = left | right
 
 pub data Batch { color: Color, hanks: BatchSize }
 
-pub type Refusal = cannot_afford(cost: Int, cash: Int)
+pub data Sale { order: Order, deal: Deal }
+
+pub type Refusal =
+  | cannot_afford(cost: Int, cash: Int)
+  | no_such_order(Int)
+  | no_such_piece(Text)
+  | declined(Order, order.Objection)
 
 pub type Mill {
+  pub readonly market: Market,
+  pub readonly orders: List<Order>,
   pub readonly week: Week = 1,
   pub readonly is_closed: Bool = false,
   pub readonly cash: Int = starting_cash,
@@ -25,9 +36,16 @@ pub type Mill {
   pub readonly shelf: List<Piece> = [],
   pub readonly pieces_booked: Size = 0,
   pub readonly wasted: List<Warp> = [],
+  pub readonly rags: List<Piece> = [],
+  pub readonly sales: List<Sale> = [],
 }
+  claim every sale in @sales { order.is_honest(sale.order, sale.deal) }
 
-pub fn Mill.new() -> Mill { Mill {} }
+pub fn Mill.new(take market: Market) -> Mill { Mill { orders: market.orders_placed(1), market } }
+
+pub fn Mill.order(self, number: Int) -> Order {
+  @orders.first_where(each => each.number == number) else fail Refusal.no_such_order(number)
+}
 
 pub fn Mill.loom(self, side: Side) -> read Loom { @looms[Int(side)] }
 
@@ -78,14 +96,75 @@ pub fn Mill.cut_off(edit self, side: Side) -> Int {
   warp.yards.size
 }
 
-pub data WeekReport { week: Week, finished: List<(Side, Job)> }
+// Returns the pieces with these letters, each once however often it's named.
+fn Mill.pieces(self, labels: [Text]) -> List<Piece> {
+  if labels.first_where(label => not @shelf.any(cloth => cloth.label == label)) is some(missing) {
+    fail Refusal.no_such_piece(missing)
+  }
+
+  @shelf.filter(cloth => labels.has(cloth.label))
+}
+
+pub fn Mill.sell(edit self, number: Int, labels: [Text]) -> Sale {
+  claim if fails { self == old self }
+  claim if succeeds {
+    piece.yardage(@shelf) == piece.yardage(old @shelf) - result.order.yards
+      and @cash == old @cash + result.deal.price
+      and @sales == old @sales + [result]
+  }
+
+  claim if succeeds {
+    result.order.number == number and not @orders.any(each => each.number == number)
+  }
+
+  wanted = @order(number)
+  offered = @pieces(labels)
+  deal = offer(wanted, offered) catch objection { fail Refusal.declined(wanted, objection) }
+  @shelf.retain(cloth => not labels.has(cloth.label))
+  @shelf.extend(deal.kept)
+  @orders.retain(each => each.number != number)
+  @cash += deal.price
+  sale = Sale { order: wanted, deal }
+  @sales.push(sale)
+  sale
+}
+
+// The shortest pieces are used first, so that what's left is as long as it can be.
+fn offer(wanted: Order, pieces: [Piece]) -> Deal {
+  wanted.consider(pieces.sorted_by(cloth => cloth.yards.size))
+}
+
+// The ragman takes anything. Returns what he paid.
+pub fn Mill.sell_as_rags(edit self, labels: [Text]) -> Int {
+  claim if fails { self == old self }
+  claim piece.yardage(@shelf) + piece.yardage(@rags)
+    == piece.yardage(old @shelf) + piece.yardage(old @rags)
+
+  pieces = @pieces(labels)
+  paid = rag_price * piece.total_yards(pieces)
+  @shelf.retain(cloth => not labels.has(cloth.label))
+  @rags.extend(pieces)
+  @cash += paid
+  paid
+}
+
+pub data WeekReport { week: Week, finished: List<(Side, Job)>, lapsed: List<Order> }
 
 pub fn Mill.run_week(edit self) -> WeekReport {
   require not @is_closed
 
-  report = WeekReport { week: @week, finished: @run_looms() }
-  if @week == season_weeks { @is_closed = true } else { @week += 1 }
-  report
+  week = @week
+  finished = @run_looms()
+  lapsed = @orders.filter(each => each.due <= week)
+  @orders.retain(each => each.due > week)
+  if week == season_weeks {
+    @is_closed = true
+  } else {
+    @week += 1
+    @orders.extend(@market.orders_placed(@week))
+  }
+
+  WeekReport { week, finished, lapsed }
 }
 
 fn Mill.run_looms(edit self) -> List<(Side, Job)> {

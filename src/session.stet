@@ -2,6 +2,7 @@
 import unicode
 import ./command { Command, Verb }
 import ./loom
+import ./market
 import ./mill { Mill }
 import ./sett { sett_size }
 import ./wording
@@ -9,7 +10,7 @@ import ./yarn
 
 pub type Session { mill: Mill, has_quit: Bool = false }
 
-pub fn Session.new() -> Session { Session { mill: Mill.new() } }
+pub fn Session.new(seed: Int) -> Session { Session { mill: Mill.new(market.deal(seed)) } }
 
 pub fn Session.is_over(self) -> Bool { @has_quit or @mill.is_closed }
 
@@ -44,6 +45,8 @@ fn Session.obey(edit self, command: Command) -> List<Text> {
       [wording.booked(plan.side, job)]
     }
     :cut(side) => ["You cut off {wording.yards(@mill.cut_off(side))} of warp as waste."]
+    :sell(number, labels) => [wording.sale(@mill.sell(number, labels))]
+    :rag(labels) => ["The ragman pays {wording.pounds(@mill.sell_as_rags(labels))}."]
     :next => ["Week {@mill.run_week().week} is over."]
     :swatch(plaid) => plaid.swatch(6 * sett_size, 2 * sett_size).map(row => row.utf8_lossy())
     :help => help()

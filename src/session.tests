@@ -6,7 +6,7 @@ fn Session.say(edit self, lines: Str) -> Text {
 }
 
 test "dyeing, threading, weaving and cutting off" {
-  var game = Session.new()
+  var game = Session.new(1)
   expect game.say("warp left 20 G6 B6") == "There isn't enough yarn. Hanks missing: B 120 G 120"
   expect game.say("dye B 200 G 200")
     == "Dyed 200 blue (lot 1), 200 green (lot 2) for £500. You have £2,000."

@@ -1,7 +1,9 @@
 // The sentences that answer a command.
+import printf
 import ./calendar
 import ./loom { Job }
-import ./mill { Batch, Side }
+import ./mill { Batch, Sale, Side }
+import ./order { Objection, Order, Verdict }
 import ./yarn
 
 pub fn pounds(amount: Int) -> Text {
@@ -29,6 +31,26 @@ pub fn job(job: Job) -> Text {
 
 pub fn booked(side: Side, work: Job) -> Text { "The {side.name} loom is {job(work)}." }
 
+fn score(verdict: Verdict) -> Text {
+  if verdict.lot_changes == 0 { return "{verdict.score}" }
+  changes = verdict.lot_changes.with_noun("change", "changes")
+  "{verdict.score} ({verdict.likeness} less {changes} of dye lot)"
+}
+
+pub fn sale(sale: Sale) -> Text {
+  cuts = sale.deal.taken.map(cloth => "{yards(cloth.yards.size)} of {cloth.label}").join(", ")
+  "The {sale.order.buyer.title()} takes {cuts} for order {sale.order.number}, "
+    + "scores it {score(sale.deal.verdict)} and pays {pounds(sale.deal.price)}."
+}
+
+pub fn objection(wanted: Order, reason: Objection) -> Text {
+  "The {wanted.buyer.title()} " + match reason {
+    :separate_pieces => "wants one continuous piece, not remnants."
+    :too_short(offered) => "wants {yards(wanted.yards)}, and that's only {offered}."
+    :too_far_off(verdict) => "scores it {score(verdict)}, and needs {wanted.buyer.needs}."
+  }
+}
+
 pub fn shortage(shortage: yarn.Shortage) -> Text {
   amounts = shortage.missing.map(((color, hanks)) => "{Char(color.letter)} {hanks}")
   "There isn't enough yarn. Hanks missing: {amounts.join(" ")}"
@@ -47,5 +69,8 @@ pub fn loom_refusal(refusal: loom.Refusal) -> Text {
 pub fn mill_refusal(refusal: mill.Refusal) -> Text {
   match refusal {
     :cannot_afford(cost, cash) => "That would cost {pounds(cost)}, and you have {pounds(cash)}."
+    :no_such_order(number) => "Order {number} isn't open."
+    :no_such_piece(label) => "There's no piece {printf.replace_control_chars(label)} on the shelf."
+    :declined(wanted, reason) => objection(wanted, reason)
   }
 }
