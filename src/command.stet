@@ -4,7 +4,10 @@ import ./plaid { Plaid }
 import ./sett { Color, Sett, sett_size }
 import ./yarn { BatchSize, Preference, Yards }
 
-pub data Plan { side: Side, yards: Yards, stripes: Sett, preference: Preference }
+// An order supplies whatever the player leaves out.
+pub type Design = own(Yards, Sett) | for_order(number: Int, yards: Yards?, stripes: Sett?)
+
+pub data Plan { side: Side, design: Design, preference: Preference }
 
 pub type Command =
   | dye(List<Batch>)
@@ -18,17 +21,17 @@ pub type Command =
   | help
   | quit
 
-pub table Verb | usage: Str              | purpose: Str {
-  dye          | "dye COLOR HANKS ..."   | "dye a batch of each color"
-  warp         | "warp LOOM YARDS SETT"  | "thread the left or right loom"
-  weave        | "weave LOOM YARDS SETT" | "weave a piece with this weft"
-  cut          | "cut LOOM"              | "throw away what's left of a warp"
-  sell         | "sell ORDER PIECE ..."  | "offer cloth from the shelf to a buyer"
-  rag          | "rag PIECE ..."         | "sell remnants to the ragman"
-  next         | "next"                  | "run the looms until Friday night"
-  swatch       | "swatch WARP [/ WEFT]"  | "draw how two setts would cross"
-  help         | "help"                  | "list the commands"
-  quit         | "quit"                  | "leave the mill"
+pub table Verb | usage: Str                              | purpose: Str {
+  dye          | "dye COLOR HANKS ..."                   | "dye a batch of each color"
+  warp         | "warp LOOM [YARDS] [SETT] [for ORDER]"  | "thread the left or right loom"
+  weave        | "weave LOOM [YARDS] [SETT] [for ORDER]" | "weave a piece with this weft"
+  cut          | "cut LOOM"                              | "throw away what's left of a warp"
+  sell         | "sell ORDER PIECE ..."                  | "offer cloth from the shelf to a buyer"
+  rag          | "rag PIECE ..."                         | "sell remnants to the ragman"
+  next         | "next"                                  | "run the looms until Friday night"
+  swatch       | "swatch WARP [/ WEFT]"                  | "draw how two setts would cross"
+  help         | "help"                                  | "list the commands"
+  quit         | "quit"                                  | "leave the mill"
 }
 
 pub type Mistake =
@@ -44,6 +47,8 @@ pub type Mistake =
 pub fn Mistake.message(self) -> Text {
   match self {
     :unknown_verb => "That isn't a command. Type help to see them all."
+    :usage(verb) if verb is :warp | :weave =>
+      "Give a length and a sett, as in {verb.name} left 10 G6 B6, or say which order it's for."
     :usage(verb) => "Write it like this: {verb.usage}"
     :bad_sett(:unknown_color) => "Write stripes like G4 K2 B6, in the colors K, B, G, R, Y and W."
     :bad_sett(:bad_count) => "A stripe is 1 to {sett_size} threads wide."
@@ -62,8 +67,8 @@ pub fn parse(line: Str) -> Command {
   rest = words[1..]
   match (verb, rest) {
     (:dye, [_, _, ..]) if rest.size % 2 == 0 => :dye(parse_batches(rest))
-    (:warp, [side, _, _, ..]) => :warp(parse_plan(side, rest[1..]))
-    (:weave, [side, _, _, ..]) => :weave(parse_plan(side, rest[1..]))
+    (:warp, [side, ..]) => :warp(parse_plan(verb, side, rest[1..]))
+    (:weave, [side, ..]) => :weave(parse_plan(verb, side, rest[1..]))
     (:cut, [side]) => :cut(parse_side(side))
     (:sell, [number, _, ..]) => :sell(parse_order(number), parse_labels(rest[1..]))
     (:rag, [_, ..]) => :rag(parse_labels(rest))
@@ -102,20 +107,39 @@ fn parse_order(word: Str) -> Int { word.to_int() else fail Mistake.bad_order }
 
 fn parse_labels(words: [Text]) -> List<Text> { words.map(word => word.upper_ascii()) }
 
-fn parse_plan(side: Str, words: [Text]) -> Plan {
+// Reads [YARDS] [SETT] [for ORDER] [dregs].
+fn parse_plan(verb: Verb, side_name: Str, words: [Text]) -> Plan {
+  side = parse_side(side_name)
   var rest = words, preference = Preference.even
-  if rest.last() is some("dregs") {
+  if rest is [.., "dregs"] {
     preference = :dregs
     rest = rest[..rest.size - 1]
   }
 
-  Plan {
-    side: parse_side(side),
-    yards: Yards.of(rest[0].to_int() else fail Mistake.bad_yards) else fail Mistake.bad_yards,
-    stripes: parse_sett(rest[1..].join(" ")),
-    preference,
+  var order: Int? = none
+  if rest is [.., "for", number] {
+    order = parse_order(number)
+    rest = rest[..rest.size - 2]
   }
+
+  var yards: Yards? = none
+  if rest is [first, ..] and not first[0].is_letter() {
+    yards = parse_yards(first) else fail Mistake.bad_yards
+    rest = rest[1..]
+  }
+
+  if rest.has("for") or rest.has("dregs") { fail Mistake.usage(verb) }
+  stripes = if rest.is_empty() { none } else { some(parse_sett(rest.join(" "))) }
+  design: Design = match (order, yards, stripes) {
+    (some(number), _, _) => :for_order(number, yards, stripes)
+    (none, some(length), some(given)) => :own(length, given)
+    else => fail Mistake.usage(verb)
+  }
+
+  Plan { side, design, preference }
 }
+
+fn parse_yards(word: Str) -> Yards? { Yards.of(try word.to_int()) }
 
 fn parse_sett(text: Str) -> Sett {
   sett.parse(text) catch e { fail Mistake.bad_sett(e) }

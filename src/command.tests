@@ -17,11 +17,20 @@ expect parse("dye G 0") fails :bad_batch_size
 expect parse("dye mauve 10") fails :bad_color
 
 expect parse("warp left 60 G6 B6")
-  == :warp(Plan { side: :left, yards: 60, stripes: stripes("G6B6"), preference: :even })
+  == :warp(Plan { side: :left, design: :own(60, stripes("G6B6")), preference: :even })
 
 expect parse("weave r 1 R12 dregs")
-  == :weave(Plan { side: :right, yards: 1, stripes: stripes("R12"), preference: :dregs })
+  == :weave(Plan { side: :right, design: :own(1, stripes("R12")), preference: :dregs })
 
+expect parse("weave l for 3 dregs")
+  == :weave(Plan { side: :left, design: :for_order(3, none, none), preference: :dregs })
+
+expect parse("weave l 4 R12 for 3")
+  == :weave(Plan { side: :left, design: :for_order(3, 4, stripes("R12")), preference: :even })
+
+expect parse("weave left 4") fails :usage(:weave)
+expect parse("warp left G12") fails :usage(:warp)
+expect parse("warp left for 3 40") fails :usage(:warp)
 expect parse("warp left 61 G12") fails :bad_yards
 expect parse("weave left -1 G12") fails :bad_yards
 expect parse("cut middle") fails :bad_loom

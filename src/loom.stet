@@ -42,6 +42,10 @@ pub fn Loom.new() -> Loom { Loom {} }
 
 pub fn Loom.warp_left(self) -> Size { @warp?.yards.size else 0 }
 
+pub fn Loom.pieces(self) -> List<Piece> {
+  @jobs.filter_map(job => if job.work is :weaving(cloth) { cloth } else { none })
+}
+
 pub fn Loom.free_at(self, week: Week) -> Time { max(@booked_until, calendar.start_of(week)) }
 
 // Returns when a new job would start and end. It has to start this week, so nothing that's booked

@@ -2,7 +2,7 @@
 import ./calendar { Week, season_weeks }
 import ./loom { Job, Loom, Warp }
 import ./market { Market }
-import ./order { Deal, Order }
+import ./order { Deal, Objection, Order }
 import ./piece { Piece }
 import ./sett { Color, Sett }
 import ./yarn { BatchSize, Preference, Store, Yards }
@@ -23,7 +23,8 @@ pub type Refusal =
   | cannot_afford(cost: Int, cash: Int)
   | no_such_order(Int)
   | no_such_piece(Text)
-  | declined(Order, order.Objection)
+  | too_late(Order)
+  | declined(Order, Objection)
 
 pub type Mill {
   pub readonly market: Market,
@@ -34,6 +35,8 @@ pub type Mill {
   pub readonly store: Store = Store.new(),
   pub readonly looms: [Loom; 2] = [Loom.new(), Loom.new()],
   pub readonly shelf: List<Piece> = [],
+  // The order that a piece was woven for, by the piece's letter.
+  pub readonly promises: Map<Text, Int> = Map(),
   pub readonly pieces_booked: Size = 0,
   pub readonly wasted: List<Warp> = [],
   pub readonly rags: List<Piece> = [],
@@ -85,6 +88,59 @@ pub fn Mill.weave(edit self, side: Side, weft: Sett, yards: Yards, preference: P
   job = @looms[Int(side)].weave(edit @store, @week, label, weft, yards, preference)
   @pieces_booked += 1
   job
+}
+
+// Weaves a piece that will be offered to this order's buyer on the Friday after it's finished.
+pub fn Mill.weave_for(
+  edit self,
+  number: Int,
+  side: Side,
+  weft: Sett,
+  yards: Yards,
+  preference: Preference,
+) -> Job {
+  claim if fails { self == old self }
+
+  wanted = @order(number)
+  if @loom(side).free_at(@week) + yards > calendar.end_of(wanted.due) {
+    fail Refusal.too_late(wanted)
+  }
+
+  label = piece.label(@pieces_booked)
+  job = @weave(side, weft, yards, preference)
+  @promises[label] = number
+  job
+}
+
+// Returns the open order that this piece is held for.
+pub fn Mill.promised_to(self, cloth: Piece) -> Int? {
+  number = try @promises.get(cloth.label)
+  if @orders.any(each => each.number == number) { number } else { none }
+}
+
+// Returns the pieces that are meant for this order, including those that aren't finished.
+pub fn Mill.promised_pieces(self, wanted: Order) -> List<Piece> {
+  pieces = @shelf + @loom(:left).pieces() + @loom(:right).pieces()
+  pieces.filter(cloth => @promised_to(cloth) == wanted.number)
+}
+
+// What the buyer would say to all that's been promised to them.
+pub fn Mill.forecast(self, wanted: Order) -> Deal {
+  offer(wanted, best_choice(wanted, @promised_pieces(wanted)))
+}
+
+// Returns the one piece that would fetch the most, or all of them if none would do by itself.
+fn best_choice(wanted: Order, pieces: [Piece]) -> List<Piece> {
+  var choice = copy pieces, best_price = 0
+  for cloth in pieces {
+    deal = wanted.consider([cloth]) catch _ { continue }
+    if deal.price > best_price {
+      choice = [cloth]
+      best_price = deal.price
+    }
+  }
+
+  choice
 }
 
 // Returns how many yards of warp were wasted.
@@ -148,13 +204,25 @@ pub fn Mill.sell_as_rags(edit self, labels: [Text]) -> Int {
   paid
 }
 
-pub data WeekReport { week: Week, finished: List<(Side, Job)>, lapsed: List<Order> }
+pub type Delivery = sold(Sale) | turned_down(Order, Objection)
+
+pub data WeekReport {
+  week: Week,
+  finished: List<(Side, Job)>,
+  deliveries: List<Delivery>,
+  lapsed: List<Order>,
+}
 
 pub fn Mill.run_week(edit self) -> WeekReport {
   require not @is_closed
 
   week = @week
   finished = @run_looms()
+  var deliveries = List<Delivery>()
+  for wanted in copy @orders {
+    if @deliver(wanted) is some(delivery) { deliveries.push(delivery) }
+  }
+
   lapsed = @orders.filter(each => each.due <= week)
   @orders.retain(each => each.due > week)
   if week == season_weeks {
@@ -164,7 +232,7 @@ pub fn Mill.run_week(edit self) -> WeekReport {
     @orders.extend(@market.orders_placed(@week))
   }
 
-  WeekReport { week, finished, lapsed }
+  WeekReport { week, finished, deliveries, lapsed }
 }
 
 fn Mill.run_looms(edit self) -> List<(Side, Job)> {
@@ -177,4 +245,20 @@ fn Mill.run_looms(edit self) -> List<(Side, Job)> {
   }
 
   finished
+}
+
+// Offers a buyer what's held for them. Returns none if there's nothing to tell yet.
+fn Mill.deliver(edit self, wanted: Order) -> Delivery? {
+  held = @shelf.filter(cloth => @promised_to(cloth) == wanted.number)
+  if held.is_empty() { return none }
+
+  sale = @sell(wanted.number, best_choice(wanted, held).map(cloth => cloth.label)) catch refusal {
+    :declined(_, objection) =
+      refusal else panic("the order is open and its pieces are on the shelf")
+    if wanted.can_be_topped_up(objection) { return none }
+    for cloth in held { _ = @promises.swap_remove(cloth.label) }
+    return :turned_down(wanted, objection)
+  }
+
+  :sold(sale)
 }

@@ -90,3 +90,47 @@ test "orders come in their week, and lapse after the one that they're due" {
   expect mill.run_week().lapsed.map(each => each.number) == [1, 2]
   expect mill.orders.map(each => each.number) == [3]
 }
+
+fn threaded() -> Mill {
+  var mill = stocked()
+  _ = mill.dye([Batch { color: :green, hanks: 300 }, Batch { color: :blue, hanks: 300 }])
+  for side in Side.all { _ = mill.thread(side, green_and_blue, 30, :even) }
+  mill
+}
+
+test "a piece that's woven for an order is delivered at the price that was forecast" {
+  var mill = threaded()
+  _ = mill.weave_for(1, :left, sett.parse("G7 B5"), 6, :even)
+  expect mill.forecast(mill.order(1)).price == 332
+  expect mill.run_week().deliveries is [:sold(sale)] and sale.deal.price == 332
+  expect mill.shelf is [remnant] and mill.promised_to(remnant) is none
+}
+
+test "two looms can share an order only if its buyer takes separate pieces" {
+  var mill = threaded()
+  for side in Side.all {
+    for number in [1, 2] { _ = mill.weave_for(number, side, green_and_blue, 3, :even) }
+  }
+
+  expect mill.run_week().deliveries is [:turned_down(_, :separate_pieces), :sold(_)]
+  expect mill.lengths() == "A3 C3 D1"
+  expect mill.promised_pieces(mill.order(1)).is_empty()
+}
+
+test "a short piece is held until the rest is woven, even on the last day" {
+  var mill = threaded()
+  _ = mill.weave_for(2, :left, green_and_blue, 3, :even)
+  expect mill.run_week().deliveries.is_empty()
+  _ = mill.weave(:left, green_and_blue, 13, :even)
+  expect mill.weave_for(2, :left, green_and_blue, 3, :even) fails Refusal.too_late(_)
+  _ = mill.weave_for(2, :left, green_and_blue, 2, :even)
+  expect mill.run_week().deliveries is [:sold(_)]
+}
+
+test "a second try is delivered in place of a poor first one" {
+  var mill = threaded()
+  _ = mill.weave_for(1, :left, sett.parse("B12"), 5, :even)
+  _ = mill.weave_for(1, :right, green_and_blue, 5, :even)
+  expect mill.run_week().deliveries is [:sold(_)]
+  expect mill.lengths() == "A5"
+}

@@ -48,6 +48,11 @@ pub fn Order.consider(self, offered: [Piece]) -> Deal {
   Deal { taken, kept, verdict, price: @full_price() * verdict.score / 100 }
 }
 
+// Says whether another piece could be added to the ones that drew this objection.
+pub fn Order.can_be_topped_up(self, objection: Objection) -> Bool {
+  objection is :too_short(_) and not @buyer.wants_one_piece
+}
+
 // What a buyer can count on, in any deal.
 pub spec fn is_honest(order: Order, deal: Deal) -> Bool {
   piece.yardage(deal.taken) == order.yards

@@ -1,6 +1,6 @@
 // One sitting at the game: a line goes in, and the lines to print come out.
 import unicode
-import ./command { Command, Verb }
+import ./command { Command, Plan, Verb }
 import ./loom
 import ./market
 import ./mill { Mill }
@@ -36,14 +36,8 @@ fn Session.obey(edit self, command: Command) -> List<Text> {
       lots = @mill.dye(batches)
       [wording.dyed(batches, lots, @mill.cash)]
     }
-    :warp(plan) => {
-      job = @mill.thread(plan.side, plan.stripes, plan.yards, plan.preference)
-      [wording.booked(plan.side, job)]
-    }
-    :weave(plan) => {
-      job = @mill.weave(plan.side, plan.stripes, plan.yards, plan.preference)
-      [wording.booked(plan.side, job)]
-    }
+    :warp(plan) => @warp(plan)
+    :weave(plan) => @weave(plan)
     :cut(side) => ["You cut off {wording.yards(@mill.cut_off(side))} of warp as waste."]
     :sell(number, labels) => [wording.sale(@mill.sell(number, labels))]
     :rag(labels) => ["The ragman pays {wording.pounds(@mill.sell_as_rags(labels))}."]
@@ -53,6 +47,32 @@ fn Session.obey(edit self, command: Command) -> List<Text> {
     :quit => {
       @has_quit = true
       []
+    }
+  }
+}
+
+fn Session.warp(edit self, plan: Plan) -> List<Text> {
+  (yards, stripes) = match plan.design {
+    :own(length, given) => (length, given)
+    :for_order(number, length, given) => {
+      wanted = @mill.order(number)
+      (length else wanted.yards, given else wanted.sample.warp)
+    }
+  }
+
+  [wording.booked(plan.side, @mill.thread(plan.side, stripes, yards, plan.preference))]
+}
+
+fn Session.weave(edit self, plan: Plan) -> List<Text> {
+  match plan.design {
+    :own(yards, weft) => [
+      wording.booked(plan.side, @mill.weave(plan.side, weft, yards, plan.preference)),
+    ]
+    :for_order(number, length, given) => {
+      wanted = @mill.order(number)
+      (yards, weft) = (length else wanted.yards, given else wanted.sample.weft)
+      job = @mill.weave_for(number, plan.side, weft, yards, plan.preference)
+      [wording.booked(plan.side, job), wording.forecast(@mill, wanted)]
     }
   }
 }

@@ -2,7 +2,7 @@
 import printf
 import ./calendar
 import ./loom { Job }
-import ./mill { Batch, Sale, Side }
+import ./mill { Batch, Mill, Sale, Side }
 import ./order { Objection, Order, Verdict }
 import ./yarn
 
@@ -51,6 +51,15 @@ pub fn objection(wanted: Order, reason: Objection) -> Text {
   }
 }
 
+pub fn forecast(works: Mill, wanted: Order) -> Text {
+  deal = works.forecast(wanted) catch reason {
+    advice = if wanted.can_be_topped_up(reason) { "Weave them the rest." } else { "It won't sell." }
+    return "{objection(wanted, reason)} {advice}"
+  }
+
+  "The {wanted.buyer.title()} will score it {score(deal.verdict)} and pay {pounds(deal.price)}."
+}
+
 pub fn shortage(shortage: yarn.Shortage) -> Text {
   amounts = shortage.missing.map(((color, hanks)) => "{Char(color.letter)} {hanks}")
   "There isn't enough yarn. Hanks missing: {amounts.join(" ")}"
@@ -71,6 +80,7 @@ pub fn mill_refusal(refusal: mill.Refusal) -> Text {
     :cannot_afford(cost, cash) => "That would cost {pounds(cost)}, and you have {pounds(cash)}."
     :no_such_order(number) => "Order {number} isn't open."
     :no_such_piece(label) => "There's no piece {printf.replace_control_chars(label)} on the shelf."
+    :too_late(wanted) => "That loom couldn't finish it by Friday of week {wanted.due}."
     :declined(wanted, reason) => objection(wanted, reason)
   }
 }
