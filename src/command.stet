@@ -17,6 +17,7 @@ pub type Command =
   | sell(order: Int, labels: List<Text>)
   | rag(List<Text>)
   | next
+  | look
   | swatch(Plaid)
   | help
   | quit
@@ -29,6 +30,7 @@ pub table Verb | usage: Str                              | purpose: Str {
   sell         | "sell ORDER PIECE ..."                  | "offer cloth from the shelf to a buyer"
   rag          | "rag PIECE ..."                         | "sell remnants to the ragman"
   next         | "next"                                  | "run the looms until Friday night"
+  look         | "look"                                  | "show the orders, looms, yarn and shelf"
   swatch       | "swatch WARP [/ WEFT]"                  | "draw how two setts would cross"
   help         | "help"                                  | "list the commands"
   quit         | "quit"                                  | "leave the mill"
@@ -73,6 +75,7 @@ pub fn parse(line: Str) -> Command {
     (:sell, [number, _, ..]) => :sell(parse_order(number), parse_labels(rest[1..]))
     (:rag, [_, ..]) => :rag(parse_labels(rest))
     (:next, []) => :next
+    (:look, []) => :look
     (:swatch, [_, ..]) => :swatch(parse_plaid(rest.join(" ")))
     (:help, []) => :help
     (:quit, []) => :quit

@@ -1,10 +1,11 @@
 // One sitting at the game: a line goes in, and the lines to print come out.
-import unicode
 import ./command { Command, Plan, Verb }
 import ./loom
 import ./market
 import ./mill { Mill }
-import ./sett { sett_size }
+import ./report
+import ./screen
+import ./swatch
 import ./wording
 import ./yarn
 
@@ -41,8 +42,9 @@ fn Session.obey(edit self, command: Command) -> List<Text> {
     :cut(side) => ["You cut off {wording.yards(@mill.cut_off(side))} of warp as waste."]
     :sell(number, labels) => [wording.sale(@mill.sell(number, labels))]
     :rag(labels) => ["The ragman pays {wording.pounds(@mill.sell_as_rags(labels))}."]
-    :next => ["Week {@mill.run_week().week} is over."]
-    :swatch(plaid) => plaid.swatch(6 * sett_size, 2 * sett_size).map(row => row.utf8_lossy())
+    :next => @next_week()
+    :look => screen.everything(@mill)
+    :swatch(plaid) => swatch.large(plaid)
     :help => help()
     :quit => {
       @has_quit = true
@@ -77,7 +79,12 @@ fn Session.weave(edit self, plan: Plan) -> List<Text> {
   }
 }
 
+fn Session.next_week(edit self) -> List<Text> {
+  week = @mill.run_week()
+  friday = report.friday(@mill, week)
+  if @mill.is_closed { friday } else { friday + [""] + screen.monday(@mill) }
+}
+
 fn help() -> List<Text> {
-  rows: List<List<Text>> = Verb.all.map(verb => [verb.usage, verb.purpose])
-  unicode.format_table(rows, []).lines().map(line => "  {line}")
+  screen.columns(Verb.all.map(verb => [verb.usage, verb.purpose]))
 }

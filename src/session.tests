@@ -1,3 +1,7 @@
+import ./fixtures { small_market }
+
+fn small_game() -> Session { Session { mill: Mill.new(small_market()) } }
+
 // Types these lines, and returns the answer to the last one.
 fn Session.say(edit self, lines: Str) -> Text {
   var answer = List<Text>()
@@ -6,7 +10,7 @@ fn Session.say(edit self, lines: Str) -> Text {
 }
 
 test "dyeing, threading, weaving and cutting off" {
-  var game = Session.new(1)
+  var game = small_game()
   expect game.say("warp left 20 G6 B6") == "There isn't enough yarn. Hanks missing: B 120 G 120"
   expect game.say("dye B 200 G 200")
     == "Dyed 200 blue (lot 1), 200 green (lot 2) for £500. You have £2,000."
@@ -16,4 +20,72 @@ test "dyeing, threading, weaving and cutting off" {
     == "The left loom is weaving piece A, 8 yards, until Monday of week 2."
   expect game.say("weave left 1 G12") == "That loom is booked for the rest of this week."
   expect game.say("cut left") == "You cut off 12 yards of warp as waste."
+}
+
+// The left loom finishes A for order 1 and a stray B, and the right loom starts C for order 2.
+fn busy_game() -> Session {
+  var game = small_game()
+  _ = game.say("""
+    dye G 300 B 250 R 12
+    warp left 10 for 1
+    weave left for 1
+    weave left 1 R12
+    warp right 10 G7 B5
+    weave right 8 for 2
+    """)
+  game
+}
+
+test "Friday shows swatches, finished lengths, sales and remnants" {
+  var game = busy_game()
+  expect game.say("next").cut_text("\n\n== Week 2").0 == """
+    == Friday of week 1 ==========================================================
+    Piece A, left loom         Piece B, left loom         Piece C, right loom
+    5 yards                    1 yard                     6 of 8 yards so far
+    GGGGGGggbbggbbggbbGGGGGG   ggrrggrrbbrrbbrrbbrrggrr   GGGGGGGgbbggbbggbGGGGGGG
+    GGGGGGgbbggbbggbbgGGGGGG   grrggrrbbrrbbrrbbrrggrrg   GGGGGGGbbggbbggbbGGGGGGG
+    GGGGGGbbggbbggbbggGGGGGG   rrggrrbbrrbbrrbbrrggrrgg   GGGGGGGbggbbggbbgGGGGGGG
+    GGGGGGbggbbggbbggbGGGGGG   rggrrgbrrbbrrbbrrbgrrggr   GGGGGGGggbbggbbggGGGGGGG
+    GGGGGGggbbggbbggbbGGGGGG   ggrrggrrbbrrbbrrbbrrggrr   GGGGGGGgbbggbbggbGGGGGGG
+    GGGGGGgbbggbbggbbgGGGGGG   grrggrrbbrrbbrrbbrrggrrg   GGGGGGGbbggbbggbbGGGGGGG
+    bbggbbBBBBBBBBBBBBggbbgg   rrggrrbbrrbbrrbbrrggrrgg   bbggbbgBBBBBBBBBBbggbbgg
+    bggbbgBBBBBBBBBBBBgbbggb   rggrrgbrrbbrrbbrrbgrrggr   bggbbggBBBBBBBBBBggbbggb
+    ggbbggBBBBBBBBBBBBbbggbb   ggrrggrrbbrrbbrrbbrrggrr   ggbbggbBBBBBBBBBBgbbggbb
+    gbbggbBBBBBBBBBBBBbggbbg   grrggrrbbrrbbrrbbrrggrrg   gbbggbbBBBBBBBBBBbbggbbg
+    bbggbbBBBBBBBBBBBBggbbgg   rrggrrbbrrbbrrbbrrggrrgg   bbggbbgBBBBBBBBBBbggbbgg
+    bggbbgBBBBBBBBBBBBgbbggb   rggrrgbrrbbrrbbrrbgrrggr   bggbbggBBBBBBBBBBggbbggb
+    warp GGGGGGBBBBBB          warp GGGGGGBBBBBB          warp GGGGGGGBBBBB
+    weft GGGGGGBBBBBB          weft RRRRRRRRRRRR          weft GGGGGGBBBBBB
+
+    Finished
+      left   threaded with 10 yards of GGGGGGBBBBBB
+      left   piece A, 5 yards, evenly dyed
+      left   piece B, 1 yard, evenly dyed
+      right  threaded with 10 yards of GGGGGGGBBBBB
+    Buyers
+      The tailor takes 5 yards of A for order 1, scores it 100 and pays £350.
+    Remnants nobody wanted
+      B  1 yard  GGGGGGBBBBBB / RRRRRRRRRRRR  evenly dyed
+    """
+}
+
+test "look shows the orders, and how well each warp would suit them" {
+  var game = busy_game()
+  expect game.say("next\nlook") == """
+    == Week 2 of 12, with £2,138 in hand =========================================
+    In fashion: none
+    Orders
+      #  Buyer    Yd   Warp          Weft      Needs  Eye  Pays  Due    L  R
+      2  quilter   5+  GGGGGGBBBBBB  the same     62    1  £220    2  [C]
+      3  laird     2   GGGGGGBBBBBB  the same    100    6  £210    3  100  -
+    Looms
+      left   4 yards of GGGGGGBBBBBB to spare, 15 shifts free this week
+      right  2 yards of GGGGGGGBBBBB to spare, 13 shifts free this week
+             weaving piece C, 8 yards, until Monday of week 2
+    Yarn, in hanks
+      B blue   62 in lot 2
+      G green  92 in lot 1
+    Shelf
+      B  1 yard  GGGGGGBBBBBB / RRRRRRRRRRRR  evenly dyed
+    """
 }

@@ -4,6 +4,7 @@ import ./calendar
 import ./loom { Job }
 import ./mill { Batch, Mill, Sale, Side }
 import ./order { Objection, Order, Verdict }
+import ./piece { Piece }
 import ./yarn
 
 pub fn pounds(amount: Int) -> Text {
@@ -30,6 +31,11 @@ pub fn job(job: Job) -> Text {
 }
 
 pub fn booked(side: Side, work: Job) -> Text { "The {side.name} loom is {job(work)}." }
+
+pub fn lots(cloth: Piece) -> Text {
+  changes = piece.lot_changes(cloth.yards)
+  if changes == 0 { "evenly dyed" } else { "{changes.with_noun("change", "changes")} of lot" }
+}
 
 fn score(verdict: Verdict) -> Text {
   if verdict.lot_changes == 0 { return "{verdict.score}" }
