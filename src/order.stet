@@ -40,11 +40,13 @@ pub fn Order.consider(self, offered: [Piece]) -> Deal {
 
   if @buyer.wants_one_piece and offered.size > 1 { fail Objection.separate_pieces }
   length = piece.total_yards(offered)
-  if length < @yards { fail Objection.too_short(length) }
+  if length == 0 { fail Objection.too_short(0) }
 
-  (taken, kept) = piece.measure_off(offered, @yards)
+  // Poor cloth is called poor even if it's also short, so that nobody weaves more of it.
+  (taken, kept) = piece.measure_off(offered, min(length, @yards))
   verdict = @judge(taken)
   if verdict.score < @buyer.needs { fail Objection.too_far_off(verdict) }
+  if length < @yards { fail Objection.too_short(length) }
   Deal { taken, kept, verdict, price: @full_price() * verdict.score / 100 }
 }
 
@@ -67,7 +69,7 @@ fn Order.judge(self, taken: [Piece]) -> Verdict {
   claim every cloth in taken { result.likeness <= cloth.plaid.likeness(@sample) }
 
   likeness = taken.map(cloth => cloth.plaid.likeness(@sample)).min()
-    else panic("an order is for a yard or more")
+    else panic("consider judges a yard or more")
   lot_changes = piece.lot_changes(taken.flat_map(cloth => cloth.yards))
   Verdict { likeness, lot_changes, score: likeness - @buyer.eye * lot_changes }
 }

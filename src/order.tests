@@ -45,6 +45,12 @@ test "a near match suits some buyers, at a lower price" {
   expect order_from(:kiltmaker, 2).consider(near).price == 171
 }
 
+test "cloth that's both poor and short is refused for being poor" {
+  expect order_from(:innkeeper, 9)
+    .consider([woven("A", [1], sett.parse("R12"))]) fails :too_far_off(_)
+  expect order_from(:innkeeper, 9).consider([]) fails :too_short(0)
+}
+
 test "a change of lot counts only in the yards that the buyer gets" {
   barred = [woven("A", [1, 1, 2, 3])]
   expect order_from(:kiltmaker, 2).consider(barred).verdict.score == 100
