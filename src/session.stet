@@ -54,29 +54,38 @@ fn Session.obey(edit self, command: Command) -> List<Text> {
 }
 
 fn Session.warp(edit self, plan: Plan) -> List<Text> {
-  (yards, stripes) = match plan.design {
-    :own(length, given) => (length, given)
-    :for_order(number, length, given) => {
+  before = @mill.store
+  job = match plan.design {
+    :own(yards, stripes) => @mill.thread(plan.side, stripes, yards, plan.preference)
+    :for_order(number, yards, stripes) => {
       wanted = @mill.order(number)
-      (length else wanted.yards, given else wanted.sample.warp)
+      @mill.thread(
+        plan.side,
+        stripes else wanted.sample.warp,
+        yards else wanted.yards,
+        plan.preference,
+      )
     }
   }
 
-  [wording.booked(plan.side, @mill.thread(plan.side, stripes, yards, plan.preference))]
+  [wording.booked(plan.side, job)] + wording.yarn_used(before, @mill.store)
 }
 
 fn Session.weave(edit self, plan: Plan) -> List<Text> {
-  match plan.design {
-    :own(yards, weft) => [
-      wording.booked(plan.side, @mill.weave(plan.side, weft, yards, plan.preference)),
-    ]
-    :for_order(number, length, given) => {
+  before = @mill.store
+  var forecast = List<Text>()
+  job = match plan.design {
+    :own(yards, weft) => @mill.weave(plan.side, weft, yards, plan.preference)
+    :for_order(number, length, stripes) => {
       wanted = @mill.order(number)
-      (yards, weft) = (length else wanted.yards, given else wanted.sample.weft)
-      job = @mill.weave_for(number, plan.side, weft, yards, plan.preference)
-      [wording.booked(plan.side, job), wording.forecast(@mill, wanted)]
+      (yards, weft) = (length else wanted.yards, stripes else wanted.sample.weft)
+      promised = @mill.weave_for(number, plan.side, weft, yards, plan.preference)
+      forecast.push(wording.forecast(@mill, wanted))
+      promised
     }
   }
+
+  [wording.booked(plan.side, job)] + wording.yarn_used(before, @mill.store) + forecast
 }
 
 fn Session.next_week(edit self) -> List<Text> {

@@ -11,15 +11,32 @@ fn Session.say(edit self, lines: Str) -> Text {
 
 test "dyeing, threading, weaving and cutting off" {
   var game = small_game()
-  expect game.say("warp left 20 G6 B6") == "There isn't enough yarn. Hanks missing: B 120 G 120"
-  expect game.say("dye B 200 G 200")
-    == "Dyed 200 blue (lot 1), 200 green (lot 2) for £500. You have £2,000."
+  expect game.say("dye B 200 G 100")
+    == "Dyed 200 blue (lot 1), 100 green (lot 2) for £400. You have £2,100."
   expect game.say("warp left 20 G6 B6")
-    == "The left loom is threading 20 yards of GGGGGGBBBBBB, until Wednesday of week 1."
-  expect game.say("weave left 8 G2 B10")
-    == "The left loom is weaving piece A, 8 yards, until Monday of week 2."
+    == "That takes B 120 G 120 in hanks, and you're short by G 20."
+  expect game.say("dye G 50\nwarp left 20 G6 B6") == """
+    The left loom is threading 20 yards of GGGGGGBBBBBB, until Wednesday of week 1.
+    Hanks used: 120 blue (lot 1), 100 green (lot 2), 20 green (lot 3).
+    The change of lot will show in the green.
+    """
+  expect game.say("weave left 8 G2 B10") == """
+    The left loom is weaving piece A, 8 yards, until Monday of week 2.
+    Hanks used: 80 blue (lot 1), 16 green (lot 3).
+    """
   expect game.say("weave left 1 G12") == "That loom is booked for the rest of this week."
   expect game.say("cut left") == "You cut off 12 yards of warp as waste."
+}
+
+test "the forecast counts a change of lot, and says when a piece won't sell" {
+  var game = small_game()
+  _ = game.say("dye G 300 B 300 G 5\nwarp left 20 for 1\nwarp right 10 for 1")
+  expect game.say("weave left for 1 dregs")
+    .ends_with("The tailor will score it 97 (100 less 1 change of dye lot) and pay £339.")
+  expect game.say("weave left 1 for 2")
+    .ends_with("wants 5 yards, and that's only 1. Weave them the rest.")
+  expect game.say("next\nweave right G12 for 3")
+    .ends_with("The laird scores it 75, and needs 100. It won't sell.")
 }
 
 // The left loom finishes A for order 1 and a stray B, and the right loom starts C for order 2.

@@ -5,7 +5,8 @@ import ./loom { Job }
 import ./mill { Batch, Mill, Sale, Side }
 import ./order { Objection, Order, Verdict }
 import ./piece { Piece }
-import ./yarn
+import ./sett { Color }
+import ./yarn { Store }
 
 pub fn pounds(amount: Int) -> Text {
   if amount < 0 { "-£{(-amount).with_commas()}" } else { "£{amount.with_commas()}" }
@@ -66,9 +67,35 @@ pub fn forecast(works: Mill, wanted: Order) -> Text {
   "The {wanted.buyer.title()} will score it {score(deal.verdict)} and pay {pounds(deal.price)}."
 }
 
+// These are written as the dye command takes them.
+fn amounts(hanks: [(Color, Int)]) -> Text {
+  hanks.map(((color, count)) => "{Char(color.letter)} {count}").join(" ")
+}
+
 pub fn shortage(shortage: yarn.Shortage) -> Text {
-  amounts = shortage.missing.map(((color, hanks)) => "{Char(color.letter)} {hanks}")
-  "There isn't enough yarn. Hanks missing: {amounts.join(" ")}"
+  "That takes {amounts(shortage.needed)} in hanks, and you're short by {amounts(shortage.missing)}."
+}
+
+// Says what a job took from the store, and warns of any color that came from several lots.
+pub fn yarn_used(before: Store, after: Store) -> List<Text> {
+  var used = List<Text>(), mixed = List<Text>()
+  for color in Color.all {
+    var portions = List<Text>()
+    for at, lot in before.lots {
+      taken = lot.left - after.lots[at].left
+      if lot.color == color and taken > 0 { portions.push("{taken} {color.name} (lot {at + 1})") }
+    }
+
+    if portions.size > 1 { mixed.push(color.name) }
+    used.extend(portions)
+  }
+
+  line = "Hanks used: {used.join(", ")}."
+  if mixed.is_empty() {
+    [line]
+  } else {
+    [line, "The change of lot will show in the {mixed.join(" and the ")}."]
+  }
 }
 
 pub fn loom_refusal(refusal: loom.Refusal) -> Text {

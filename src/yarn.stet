@@ -20,7 +20,8 @@ pub type YardOfYarn = List<Hank>
 // With `even`, a color comes from as few lots as it can. With `dregs`, the smallest lots go first.
 pub type Preference = even | dregs
 
-pub data Shortage { missing: List<(Color, Int)> }
+// Both are in hanks, and leave out the colors that have none.
+pub data Shortage { needed: List<(Color, Int)>, missing: List<(Color, Int)> }
 
 pub type Store { pub readonly lots: List<Lot> = [] }
 
@@ -71,8 +72,10 @@ pub fn Store.draw(
   }
 
   if not @has_enough(stripes, yards) {
-    missing = Color.all.map(color => (color, @missing(color, stripes, yards)))
-    fail Shortage { missing: missing.filter(((_, hanks)) => hanks > 0) }
+    fail Shortage {
+      needed: amounts(color => stripes.count(color) * yards),
+      missing: amounts(color => @missing(color, stripes, yards)),
+    }
   }
 
   order = @drawing_order(stripes, yards, preference)
@@ -86,6 +89,10 @@ pub fn Store.draw(
   }
 
   drawn
+}
+
+fn amounts(hanks_of: fn(Color) -> Int) -> List<(Color, Int)> {
+  Color.all.map(color => (color, hanks_of(color))).filter(((_, hanks)) => hanks > 0)
 }
 
 pub spec fn follows(yard: YardOfYarn, stripes: Sett) -> Bool {

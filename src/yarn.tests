@@ -28,6 +28,7 @@ test "dregs go smallest first" {
 test "a shortage names each color and what it lacks" {
   var store = store_of([(:green, 49), (:yellow, 10)])
   expect store.draw(sett.parse("G5 B6 Y"), 10, :even) fails Shortage {
+    needed: [(:blue, 60), (:green, 50), (:yellow, 10)],
     missing: [(:blue, 60), (:green, 1)],
   }
 }
