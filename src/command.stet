@@ -18,6 +18,9 @@ pub type Command =
   | rag(List<Text>)
   | next
   | look
+  | order(Int)
+  | share(Sett)
+  | share_with(order: Int)
   | swatch(Plaid)
   | help
   | quit
@@ -31,6 +34,8 @@ pub table Verb | usage: Str                              | purpose: Str {
   rag          | "rag PIECE ..."                         | "sell remnants to the ragman"
   next         | "next"                                  | "run the looms until Friday night"
   look         | "look"                                  | "show the orders, looms, yarn and shelf"
+  order        | "order NUMBER"                          | "compare a sample with each loom"
+  share        | "share SETT, or share ORDER"            | "see which orders could share a warp"
   swatch       | "swatch WARP [/ WEFT]"                  | "draw how two setts would cross"
   help         | "help"                                  | "list the commands"
   quit         | "quit"                                  | "leave the mill"
@@ -76,6 +81,9 @@ pub fn parse(line: Str) -> Command {
     (:rag, [_, ..]) => :rag(parse_labels(rest))
     (:next, []) => :next
     (:look, []) => :look
+    (:order, [number]) => :order(parse_order(number))
+    (:share, [word]) if word[0].is_digit() => :share_with(parse_order(word))
+    (:share, [_, ..]) => :share(parse_sett(rest.join(" ")))
     (:swatch, [_, ..]) => :swatch(parse_plaid(rest.join(" ")))
     (:help, []) => :help
     (:quit, []) => :quit

@@ -2,6 +2,7 @@
 import ./calendar { Week }
 import ./piece { Piece }
 import ./plaid { Percent, Plaid }
+import ./sett { Sett }
 import ./yarn { Yards }
 
 // A buyer scores cloth by its likeness to their sample, less `eye` for each change of dye lot.
@@ -25,6 +26,16 @@ pub data Order { number: Int, buyer: Buyer, sample: Plaid, yards: Yards, due: We
 
 pub fn Order.full_price(self) -> Int { @yards * @buyer.rate }
 
+pub fn Order.price_at(self, score: Int) -> Int { @full_price() * score / 100 }
+
+pub fn Order.woven_on(self, warp: Sett) -> Plaid { Plaid { warp, weft: @sample.weft } }
+
+// What this warp would score with the order's own weft and even dye, if that's good enough.
+pub fn Order.fit(self, warp: Sett) -> Percent? {
+  likeness = @woven_on(warp).likeness(@sample)
+  if likeness >= @buyer.needs { likeness } else { none }
+}
+
 pub data Verdict { likeness: Percent, lot_changes: Size, score: Int }
 
 // `taken` is what the buyer leaves with, and `kept` is the rest of what they were offered.
@@ -47,7 +58,7 @@ pub fn Order.consider(self, offered: [Piece]) -> Deal {
   verdict = @judge(taken)
   if verdict.score < @buyer.needs { fail Objection.too_far_off(verdict) }
   if length < @yards { fail Objection.too_short(length) }
-  Deal { taken, kept, verdict, price: @full_price() * verdict.score / 100 }
+  Deal { taken, kept, verdict, price: @price_at(verdict.score) }
 }
 
 // Says whether another piece could be added to the ones that drew this objection.

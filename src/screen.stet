@@ -4,8 +4,7 @@ import ./calendar { season_weeks }
 import ./mill { Mill, Side }
 import ./order { Order }
 import ./piece { Piece }
-import ./plaid { Plaid }
-import ./sett { Color, Sett }
+import ./sett { Color }
 import ./wording { pounds, yards }
 
 // How far ahead the player hears of a fashion.
@@ -50,12 +49,6 @@ fn fashions(works: Mill) -> List<Text> {
   ]))
 }
 
-// The best that this warp can do for an order, if it's given the order's own weft.
-pub fn fit(warp: Sett, wanted: Order) -> Text {
-  likeness = Plaid { warp, weft: wanted.sample.weft }.likeness(wanted.sample)
-  if likeness >= wanted.buyer.needs { "{likeness}" } else { "-" }
-}
-
 fn orders(works: Mill) -> List<Text> {
   if works.orders.is_empty() { return [] }
   titles: List<Text> = ["#", "Buyer", "Yd", "Warp", "Weft", "Needs", "Eye", "Pays", "Due", "L", "R"]
@@ -76,10 +69,12 @@ fn orders(works: Mill) -> List<Text> {
 
 fn order_row(works: Mill, wanted: Order) -> List<Text> {
   promised = works.promised_pieces(wanted).map(cloth => cloth.label)
-  fits = Side.all.map(side => if works.loom(side).warp is some(warp) {
-    fit(warp.stripes, wanted)
-  } else {
-    "-"
+  fits: List<Text> = Side.all.map(side => {
+    if works.loom(side).warp is some(warp) and wanted.fit(warp.stripes) is some(score) {
+      "{score}"
+    } else {
+      "-"
+    }
   })
 
   [

@@ -1,4 +1,5 @@
 // One sitting at the game: a line goes in, and the lines to print come out.
+import ./advice
 import ./command { Command, Plan, Verb }
 import ./loom
 import ./market
@@ -43,7 +44,10 @@ fn Session.obey(edit self, command: Command) -> List<Text> {
     :sell(number, labels) => [wording.sale(@mill.sell(number, labels))]
     :rag(labels) => ["The ragman pays {wording.pounds(@mill.sell_as_rags(labels))}."]
     :next => @next_week()
-    :look => screen.everything(@mill)
+    :look => screen.everything(@mill) + advice.remnant_sales(@mill)
+    :order(number) => advice.comparison(@mill, @mill.order(number))
+    :share(warp) => advice.sharing(@mill, warp)
+    :share_with(number) => advice.sharing(@mill, @mill.order(number).sample.warp)
     :swatch(plaid) => swatch.large(plaid)
     :help => help()
     :quit => {
@@ -91,7 +95,11 @@ fn Session.weave(edit self, plan: Plan) -> List<Text> {
 fn Session.next_week(edit self) -> List<Text> {
   week = @mill.run_week()
   friday = report.friday(@mill, week)
-  if @mill.is_closed { friday } else { friday + [""] + screen.monday(@mill) }
+  if @mill.is_closed {
+    friday
+  } else {
+    friday + [""] + screen.monday(@mill) + advice.remnant_sales(@mill)
+  }
 }
 
 fn help() -> List<Text> {

@@ -106,3 +106,36 @@ test "look shows the orders, and how well each warp would suit them" {
       B  1 yard  GGGGGGBBBBBB / RRRRRRRRRRRR  evenly dyed
     """
 }
+
+test "share lists the waiting orders that a warp would suit" {
+  var game = small_game()
+  expect game.say("share G8 B4") == """
+    A warp of GGGGGGGGBBBB would suit 10 yards of orders, worth £518:
+      1  tailor   5 yards  scores 91  £318  by week 2
+      2  quilter  5 yards  scores 91  £200  by week 2
+    """
+  expect game.say("share G12").starts_with("A warp of GGGGGGGGGGGG would suit 5 yards")
+  expect game.say("share 1").contains("10 yards of orders, worth £570")
+  game = busy_game()
+  expect game.say("share 1") == "No waiting order could be woven on GGGGGGBBBBBB."
+}
+
+test "order sets the sample beside each loom" {
+  var game = busy_game()
+  lines = game.answer("order 1")
+  expect lines[..3] == [
+    "The sample                 On the left loom           On the right loom",
+    "needs 87                   likeness 100               likeness 95",
+    "GGGGGGggbbggbbggbbGGGGGG   GGGGGGggbbggbbggbbGGGGGG   GGGGGGGgbbggbbggbGGGGGGG",
+  ]
+  expect lines.has("The tailor wants 5 yards in one continuous piece, by Friday of week 2.")
+  expect game.say("order 3") == "Order 3 isn't open."
+}
+
+test "a remnant that would fill an order is pointed out, and sells at that price" {
+  var game = small_game()
+  expect game.say("dye G 24 B 24\nwarp left 2 G6 B6\nweave left 2 G6 B6\nnext")
+    .ends_with("\nThe laird would pay £210 now: sell 3 A")
+  expect game.say("sell 3 A")
+    == "The laird takes 2 yards of A for order 3, scores it 100 and pays £210."
+}

@@ -1,0 +1,73 @@
+// Views that help the player to plan. They change nothing, and use the buyers' own judgment.
+import ./mill { Mill, Side }
+import ./order { Order }
+import ./screen
+import ./sett { Sett }
+import ./swatch { Card }
+import ./wording { pounds, yards }
+
+// Lists the orders that could share this warp, each with its own weft.
+pub fn sharing(works: Mill, warp: Sett) -> List<Text> {
+  suited = works.orders.filter_map(wanted => {
+    if works.promised_pieces(wanted).is_empty() { (wanted, try wanted.fit(warp)) } else { none }
+  })
+
+  if suited.is_empty() {
+    return ["No waiting order could be woven on {warp.letters()}."]
+  }
+
+  length = suited.sum(((wanted, _)) => wanted.yards)
+  income = suited.sum(((wanted, score)) => wanted.price_at(score))
+  rows: List<List<Text>> = suited.map(((wanted, score)) => [
+    "{wanted.number}",
+    wanted.buyer.title(),
+    yards(wanted.yards),
+    "scores {score}",
+    pounds(wanted.price_at(score)),
+    "by week {wanted.due}",
+  ])
+  ["A warp of {warp.letters()} would suit {yards(length)} of orders, worth {pounds(income)}:"]
+    + screen.columns(rows, [:right, :left, :right, :left, :right])
+}
+
+// Sets a buyer's sample beside what each loom would make with its weft.
+pub fn comparison(works: Mill, wanted: Order) -> List<Text> {
+  var cards: List<Card> = [
+    Card { title: "The sample", plaid: wanted.sample, note: "needs {wanted.buyer.needs}" },
+  ]
+  for side in Side.all {
+    warp = works.loom(side).warp else continue
+    plaid = wanted.woven_on(warp.stripes)
+    cards.push(Card {
+      title: "On the {side.name} loom",
+      plaid,
+      note: "likeness {plaid.likeness(wanted.sample)}",
+    })
+  }
+
+  cut = if wanted.buyer.wants_one_piece {
+    "in one continuous piece"
+  } else {
+    "in any number of pieces"
+  }
+
+  swatch.cards(cards) + [
+    "The {wanted.buyer.title()} wants {yards(wanted.yards)} {cut}, by Friday of week {wanted.due}.",
+    "It pays up to {pounds(wanted.full_price())}. Each change of dye lot takes {wanted.buyer.eye} off the score.",
+  ]
+}
+
+// Points out each remnant that would fill an order by itself.
+pub fn remnant_sales(works: Mill) -> List<Text> {
+  var lines = List<Text>()
+  for wanted in works.orders {
+    for cloth in works.shelf {
+      deal = wanted.consider([cloth]) catch _ { continue }
+      lines.push(
+        "The {wanted.buyer.title()} would pay {pounds(deal.price)} now: sell {wanted.number} {cloth.label}"
+      )
+    }
+  }
+
+  lines
+}
