@@ -12,6 +12,8 @@ pub const starting_cash = 2500
 pub const vat_fee = 50
 pub const hank_price = 1
 pub const rag_price = 10
+pub const weekly_wages = 200
+pub const overdraft = 500
 
 pub type Side = left | right
 
@@ -49,6 +51,9 @@ pub fn Mill.new(take market: Market) -> Mill { Mill { orders: market.orders_plac
 pub fn Mill.order(self, number: Int) -> Order {
   @orders.first_where(each => each.number == number) else fail Refusal.no_such_order(number)
 }
+
+// The bank will carry the wages for a while, but nothing else.
+pub fn Mill.is_bankrupt(self) -> Bool { @cash < -overdraft }
 
 pub fn Mill.loom(self, side: Side) -> read Loom { @looms[Int(side)] }
 
@@ -204,6 +209,11 @@ pub fn Mill.sell_as_rags(edit self, labels: [Text]) -> Int {
   paid
 }
 
+// Sells all that's on the shelf to the ragman, and returns what he paid.
+pub fn Mill.clear_shelf(edit self) -> Int {
+  @sell_as_rags(@shelf.map(cloth => cloth.label)) catch _ { panic("these pieces are on the shelf") }
+}
+
 pub type Delivery = sold(Sale) | turned_down(Order, Objection)
 
 pub data WeekReport {
@@ -225,7 +235,8 @@ pub fn Mill.run_week(edit self) -> WeekReport {
 
   lapsed = @orders.filter(each => each.due <= week)
   @orders.retain(each => each.due > week)
-  if week == season_weeks {
+  @cash -= weekly_wages
+  if week == season_weeks or @is_bankrupt() {
     @is_closed = true
   } else {
     @week += 1

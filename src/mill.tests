@@ -48,7 +48,7 @@ fn Mill.lengths(self) -> Text {
 test "a sale leaves a remnant, and closes the order" {
   var mill = with_pieces()
   expect mill.sell(1, ["C"]).deal.price == 350
-  expect (mill.lengths(), mill.cash) == ("A4 B2 C1", 2150)
+  expect (mill.lengths(), mill.cash) == ("A4 B2 C1", 1950)
   expect mill.sell(1, ["A"]) fails :no_such_order(1)
 }
 
@@ -65,7 +65,7 @@ test "the ragman pays by the yard, once" {
   var mill = with_pieces()
   expect mill.sell_as_rags(["A", "B", "A"]) == 60
   expect mill.sell_as_rags(["A"]) fails :no_such_piece("A")
-  expect (mill.lengths(), mill.cash) == ("C6", 1860)
+  expect (mill.lengths(), mill.cash) == ("C6", 1660)
 }
 
 test "orders come in their week, and lapse after the one that they're due" {

@@ -4,7 +4,7 @@ import ./loom { Job }
 import ./mill { Mill, Side, WeekReport }
 import ./screen { heading, section }
 import ./swatch { Card }
-import ./wording { yards }
+import ./wording { pounds, yards }
 
 pub fn friday(works: Mill, report: WeekReport) -> List<Text> {
   held = works.shelf.filter(cloth => works.promised_to(cloth) is not none)
@@ -15,6 +15,7 @@ pub fn friday(works: Mill, report: WeekReport) -> List<Text> {
     + section("Buyers", buyers(report))
     + (if held.is_empty() { [] } else { section("Waiting for more", screen.shelf(works, held)) })
     + section("Remnants nobody wanted", screen.shelf(works, remnants))
+    + ["Wages were {pounds(mill.weekly_wages)}."]
 }
 
 // There's a swatch of each piece that was on a loom this week.

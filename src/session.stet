@@ -1,4 +1,5 @@
 // One sitting at the game: a line goes in, and the lines to print come out.
+import ./accounts
 import ./advice
 import ./command { Command, Plan, Verb }
 import ./loom
@@ -42,7 +43,7 @@ fn Session.obey(edit self, command: Command) -> List<Text> {
     :weave(plan) => @weave(plan)
     :cut(side) => ["You cut off {wording.yards(@mill.cut_off(side))} of warp as waste."]
     :sell(number, labels) => [wording.sale(@mill.sell(number, labels))]
-    :rag(labels) => ["The ragman pays {wording.pounds(@mill.sell_as_rags(labels))}."]
+    :rag(labels) => [wording.rags(@mill.sell_as_rags(labels))]
     :next => @next_week()
     :look => screen.everything(@mill) + advice.remnant_sales(@mill)
     :order(number) => advice.comparison(@mill, @mill.order(number))
@@ -94,12 +95,13 @@ fn Session.weave(edit self, plan: Plan) -> List<Text> {
 
 fn Session.next_week(edit self) -> List<Text> {
   week = @mill.run_week()
-  friday = report.friday(@mill, week)
-  if @mill.is_closed {
-    friday
-  } else {
-    friday + [""] + screen.monday(@mill) + advice.remnant_sales(@mill)
+  var lines = report.friday(@mill, week)
+  if not @mill.is_closed {
+    return lines + [""] + screen.monday(@mill) + advice.remnant_sales(@mill)
   }
+
+  if not @mill.shelf.is_empty() { lines.push(wording.rags(@mill.clear_shelf())) }
+  lines + [""] + accounts.closing(@mill)
 }
 
 fn help() -> List<Text> {

@@ -83,13 +83,14 @@ test "Friday shows swatches, finished lengths, sales and remnants" {
       The tailor takes 5 yards of A for order 1, scores it 100 and pays £350.
     Remnants nobody wanted
       B  1 yard  GGGGGGBBBBBB / RRRRRRRRRRRR  evenly dyed
+    Wages were £200.
     """
 }
 
 test "look shows the orders, and how well each warp would suit them" {
   var game = busy_game()
   expect game.say("next\nlook") == """
-    == Week 2 of 12, with £2,138 in hand =========================================
+    == Week 2 of 12, with £1,938 in hand =========================================
     In fashion: none
     Orders
       #  Buyer    Yd   Warp          Weft      Needs  Eye  Pays  Due    L  R
@@ -138,4 +139,31 @@ test "a remnant that would fill an order is pointed out, and sells at that price
     .ends_with("\nThe laird would pay £210 now: sell 3 A")
   expect game.say("sell 3 A")
     == "The laird takes 2 yards of A for order 3, scores it 100 and pays £210."
+}
+
+test "the season ends after twelve weeks, with the remnants sold and the yarn accounted for" {
+  var game = busy_game()
+  _ = game.say("cut left")
+  expect game.say("next\n".repeat(12)).cut_text("Wages were £200.\n").1 == """
+    The ragman pays £40.
+
+    == The season is over ========================================================
+    Where the yarn went, in hanks
+             Dyed  Sold  Rags  On looms  Cut off  In store
+      blue    250   115    39        10       24        62
+      green   300   125    45        14       24        92
+      red      12     0    12         0        0         0
+    You filled 2 of 3 orders with 10 yards, and the ragman had 4.
+    You end with -£13, a loss of £2,513.
+    The moths did better out of it than you did.
+    """
+  expect game.is_over()
+}
+
+test "the bank lends for wages, up to its limit, and not for dye" {
+  var game = small_game()
+  _ = game.say("dye" + " W 250".repeat(8) + "\nnext\nnext\nnext")
+  expect game.say("dye W 1") == "That would cost £51, and you have -£500."
+  expect game.say("next").contains("The bank closes the mill")
+  expect game.is_over()
 }

@@ -50,6 +50,8 @@ pub fn sale(sale: Sale) -> Text {
     + "scores it {score(sale.deal.verdict)} and pays {pounds(sale.deal.price)}."
 }
 
+pub fn rags(paid: Int) -> Text { "The ragman pays {pounds(paid)}." }
+
 pub fn objection(wanted: Order, reason: Objection) -> Text {
   "The {wanted.buyer.title()} " + match reason {
     :separate_pieces => "wants one continuous piece, not remnants."
