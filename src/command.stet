@@ -16,6 +16,7 @@ pub type Command =
   | cut(Side)
   | sell(order: Int, labels: List<Text>)
   | rag(List<Text>)
+  | undo
   | next
   | look
   | order(Int)
@@ -32,6 +33,7 @@ pub table Verb | usage: Str                              | purpose: Str {
   cut          | "cut LOOM"                              | "throw away what's left of a warp"
   sell         | "sell ORDER PIECE ..."                  | "offer cloth from the shelf to a buyer"
   rag          | "rag PIECE ..."                         | "sell remnants to the ragman"
+  undo         | "undo"                                  | "take back this week's last move"
   next         | "next"                                  | "run the looms until Friday night"
   look         | "look"                                  | "show the orders, looms, yarn and shelf"
   order        | "order NUMBER"                          | "compare a sample with each loom"
@@ -79,6 +81,7 @@ pub fn parse(line: Str) -> Command {
     (:cut, [side]) => :cut(parse_side(side))
     (:sell, [number, _, ..]) => :sell(parse_order(number), parse_labels(rest[1..]))
     (:rag, [_, ..]) => :rag(parse_labels(rest))
+    (:undo, []) => :undo
     (:next, []) => :next
     (:look, []) => :look
     (:order, [number]) => :order(parse_order(number))

@@ -63,7 +63,7 @@ pub fn dyeing_cost(batches: [Batch]) -> Int {
 
 // Each batch becomes a lot of its own. Returns their numbers.
 pub fn Mill.dye(edit self, batches: [Batch]) -> List<Int> {
-  claim if fails { self == old self }
+  claim if fails { identical(self, old self) }
   claim if succeeds { @cash == old @cash - dyeing_cost(batches) and @cash >= 0 }
 
   cost = dyeing_cost(batches)
@@ -81,13 +81,13 @@ pub fn Mill.thread(
   yards: Yards,
   preference: Preference,
 ) -> Job {
-  claim if fails { self == old self }
+  claim if fails { identical(self, old self) }
 
   @looms[Int(side)].thread(edit @store, @week, stripes, yards, preference)
 }
 
 pub fn Mill.weave(edit self, side: Side, weft: Sett, yards: Yards, preference: Preference) -> Job {
-  claim if fails { self == old self }
+  claim if fails { identical(self, old self) }
 
   label = piece.label(@pieces_booked)
   job = @looms[Int(side)].weave(edit @store, @week, label, weft, yards, preference)
@@ -104,7 +104,7 @@ pub fn Mill.weave_for(
   yards: Yards,
   preference: Preference,
 ) -> Job {
-  claim if fails { self == old self }
+  claim if fails { identical(self, old self) }
 
   wanted = @order(number)
   if @loom(side).free_at(@week) + yards > calendar.end_of(wanted.due) {
@@ -150,7 +150,7 @@ fn best_choice(wanted: Order, pieces: [Piece]) -> List<Piece> {
 
 // Returns how many yards of warp were wasted.
 pub fn Mill.cut_off(edit self, side: Side) -> Int {
-  claim if fails { self == old self }
+  claim if fails { identical(self, old self) }
 
   warp = @looms[Int(side)].cut_off()
   @wasted.push(warp)
@@ -167,7 +167,7 @@ fn Mill.pieces(self, labels: [Text]) -> List<Piece> {
 }
 
 pub fn Mill.sell(edit self, number: Int, labels: [Text]) -> Sale {
-  claim if fails { self == old self }
+  claim if fails { identical(self, old self) }
   claim if succeeds {
     piece.yardage(@shelf) == piece.yardage(old @shelf) - result.order.yards
       and @cash == old @cash + result.deal.price
@@ -197,7 +197,7 @@ fn offer(wanted: Order, pieces: [Piece]) -> Deal {
 
 // The ragman takes anything. Returns what he paid.
 pub fn Mill.sell_as_rags(edit self, labels: [Text]) -> Int {
-  claim if fails { self == old self }
+  claim if fails { identical(self, old self) }
   claim piece.yardage(@shelf) + piece.yardage(@rags)
     == piece.yardage(old @shelf) + piece.yardage(old @rags)
 

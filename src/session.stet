@@ -11,7 +11,12 @@ import ./swatch
 import ./wording
 import ./yarn
 
-pub type Session { mill: Mill, has_quit: Bool = false }
+pub type Session {
+  mill: Mill,
+  // The mill before each of this week's moves. Undo stops at Monday, or it would show the future.
+  earlier: List<Mill> = [],
+  has_quit: Bool = false,
+}
 
 pub fn Session.new(seed: Int) -> Session { Session { mill: Mill.new(market.deal(seed)) } }
 
@@ -22,8 +27,9 @@ pub fn Session.answer(edit self, line: Str) -> List<Text> {
 
   if line.is_blank() { return [] }
   parsed = command.parse(line) catch mistake { return [mistake.message()] }
-  @obey(parsed) catch e {
-    [
+  before = @mill
+  lines = @obey(parsed) catch e {
+    return [
       match e {
         yarn.Shortage(shortage) => wording.shortage(shortage)
         loom.Refusal(refusal) => wording.loom_refusal(refusal)
@@ -31,9 +37,22 @@ pub fn Session.answer(edit self, line: Str) -> List<Text> {
       },
     ]
   }
+
+  if is_move(parsed) { @earlier.push(before) }
+  lines
+}
+
+fn is_move(command: Command) -> Bool {
+  match command {
+    :dye(_) | :warp(_) | :weave(_) | :cut(_) | :sell(_, _) | :rag(_) => true
+    :undo | :next | :look | :order(_) | :share(_) | :share_with(_) | :swatch(_) | :help | :quit =>
+      false
+  }
 }
 
 fn Session.obey(edit self, command: Command) -> List<Text> {
+  claim if fails { identical(self, old self) }
+
   match command {
     :dye(batches) => {
       lots = @mill.dye(batches)
@@ -44,6 +63,7 @@ fn Session.obey(edit self, command: Command) -> List<Text> {
     :cut(side) => ["You cut off {wording.yards(@mill.cut_off(side))} of warp as waste."]
     :sell(number, labels) => [wording.sale(@mill.sell(number, labels))]
     :rag(labels) => [wording.rags(@mill.sell_as_rags(labels))]
+    :undo => [@undo()]
     :next => @next_week()
     :look => screen.everything(@mill) + advice.remnant_sales(@mill)
     :order(number) => advice.comparison(@mill, @mill.order(number))
@@ -93,7 +113,13 @@ fn Session.weave(edit self, plan: Plan) -> List<Text> {
   [wording.booked(plan.side, job)] + wording.yarn_used(before, @mill.store) + forecast
 }
 
+fn Session.undo(edit self) -> Text {
+  @mill = @earlier.pop() else return "There's nothing to undo this week."
+  "Undone. You have {wording.pounds(@mill.cash)}."
+}
+
 fn Session.next_week(edit self) -> List<Text> {
+  @earlier.clear()
   week = @mill.run_week()
   var lines = report.friday(@mill, week)
   if not @mill.is_closed {

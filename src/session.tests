@@ -167,3 +167,12 @@ test "the bank lends for wages, up to its limit, and not for dye" {
   expect game.say("next").contains("The bank closes the mill")
   expect game.is_over()
 }
+
+test "undo takes back moves one at a time, but not past Monday" {
+  var game = busy_game()
+  before = game.mill
+  expect game.say("cut left\ndye R 10\nlook\nweave left 1 R12\nundo") == "Undone. You have £1,788."
+  _ = game.say("undo")
+  expect game.mill == before
+  expect game.say("next\nundo") == "There's nothing to undo this week."
+}
