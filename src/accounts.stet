@@ -40,9 +40,9 @@ pub fn yarn_account(works: Mill, color: Color) -> YarnAccount {
 
 table reputation(profit: Int) -> Str {
   ..0        => "The moths did better out of it than you did."
-  0..1500    => "You kept the roof on, and the shuttles moving."
-  1500..3000 => "The town calls it a sound little mill."
-  3000..4500 => "Tailors two glens away ask for your cloth by name."
+  0..2500    => "You kept the roof on, and the shuttles moving."
+  2500..4500 => "The town calls it a sound little mill."
+  4500..6500 => "Tailors two glens away ask for your cloth by name."
   else       => "They'll name a tartan after you."
 }
 

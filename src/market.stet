@@ -44,7 +44,7 @@ pub fn deal(seed: Int) -> Market {
   var arrivals = List<(Week, Order)>()
   for week in 1..season_weeks {
     current = fashions.filter(fashion => fashion.is_current(week))
-    for _ in 0..(if week == 1 { 7 } else { rng.between(3, 4) }) {
+    for _ in 0..(if week == 1 { 7 } else { rng.between(4, 5) }) {
       tartan = pick(edit rng, current).tartan
       arrivals.push((week, new_order(edit rng, arrivals.size + 1, week, tartan)))
     }

@@ -8,7 +8,7 @@ import ./sett { Color, Sett }
 import ./yarn { BatchSize, Preference, Store, Yards }
 
 // Money is in whole pounds.
-pub const starting_cash = 2500
+pub const starting_cash = 3500
 pub const vat_fee = 50
 pub const hank_price = 1
 pub const rag_price = 10

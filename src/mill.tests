@@ -9,12 +9,13 @@ fn stocked() -> Mill {
 
 test "a batch costs the vat's fee and a pound a hank, and there's no credit" {
   var mill = stocked()
-  expect mill.cash == 1800
-  expect mill.dye(List.filled(6, Batch { color: :red, hanks: 251 })) fails :cannot_afford(
-    1806,
-    1800,
+  expect mill.cash == 2800
+  expect mill.dye(List.filled(10, Batch { color: :red, hanks: 231 })) fails :cannot_afford(
+    2810,
+    2800,
   )
-  expect mill.dye(List.filled(6, Batch { color: :red, hanks: 250 })) == [3, 4, 5, 6, 7, 8]
+  expect mill.dye(List.filled(10, Batch { color: :red, hanks: 230 }))
+    == List.filled_by(10, at => 3 + at)
   expect mill.cash == 0
 }
 
@@ -48,7 +49,7 @@ fn Mill.lengths(self) -> Text {
 test "a sale leaves a remnant, and closes the order" {
   var mill = with_pieces()
   expect mill.sell(1, ["C"]).deal.price == 350
-  expect (mill.lengths(), mill.cash) == ("A4 B2 C1", 1950)
+  expect (mill.lengths(), mill.cash) == ("A4 B2 C1", 2950)
   expect mill.sell(1, ["A"]) fails :no_such_order(1)
 }
 
@@ -65,7 +66,7 @@ test "the ragman pays by the yard, once" {
   var mill = with_pieces()
   expect mill.sell_as_rags(["A", "B", "A"]) == 60
   expect mill.sell_as_rags(["A"]) fails :no_such_piece("A")
-  expect (mill.lengths(), mill.cash) == ("C6", 1660)
+  expect (mill.lengths(), mill.cash) == ("C6", 2660)
 }
 
 test "orders come in their week, and lapse after the one that they're due" {

@@ -27,7 +27,7 @@ pub fn Session.answer(edit self, line: Str) -> List<Text> {
 
   if line.is_blank() { return [] }
   parsed = command.parse(line) catch mistake { return [mistake.message()] }
-  before = @mill
+  before = copy @mill
   lines = @obey(parsed) catch e {
     return [
       match e {

@@ -1,4 +1,5 @@
 import ./fixtures { small_market }
+import ./players { Style }
 
 fn small_game() -> Session { Session { mill: Mill.new(small_market()) } }
 
@@ -12,7 +13,7 @@ fn Session.say(edit self, lines: Str) -> Text {
 test "dyeing, threading, weaving and cutting off" {
   var game = small_game()
   expect game.say("dye B 200 G 100")
-    == "Dyed 200 blue (lot 1), 100 green (lot 2) for £400. You have £2,100."
+    == "Dyed 200 blue (lot 1), 100 green (lot 2) for £400. You have £3,100."
   expect game.say("warp left 20 G6 B6")
     == "That takes B 120 G 120 in hanks, and you're short by G 20."
   expect game.say("dye G 50\nwarp left 20 G6 B6") == """
@@ -90,7 +91,7 @@ test "Friday shows swatches, finished lengths, sales and remnants" {
 test "look shows the orders, and how well each warp would suit them" {
   var game = busy_game()
   expect game.say("next\nlook") == """
-    == Week 2 of 12, with £1,938 in hand =========================================
+    == Week 2 of 12, with £2,938 in hand =========================================
     In fashion: none
     Orders
       #  Buyer    Yd   Warp          Weft      Needs  Eye  Pays  Due    L  R
@@ -154,7 +155,7 @@ test "the season ends after twelve weeks, with the remnants sold and the yarn ac
       green   300   125    45        14       24        92
       red      12     0    12         0        0         0
     You filled 2 of 3 orders with 10 yards, and the ragman had 4.
-    You end with -£13, a loss of £2,513.
+    You end with £987, a loss of £2,513.
     The moths did better out of it than you did.
     """
   expect game.is_over()
@@ -162,7 +163,7 @@ test "the season ends after twelve weeks, with the remnants sold and the yarn ac
 
 test "the bank lends for wages, up to its limit, and not for dye" {
   var game = small_game()
-  _ = game.say("dye" + " W 250".repeat(8) + "\nnext\nnext\nnext")
+  _ = game.say("dye" + " W 250".repeat(11) + " W 50\nnext\nnext\nnext")
   expect game.say("dye W 1") == "That would cost £51, and you have -£500."
   expect game.say("next").contains("The bank closes the mill")
   expect game.is_over()
@@ -171,8 +172,35 @@ test "the bank lends for wages, up to its limit, and not for dye" {
 test "undo takes back moves one at a time, but not past Monday" {
   var game = busy_game()
   before = game.mill
-  expect game.say("cut left\ndye R 10\nlook\nweave left 1 R12\nundo") == "Undone. You have £1,788."
+  expect game.say("cut left\ndye R 10\nlook\nweave left 1 R12\nundo") == "Undone. You have £2,788."
   _ = game.say("undo")
   expect game.mill == before
   expect game.say("next\nundo") == "There's nothing to undo this week."
+}
+
+fn Session.plan_week(edit self, style: Style) {
+  for side in mill.Side.all {
+    while players.next_job(@mill, side, style) is some(lines) {
+      booked = @mill.loom(side).booked_until
+      _ = @say(lines.join("\n"))
+      if @mill.loom(side).booked_until == booked { break }
+    }
+  }
+}
+
+fn profit(seed: Int, style: Style) -> Int {
+  var game = Session.new(seed)
+  while not game.is_over() {
+    game.plan_week(style)
+    _ = game.say("next")
+  }
+
+  game.mill.cash - mill.starting_cash
+}
+
+test "committing to a shared warp pays better than threading one for each order" {
+  set_time_limit(120s)
+  seeds = List.filled_by(12, seed => seed)
+  totals = Style.all.map(style => seeds.sum(seed => profit(seed, style)))
+  expect 0 < totals[0] < totals[1] < totals[2]
 }

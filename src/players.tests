@@ -1,0 +1,103 @@
+// Simple players, which type the same lines that a person would.
+import ./calendar
+import ./mill { Mill, Side }
+import ./order { Order }
+import ./sett { Color, Sett }
+
+// `bespoke` threads a warp for each order, and `sharing` one for all the orders that it suits.
+// `patient` threads long warps of what's in fashion, and waits for the orders.
+pub type Style = bespoke | sharing | patient
+
+const threading_shifts = 9
+
+// Returns the lines for this loom's next job, or none if it has nothing more to do this week.
+pub fn next_job(works: Mill, side: Side, style: Style) -> List<Text>? {
+  loom = works.loom(side)
+  starts = loom.free_at(works.week)
+  if starts >= calendar.end_of(works.week) { return none }
+
+  if loom.warp is some(warp) {
+    fitting = suited(works, warp.stripes, starts).filter(each => each.yards <= warp.yards.size)
+    if fitting.min_by(each => (-each.buyer.rate / 20, each.due)) is some(wanted) {
+      return dyeing(works, wanted.sample.weft, wanted.yards)
+        + ["weave {side.name} for {wanted.number}"]
+    }
+  }
+
+  if style is :patient { return fashionable_warp(works, side) }
+  ready = starts + threading_shifts
+  first = try waiting(works, ready).max_by(each => {
+    served(works, each, ready, style).sum(other => other.full_price())
+  })
+
+  yards = min(served(works, first, ready, style).sum(each => each.yards), 45)
+  cut: List<Text> = if loom.warp is none { [] } else { ["cut {side.name}"] }
+  cut + dyeing(works, first.sample.warp, yards) + ["warp {side.name} {yards} for {first.number}"]
+}
+
+fn fashionable_warp(works: Mill, side: Side) -> List<Text>? {
+  loom = works.loom(side)
+  lasting =
+    works.market.fashions.filter(each => each.first <= works.week + 1 and each.last > works.week)
+  if loom.warp_left() > 7 and lasting.any(each => each.tartan.stripes() == loom.warp?.stripes) {
+    return none
+  }
+
+  free = lasting.filter(
+    each => not works.looms.any(
+      other => other.warp_left() > 7 and other.warp?.stripes == each.tartan.stripes()
+    )
+  )
+  fashion = try free.max_by(each => {
+    suited(works, each.tartan.stripes(), loom.free_at(works.week) + threading_shifts)
+        .sum(order => order.yards)
+      + 6 * (each.last - works.week)
+  })
+
+  stripes = fashion.tartan.stripes()
+  in_hand =
+    suited(works, stripes, loom.free_at(works.week) + threading_shifts).sum(order => order.yards)
+  yards = min(in_hand + 7 * (min(fashion.last, 11) - works.week), 50)
+  if yards < 8 { return none }
+  cut: List<Text> = if loom.warp is none { [] } else { ["cut {side.name}"] }
+  cut + dyeing(works, stripes, yards) + ["warp {side.name} {yards} {stripes.letters()}"]
+}
+
+fn waiting(works: Mill, starts: Int) -> List<Order> {
+  works.orders.filter(each => {
+    works.promised_pieces(each).is_empty() and starts + each.yards <= calendar.end_of(each.due)
+  })
+}
+
+fn suited(works: Mill, warp: Sett, starts: Int) -> List<Order> {
+  waiting(works, starts).filter(each => each.fit(warp) is not none)
+}
+
+// The orders that this one's warp would be threaded for, as far as their dates allow.
+fn served(works: Mill, first: Order, starts: Int, style: Style) -> List<Order> {
+  if style is :bespoke { return [first] }
+  var orders = List<Order>(), time = starts
+  for each in suited(works, first.sample.warp, starts).sorted_by(other => other.due) {
+    if time + each.yards > calendar.end_of(each.due) { continue }
+    orders.push(each)
+    time += each.yards
+  }
+
+  orders
+}
+
+// Dyes each color that no single lot covers.
+pub fn dyeing(works: Mill, stripes: Sett, yards: Int) -> List<Text> {
+  var lines = List<Text>()
+  for color in Color.all {
+    needed = stripes.count(color) * yards
+    if needed == 0 or works.store.lots.any(lot => lot.color == color and lot.left >= needed) {
+      continue
+    }
+
+    lines.push("dye {color.name} {min(needed + 60, 300)}")
+    if needed > 300 { lines.push("dye {color.name} {min(needed - 240, 300)}") }
+  }
+
+  lines
+}
