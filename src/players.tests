@@ -101,3 +101,53 @@ pub fn dyeing(works: Mill, stripes: Sett, yards: Int) -> List<Text> {
 
   lines
 }
+
+// Something that a careless player might do between sensible moves.
+pub type Whim =
+  | dye(Color, Small)
+  | warp(Side, Small, Sett)
+  | weave(Side, Small, Sett)
+  | weave_part(Side, Small, order: u8, uses_dregs: Bool)
+  | cut(Side)
+  | sell(order: u8, piece: u8, other_piece: u8?)
+  | rag(piece: u8)
+  | browse(order: u8)
+  | undo
+
+type Small = Int where 1 <= it <= 9
+
+pub fn Whim.lines(self, works: Mill) -> List<Text> {
+  match self {
+    :dye(color, hanks) => ["dye {color.name} {hanks}"]
+    :warp(side, yards, stripes) =>
+      dyeing(works, stripes, yards) + ["warp {side.name} {yards} {stripes.letters()}"]
+    :weave(side, yards, stripes) =>
+      dyeing(works, stripes, yards) + ["weave {side.name} {yards} {stripes.letters()}"]
+    :weave_part(side, yards, order, uses_dregs) => {
+      wanted = some_order(works, order) else return []
+      dyeing(works, wanted.sample.weft, yards)
+        + ["weave {side.name} {yards} for {wanted.number} {if uses_dregs { "dregs" } else { "" }}"]
+    }
+    :cut(side) => ["cut {side.name}"]
+    :sell(order, piece, other) => {
+      second = if other is some(at) { some_label(works, at) } else { "" }
+      ["sell {some_order(works, order)?.number else 0} {some_label(works, piece)} {second}"]
+    }
+    :rag(piece) => ["rag {some_label(works, piece)}"]
+    :browse(order) => {
+      number = some_order(works, order)?.number else 0
+      ["look", "order {number}", "share {number}"]
+    }
+    :undo => ["undo"]
+  }
+}
+
+// The least fussy buyers come first, so that a small choice often makes a sale.
+fn some_order(works: Mill, choice: u8) -> Order? {
+  if works.orders.is_empty() { return none }
+  works.orders.sorted_by(each => each.buyer.needs)[choice % works.orders.size]
+}
+
+fn some_label(works: Mill, choice: u8) -> Text {
+  if works.shelf.is_empty() { "A" } else { works.shelf[choice % works.shelf.size].label }
+}

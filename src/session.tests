@@ -1,5 +1,7 @@
+import ./audit { Audit }
+import ./calendar { Week }
 import ./fixtures { small_market }
-import ./players { Style }
+import ./players { Style, Whim }
 
 fn small_game() -> Session { Session { mill: Mill.new(small_market()) } }
 
@@ -203,4 +205,67 @@ test "committing to a shared warp pays better than threading one for each order"
   seeds = List.filled_by(12, seed => seed)
   totals = Style.all.map(style => seeds.sum(seed => profit(seed, style)))
   expect 0 < totals[0] < totals[1] < totals[2]
+}
+
+type AuditedGame { game: Session, books: Audit, earlier_books: List<Audit> = [] }
+
+fn AuditedGame.type_line(edit self, line: Str) {
+  before = @game.mill
+  moves = @game.earlier.size
+  _ = @game.answer(line)
+  typed = command.parse(line)
+  if typed is :next {
+    @books.record(before, typed)
+    @earlier_books.clear()
+    @books.compare(@game.mill)
+  } else if @game.earlier.size > moves {
+    @earlier_books.push(@books)
+    @books.record(before, typed)
+  } else if @game.earlier.size < moves {
+    @books = @earlier_books.pop() else panic("it undid a move that wasn't made")
+  } else {
+    expect @game.mill == before
+  }
+}
+
+test "yarn, cloth and money add up through a season of good and bad moves" (
+  seed: u16,
+  style: Style,
+  whims: List<(Week, Whim)>,
+) {
+  set_time_limit(120s)
+  var run = AuditedGame { game: Session.new(seed), books: Audit.new() }
+  while not run.game.is_over() {
+    for (week, whim) in whims {
+      if week != run.game.mill.week { continue }
+      for line in whim.lines(run.game.mill) { run.type_line(line) }
+    }
+
+    for side in [mill.Side.left, :right, :left, :right] {
+      for line in players.next_job(run.game.mill, side, style) else [] { run.type_line(line) }
+    }
+
+    run.type_line("next")
+  }
+}
+
+table Word | text: Str {
+  left     | "left"
+  for_     | "for"
+  dregs    | "dregs"
+  one      | "1"
+  two      | "2"
+  zero     | "0"
+  negative | "-9223372036854775808"
+  huge     | "99999999999999999999"
+  half     | "G6"
+  color    | "B"
+  slash    | "/"
+  accent   | "é"
+}
+
+test "any line gets an answer" (verb: Verb, words: List<Word>, noise: Text?) {
+  var game = busy_game()
+  line = ([verb.name] + words.first_items(5).map(word => word.text) + [noise else ""]).join(" ")
+  expect not game.answer(line).is_empty() or game.is_over()
 }

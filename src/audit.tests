@@ -1,0 +1,110 @@
+// Books that are kept beside a game, from the rules alone, and compared with the mill's own state.
+import ./accounts
+import ./command { Command }
+import ./mill { Mill, Side }
+import ./piece { Piece }
+import ./sett { Color, Sett }
+
+pub type Audit {
+  dyed: Map<Color, Int> = Map(),
+  used: Map<Color, Int> = Map(),
+  spent: Int = 0,
+  warps: Map<Side, (Sett, Int)> = Map(),
+  // Each piece's warp, weft and length, in the order that they were booked.
+  pieces: List<(Sett, Sett, Int)> = [],
+}
+
+pub fn Audit.new() -> Audit { Audit {} }
+
+// Notes a command that was obeyed, given the mill as it was before.
+pub fn Audit.record(edit self, before: Mill, obeyed: Command) {
+  match obeyed {
+    :dye(batches) => for batch in batches {
+      @dyed.get_or_insert(batch.color, 0) += batch.hanks
+      @spent += 50 + batch.hanks
+    }
+    :warp(plan) => {
+      (stripes, yards) = wanted(before, plan.design, true)
+      @use_yarn(stripes, yards)
+      expect @warp_left(plan.side) == 0
+      @warps[plan.side] = (stripes, yards)
+    }
+    :weave(plan) => {
+      (weft, yards) = wanted(before, plan.design, false)
+      @use_yarn(weft, yards)
+      (warp, left) = @warps.get(plan.side) else panic("it wove with no warp")
+      @warps[plan.side] = (warp, left - yards)
+      @pieces.push((warp, weft, yards))
+    }
+    :cut(side) => _ = @warps.swap_remove(side)
+    :next => @spent += 200
+    else => {}
+  }
+}
+
+fn wanted(works: Mill, design: command.Design, is_warp: Bool) -> (Sett, Int) {
+  match design {
+    :own(yards, stripes) => (stripes, yards)
+    :for_order(number, yards, stripes) => {
+      order = works.orders.first_where(each => each.number == number) else panic("it isn't open")
+      (
+        stripes else (if is_warp { order.sample.warp } else { order.sample.weft }),
+        yards else order.yards,
+      )
+    }
+  }
+}
+
+fn Audit.use_yarn(edit self, stripes: Sett, yards: Int) {
+  for thread in stripes.threads { @used.get_or_insert(thread, 0) += yards }
+}
+
+fn Audit.warp_left(self, side: Side) -> Int {
+  if @warps.get(side) is some((_, left)) { left } else { 0 }
+}
+
+pub fn Audit.compare(self, works: Mill) {
+  @compare_yarn(works)
+  @compare_cloth(works)
+  for side in Side.all { expect works.loom(side).warp_left() == @warp_left(side) }
+
+  for sale in works.sales {
+    expect works.sales.count(other => other.order.number == sale.order.number) == 1
+    if sale.order.buyer.wants_one_piece { expect sale.deal.taken.size == 1 }
+  }
+
+  takings =
+    works.sales.sum(sale => sale.deal.price) + 10 * works.rags.sum(cloth => cloth.yards.size)
+  expect works.cash == 3500 - @spent + takings
+}
+
+fn Audit.compare_yarn(self, works: Mill) {
+  for color in Color.all {
+    account = accounts.yarn_account(works, color)
+    used = @used.get(color) else 0
+    expect account.dyed == (@dyed.get(color) else 0)
+    expect account.in_store == account.dyed - used
+    expect account.sold + account.remnants + account.on_looms + account.cut_off == used
+  }
+}
+
+// Each yard that was booked is in exactly one place, and is made of the yarn that its swatch shows.
+fn Audit.compare_cloth(self, works: Mill) {
+  all: List<Piece> = works.shelf
+    + works.rags
+    + works.sales.flat_map(sale => sale.deal.taken)
+    + works.looms.flat_map(loom => loom.pieces())
+  expect all.sum(cloth => cloth.yards.size) == @pieces.sum(((_, _, yards)) => yards)
+
+  for at, (warp, weft, yards) in @pieces {
+    parts = all.filter(cloth => cloth.label == piece.label(at))
+    expect parts.sum(cloth => cloth.yards.size) == yards
+    for cloth in parts {
+      expect (cloth.plaid.warp, cloth.plaid.weft) == (warp, weft)
+      for yard in cloth.yards {
+        expect yard.warp.map(hank => hank.color) == warp.threads[..]
+        expect yard.weft.map(hank => hank.color) == weft.threads[..]
+      }
+    }
+  }
+}
