@@ -1,6 +1,7 @@
 // The Little Tartan Mill. This is the only module that reads or prints.
 import cli
 import io
+import ./help
 import ./session { Session }
 
 // Run a two-loom tartan mill for a season. Type help once it has started.
@@ -16,6 +17,7 @@ fn print_lines(lines: [Text]) {
 
 fn play(seed: Int) {
   var game = Session.new(seed), input = io.stdin()
+  print_lines(help.greeting(seed) + [""] + game.opening())
   while not game.is_over() {
     line = input.read_line() else return
     print_lines(game.answer(line.utf8_lossy()))

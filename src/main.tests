@@ -5,8 +5,10 @@ fn with_game(scene: fn()) { scenarios.run(main, autostart: false, scene) }
 
 test "it answers each line, and reads nothing after quit" with scenarios {
   with_game(() => {
-    expect run_command("", input: "swatch G5\n\nQUIT\nhelp\n")
-      == CommandResult { stdout: "A sett has 12 threads, and that one has 5.\n" }
+    opening = run_command("--seed 7").stdout
+    expect opening.starts_with("THE LITTLE TARTAN MILL, season 7\n")
+    expect run_command("--seed 7", input: "swatch G5\n\nQUIT\nhelp\n")
+      == CommandResult { stdout: opening + "A sett has 12 threads, and that one has 5.\n" }
   })
 }
 
@@ -14,4 +16,16 @@ test "bytes that aren't text are just an unknown command" with scenarios {
   with_game(() => {
     expect run_command("", input: [0xff, 0, '\n']).stdout.contains("That isn't a command.")
   })
+}
+
+test "help fits a terminal of 80 columns" with scenarios {
+  with_game(() => {
+    lines = run_command("--seed 7", input: "help\n").stdout.lines().map(line => copy line)
+    expect lines.any(line => line.starts_with("  weave LOOM"))
+    expect lines.all(line => line.char_count() <= 80)
+  })
+}
+
+test "a seed has to be a number" with scenarios {
+  with_game(() => { expect run_command("--seed plaid").exit_code == 2 })
 }

@@ -1,7 +1,8 @@
 // One sitting at the game: a line goes in, and the lines to print come out.
 import ./accounts
 import ./advice
-import ./command { Command, Plan, Verb }
+import ./command { Command, Plan }
+import ./help
 import ./loom
 import ./market
 import ./mill { Mill }
@@ -19,6 +20,8 @@ pub type Session {
 }
 
 pub fn Session.new(seed: Int) -> Session { Session { mill: Mill.new(market.deal(seed)) } }
+
+pub fn Session.opening(self) -> List<Text> { screen.monday(@mill) }
 
 pub fn Session.is_over(self) -> Bool { @has_quit or @mill.is_closed }
 
@@ -70,7 +73,7 @@ fn Session.obey(edit self, command: Command) -> List<Text> {
     :share(warp) => advice.sharing(@mill, warp)
     :share_with(number) => advice.sharing(@mill, @mill.order(number).sample.warp)
     :swatch(plaid) => swatch.large(plaid)
-    :help => help()
+    :help => help.rules()
     :quit => {
       @has_quit = true
       []
@@ -128,8 +131,4 @@ fn Session.next_week(edit self) -> List<Text> {
 
   if not @mill.shelf.is_empty() { lines.push(wording.rags(@mill.clear_shelf())) }
   lines + [""] + accounts.closing(@mill)
-}
-
-fn help() -> List<Text> {
-  screen.columns(Verb.all.map(verb => [verb.usage, verb.purpose]))
 }

@@ -1,5 +1,6 @@
 import ./audit { Audit }
 import ./calendar { Week }
+import ./command { Verb }
 import ./fixtures { small_market }
 import ./players { Style, Whim }
 
