@@ -3,7 +3,7 @@ import ./mill { Mill, Side }
 import ./order { Order }
 import ./screen
 import ./sett { Sett }
-import ./swatch { Card }
+import ./swatch { Card, Ink }
 import ./wording { pounds, yards }
 
 // Lists the orders that could share this warp, each with its own weft.
@@ -31,7 +31,7 @@ pub fn sharing(works: Mill, warp: Sett) -> List<Text> {
 }
 
 // Sets a buyer's sample beside what each loom would make with its weft.
-pub fn comparison(works: Mill, wanted: Order) -> List<Text> {
+pub fn comparison(works: Mill, wanted: Order, ink: Ink) -> List<Text> {
   var cards: List<Card> = [
     Card { title: "The sample", plaid: wanted.sample, note: "needs {wanted.buyer.needs}" },
   ]
@@ -51,7 +51,7 @@ pub fn comparison(works: Mill, wanted: Order) -> List<Text> {
     "in any number of pieces"
   }
 
-  swatch.cards(cards) + [
+  swatch.cards(cards, ink) + [
     "The {wanted.buyer.title()} wants {yards(wanted.yards)} {cut}, by Friday of week {wanted.due}.",
     "It pays up to {pounds(wanted.full_price())}. Each change of dye lot takes {wanted.buyer.eye} off the score.",
   ]

@@ -1,5 +1,5 @@
 // These tests run the real main on a simulated machine.
-import server/scenarios { CommandResult, run_command }
+import server/scenarios { CommandResult, run_command, start_command }
 
 fn with_game(scene: fn()) { scenarios.run(main, autostart: false, scene) }
 
@@ -8,7 +8,7 @@ test "it answers each line, and reads nothing after quit" with scenarios {
     opening = run_command("--seed 7").stdout
     expect opening.starts_with("THE LITTLE TARTAN MILL, season 7\n")
     expect run_command("--seed 7", input: "swatch G5\n\nQUIT\nhelp\n")
-      == CommandResult { stdout: opening + "A sett has 12 threads, and that one has 5.\n" }
+      == CommandResult { stdout: opening + "A sett has 12 threads, and that one has 5.\n\n" }
   })
 }
 
@@ -28,4 +28,20 @@ test "help fits a terminal of 80 columns" with scenarios {
 
 test "a seed has to be a number" with scenarios {
   with_game(() => { expect run_command("--seed plaid").exit_code == 2 })
+}
+
+test "swatches are colored on a terminal, unless it's told not to" with scenarios {
+  is_plain = each(false, true)
+  with_game(() => {
+    game = start_command(if is_plain { "--plain" } else { "" }, has_terminal: true)
+    game.type_text("swatch R12\nquit\n")
+    expect game.wait_for_exit(1m) == 0
+    row = if is_plain {
+      "R".repeat(72)
+    } else {
+      "\u{1b}[48;5;124;38;5;203mR".repeat(72) + "\u{1b}[0m"
+    }
+
+    expect game.terminal_output().count(row) == 24
+  })
 }

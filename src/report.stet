@@ -3,14 +3,14 @@ import ./calendar { Week }
 import ./loom { Job }
 import ./mill { Mill, Side, WeekReport }
 import ./screen { heading, section }
-import ./swatch { Card }
+import ./swatch { Card, Ink }
 import ./wording { pounds, yards }
 
-pub fn friday(works: Mill, report: WeekReport) -> List<Text> {
+pub fn friday(works: Mill, report: WeekReport, ink: Ink) -> List<Text> {
   held = works.shelf.filter(cloth => works.promised_to(cloth) is not none)
   remnants = works.shelf.filter(cloth => works.promised_to(cloth) is none)
   [heading("Friday of week {report.week}")]
-    + swatch.cards(cards(works, report))
+    + swatch.cards(cards(works, report), ink)
     + section("Finished", finished(report))
     + section("Buyers", buyers(report))
     + (if held.is_empty() { [] } else { section("Waiting for more", screen.shelf(works, held)) })

@@ -8,18 +8,21 @@ import ./market
 import ./mill { Mill }
 import ./report
 import ./screen
-import ./swatch
+import ./swatch { Ink }
 import ./wording
 import ./yarn
 
 pub type Session {
   mill: Mill,
+  ink: Ink = :plain,
   // The mill before each of this week's moves. Undo stops at Monday, or it would show the future.
   earlier: List<Mill> = [],
   has_quit: Bool = false,
 }
 
-pub fn Session.new(seed: Int) -> Session { Session { mill: Mill.new(market.deal(seed)) } }
+pub fn Session.new(seed: Int, ink: Ink = :plain) -> Session {
+  Session { mill: Mill.new(market.deal(seed)), ink }
+}
 
 pub fn Session.opening(self) -> List<Text> { screen.monday(@mill) }
 
@@ -69,10 +72,10 @@ fn Session.obey(edit self, command: Command) -> List<Text> {
     :undo => [@undo()]
     :next => @next_week()
     :look => screen.everything(@mill) + advice.remnant_sales(@mill)
-    :order(number) => advice.comparison(@mill, @mill.order(number))
+    :order(number) => advice.comparison(@mill, @mill.order(number), @ink)
     :share(warp) => advice.sharing(@mill, warp)
     :share_with(number) => advice.sharing(@mill, @mill.order(number).sample.warp)
-    :swatch(plaid) => swatch.large(plaid)
+    :swatch(plaid) => swatch.large(plaid, @ink)
     :help => help.rules()
     :quit => {
       @has_quit = true
@@ -124,7 +127,7 @@ fn Session.undo(edit self) -> Text {
 fn Session.next_week(edit self) -> List<Text> {
   @earlier.clear()
   week = @mill.run_week()
-  var lines = report.friday(@mill, week)
+  var lines = report.friday(@mill, week, @ink)
   if not @mill.is_closed {
     return lines + [""] + screen.monday(@mill) + advice.remnant_sales(@mill)
   }
