@@ -39,7 +39,7 @@ test "swatches are colored on a terminal, unless it's told not to" with scenario
     row = if is_plain {
       "R".repeat(72)
     } else {
-      "\u{1b}[48;5;124;38;5;203mR".repeat(72) + "\u{1b}[0m"
+      "\u{1b}[48;5;160;38;5;131mR".repeat(72) + "\u{1b}[0m"
     }
 
     expect game.terminal_output().count(row) == 24

@@ -1,5 +1,5 @@
 // Lays out swatches for the terminal.
-import ./plaid { Plaid }
+import ./plaid { Crossing, Plaid }
 import ./sett { Color, sett_size }
 
 // A letter is about twice as tall as it's wide, so these come out square.
@@ -12,29 +12,46 @@ pub data Card { title: Text, plaid: Plaid, note: Text }
 // The letters are the same in both. `colored` puts each on its color, for a terminal.
 pub type Ink = plain | colored
 
-// The background and the letter, from the terminal's palette of 256 colors.
-table shades(color: Color) -> (Int, Int) {
-  :black  => (233, 240)
-  :blue   => (19, 27)
-  :green  => (22, 34)
-  :red    => (124, 203)
-  :yellow => (220, 136)
-  :white  => (255, 247)
+// A place in the terminal's cube of colors, where each part is 0 to 5.
+data Shade { red: Int, green: Int, blue: Int }
+
+fn Shade.code(self) -> Int { 16 + 36 * @red + 6 * @green + @blue }
+
+fn Shade.mixed_with(self, other: Shade) -> Shade {
+  Shade {
+    red: (@red + other.red) / 2,
+    green: (@green + other.green) / 2,
+    blue: (@blue + other.blue) / 2,
+  }
 }
 
-fn Ink.paint(self, letters: [u8]) -> Text {
-  if self is :plain { return letters.utf8_lossy() }
-  cells = letters.map(letter => {
-    (background, foreground) =
-      shades(Color.from_letter(letter) else panic("a swatch has only colors"))
-    "\u{1b}[48;5;{background};38;5;{foreground}m{Char(letter)}"
-  })
+table shade(color: Color) -> Shade {
+  :black  => Shade { red: 0, green: 0, blue: 0 }
+  :blue   => Shade { red: 0, green: 0, blue: 3 }
+  :green  => Shade { red: 0, green: 2, blue: 0 }
+  :red    => Shade { red: 4, green: 0, blue: 0 }
+  :yellow => Shade { red: 5, green: 4, blue: 0 }
+  :white  => Shade { red: 5, green: 5, blue: 5 }
+}
 
-  cells.join("") + "\u{1b}[0m"
+const gray = Shade { red: 3, green: 3, blue: 3 }
+
+// The background blends the two threads, as the eye does, and the letter is a faded top thread.
+fn painted(letter: u8, crossing: Crossing) -> Text {
+  background = shade(crossing.over).mixed_with(shade(crossing.under))
+  foreground = shade(crossing.over).mixed_with(gray)
+  "\u{1b}[48;5;{background.code()};38;5;{foreground.code()}m{Char(letter)}"
 }
 
 fn rows(plaid: Plaid, ends: u8, picks: u8, ink: Ink) -> List<Text> {
-  plaid.swatch(ends, picks).map(row => ink.paint(row))
+  letters = plaid.swatch(ends, picks)
+  List.filled_by(picks, pick => match ink {
+    :plain => letters[pick].utf8_lossy()
+    :colored => {
+      cells = List.filled_by(ends, end => painted(letters[pick][end], plaid.crossing(end, pick)))
+      cells.join("") + "\u{1b}[0m"
+    }
+  })
 }
 
 // Three whole repeats across, and one down.
