@@ -1,4 +1,5 @@
 // The books at the end of the season.
+import ./calendar { season_weeks }
 import ./mill { Mill }
 import ./piece { Piece }
 import ./screen
@@ -52,7 +53,7 @@ pub fn closing(works: Mill) -> List<Text> {
   placed = works.market.arrivals.count(((week, _)) => week <= works.week)
   [
     screen.heading(
-      if works.is_bankrupt() { "The bank closes the mill" } else { "The season is over" }
+      if works.week < season_weeks { "The bank closes the mill" } else { "The season is over" }
     ),
   ]
     + screen.section("Where the yarn went, in hanks", yarn_table(works))

@@ -53,7 +53,7 @@ pub fn Mill.order(self, number: Int) -> Order {
 }
 
 // The bank will carry the wages for a while, but nothing else.
-pub fn Mill.is_bankrupt(self) -> Bool { @cash < -overdraft }
+fn Mill.is_bankrupt(self) -> Bool { @cash < -overdraft }
 
 pub fn Mill.loom(self, side: Side) -> read Loom { @looms[Int(side)] }
 

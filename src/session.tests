@@ -270,3 +270,10 @@ test "any line gets an answer" (verb: Verb, words: List<Word>, noise: Text?) {
   line = ([verb.name] + words.first_items(5).map(word => word.text) + [noise else ""]).join(" ")
   expect not game.answer(line).is_empty() or game.is_over()
 }
+
+test "a closed mill stays closed, even if its rags bring the debt back within the limit" {
+  var game = small_game()
+  _ = game.say("dye" + " W 250".repeat(11) + " W 55\nwarp left 1 W12\nweave left 1 W12\nnext\nnext")
+  closing = game.say("next")
+  expect closing.contains("The bank closes the mill") and closing.contains("You end with -£495")
+}
