@@ -2,6 +2,7 @@
 import cli
 import io
 import ./help
+import ./screen
 import ./session { Session }
 import ./swatch { Ink }
 
@@ -15,7 +16,7 @@ Options is cli.Cli
 
 // There's no prompt, so a blank line shows that an answer is complete.
 fn print_lines(lines: [Text]) {
-  for line in lines { Console.print(line) }
+  for line in lines.flat_map(line => screen.wrapped(line)) { Console.print(line) }
   if not lines.is_empty() { Console.print("") }
 }
 

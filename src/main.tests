@@ -18,9 +18,11 @@ test "bytes that aren't text are just an unknown command" with scenarios {
   })
 }
 
-test "help fits a terminal of 80 columns" with scenarios {
+test "help and a long answer fit a terminal of 80 columns" with scenarios {
   with_game(() => {
-    lines = run_command("--seed 7", input: "help\n").stdout.lines().map(line => copy line)
+    lines = run_command("--seed 7", input: "help\ndye" + " red 1".repeat(9)).stdout
+      .lines()
+      .map(line => copy line)
     expect lines.any(line => line.starts_with("  weave LOOM"))
     expect lines.all(line => line.char_count() <= 80)
   })

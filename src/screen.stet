@@ -1,5 +1,6 @@
 // The state of the mill, as the player sees it on Monday morning.
 import unicode { Align }
+import unicode/wrapping
 import ./calendar { season_weeks }
 import ./mill { Mill, Side }
 import ./order { Order }
@@ -9,6 +10,27 @@ import ./wording { pounds, yards }
 
 // How far ahead the player hears of a fashion.
 const weeks_of_gossip = 2
+
+const width = 80
+
+// Breaks a long line at its spaces, and indents the rest. Colored swatches only seem long.
+pub fn wrapped(line: Str) -> List<Text> {
+  if line.char_count() <= width or line.contains("\u{1b}") { return [line] }
+  indent = line[..line.size - line.trim_start().size]
+  rows = wrapping.at_spaces(
+    line.trim_start(),
+    F64(width - indent.size - 2),
+    word => F64(word.char_count()),
+  )
+  List.filled_by(rows.size, at => if at == 0 {
+    "{indent}{rows[at]}"
+  } else {
+    "{indent}  {rows[at]}"
+  })
+}
+
+expect wrapped("  " + "tartan ".repeat(12))
+  == ["  " + "tartan ".repeat(11).trim_end(), "    tartan"]
 
 pub fn heading(title: Str) -> Text { "== {title} ".pad_end(78, '=') }
 
@@ -49,10 +71,11 @@ fn fashions(works: Mill) -> List<Text> {
   ]))
 }
 
+// This table needs the full width, so it isn't indented.
 fn orders(works: Mill) -> List<Text> {
   if works.orders.is_empty() { return [] }
-  titles: List<Text> = ["#", "Buyer", "Yd", "Warp", "Weft", "Needs", "Eye", "Pays", "Due", "L", "R"]
-  columns([titles] + works.orders.map(wanted => order_row(works, wanted)), [
+  titles: List<Text> = ["#", "Buyer", "Yd", "Warp", "Weft", "Need", "Eye", "Pays", "Due", "L", "R"]
+  unicode.format_table([titles] + works.orders.map(wanted => order_row(works, wanted)), [
     :right,
     :left,
     :left,
@@ -65,10 +88,12 @@ fn orders(works: Mill) -> List<Text> {
     :right,
     :right,
   ])
+    .lines()
+    .map(line => copy line)
 }
 
 fn order_row(works: Mill, wanted: Order) -> List<Text> {
-  promised = works.promised_pieces(wanted).map(cloth => cloth.label)
+  promised = works.promised_pieces(wanted)
   fits: List<Text> = Side.all.map(side => {
     if works.loom(side).warp is some(warp) and wanted.fit(warp.stripes) is some(score) {
       "{score}"
@@ -91,7 +116,7 @@ fn order_row(works: Mill, wanted: Order) -> List<Text> {
     "{wanted.buyer.eye}",
     pounds(wanted.full_price()),
     "{wanted.due}",
-  ] + if promised.is_empty() { fits } else { ["[{promised.join(",")}]"] }
+  ] + if promised.last() is some(cloth) { [cloth.label] } else { fits }
 }
 
 fn loom(works: Mill, side: Side) -> List<Text> {

@@ -97,9 +97,9 @@ test "look shows the orders, and how well each warp would suit them" {
     == Week 2 of 12, with £2,938 in hand =========================================
     In fashion: none
     Orders
-      #  Buyer    Yd   Warp          Weft      Needs  Eye  Pays  Due    L  R
-      2  quilter   5+  GGGGGGBBBBBB  the same     62    1  £220    2  [C]
-      3  laird     2   GGGGGGBBBBBB  the same    100    6  £210    3  100  -
+    #  Buyer    Yd   Warp          Weft      Need  Eye  Pays  Due    L  R
+    2  quilter   5+  GGGGGGBBBBBB  the same    62    1  £220    2    C
+    3  laird     2   GGGGGGBBBBBB  the same   100    6  £210    3  100  -
     Looms
       left   4 yards of GGGGGGBBBBBB to spare, 15 shifts free this week
       right  2 yards of GGGGGGGBBBBB to spare, 13 shifts free this week
@@ -206,6 +206,16 @@ test "committing to a shared warp pays better than threading one for each order"
   seeds = List.filled_by(12, seed => seed)
   totals = Style.all.map(style => seeds.sum(seed => profit(seed, style)))
   expect 0 < totals[0] < totals[1] < totals[2]
+}
+
+test "the order book never has to be wrapped" (seed: u16) {
+  var game = Session.new(seed)
+  while not game.is_over() {
+    game.plan_week(:patient)
+    book = game.say("look").cut_text("\nLooms").0
+    expect book.lines().all(line => line.char_count() <= 80)
+    _ = game.say("next")
+  }
 }
 
 type AuditedGame { game: Session, books: Audit, earlier_books: List<Audit> = [] }
