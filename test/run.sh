@@ -3,7 +3,7 @@
 set -eu
 
 expect_text() {
-  grep -qF -- "$1" out || { echo "expected '$1', but got: $(cat out)"; exit 1; }
+  grep -qF -- "$1" out || { echo "expected '$1', but got: $(tail -n 40 out)"; exit 1; }
 }
 
 echo 'swatch R4 K7 Y / R2 K2 W8' | "$PROGRAM" > out
@@ -11,3 +11,39 @@ expect_text RRRRkkrrkkrrykrrkkrrRRRRRRRR
 
 "$PROGRAM" --help > out
 expect_text usage
+
+# The opening in README.md, and then the rest of the season with the looms idle.
+{
+  cat <<'MOVES'
+share 1
+dye R 250 K 100 G 250 W 50 Y 20
+warp left 30 for 1
+weave left for 1
+weave left for 6
+MOVES
+  yes next | head -n 12
+} | "$PROGRAM" --seed 7 > out
+expect_text 'The laird takes 5 yards of A for order 1, scores it 100 and pays £525.'
+expect_text 'The quilter takes 3 yards of B for order 6, scores it 95 and pays £125.'
+expect_text 'You end with £830, a loss of £2,670.'
+
+# The longest warp, from full vats, woven as one piece.
+{
+  echo 'dye G 300 G 300 G 300 G 300 G 240'
+  echo 'warp left 60 G12'
+  echo 'weave left 60 G12'
+  yes next | head -n 5
+} | "$PROGRAM" > out
+expect_text 'piece A, 60 yards, 4 changes of lot'
+
+# Very long lines, and a great many short ones.
+{
+  printf 'dye'; yes ' R 300' | head -n 200000 | tr -d '\n'; echo
+  printf 'swatch '; yes 'G12' | head -n 200000 | tr -d '\n'; echo
+  printf 'rag'; yes ' A' | head -n 200000 | tr -d '\n'; echo
+  yes 'dye R 1
+undo' | head -n 100000
+} | "$PROGRAM" > out
+expect_text 'That would cost £70,000,000, and you have £3,500.'
+expect_text 'that one has 2400000.'
+expect_text "There's no piece A on the shelf."
