@@ -18,3 +18,26 @@ SPEC.md is a short brief, so these were decided here.
 5. A sale takes just the yards that were ordered, and I keep the rest. No yard is sold twice.
 6. Threading takes days, and everything woven on that warp has its stripes.
 7. A command that is refused costs me nothing.
+
+## Other rules
+The game's `help` gives the prices and the main rules. These are the finer points.
+
+- Cloth is a 2/2 twill, a yard wide, with 480 threads a yard each way. So a hank is 40 yards of yarn.
+- Likeness is the share of colors that the cloth and the sample have in common, crossing by crossing,
+  whichever thread is on top. It's rounded down, and so is a price.
+- A sett and its reverse count as the same stripes.
+- Each extra lot of a color is one change, counted apart for the warp and the weft. Buyers don't
+  compare one order with another.
+- Several pieces for one order have the likeness of the worst, and their lots are counted together.
+  The shortest are used first.
+- Cloth is cut from the end that was woven first, and the remnant keeps the piece's letter.
+- Dyeing takes no time. A job takes all its yarn when it's booked.
+- A job has to start in the week that it's booked, and end within the season. A piece for an order
+  has to end by the Friday that it's due. A job can only be undone in the week that it was booked.
+- Only pieces that were woven `for` an order are offered on Friday. Others wait for `sell`, which can
+  come no sooner than the next Monday.
+- A piece that a buyer would refuse can still be woven for them, after a warning, and becomes a
+  remnant. One that's only short is held for the rest, if that buyer takes separate pieces.
+- Orders needn't be accepted, and letting one lapse costs nothing. None arrive in the last week.
+- Three tartans are in fashion at a time, and the next is announced two weeks ahead.
+- Wages can put the mill in debt, and dyeing can't. When it closes, the ragman buys the shelf.
