@@ -62,8 +62,6 @@ fn Plaid.likeness_at(self, sample: Plaid, ends_in: u8, picks_in: u8) -> Percent 
 
   var shared_colors = 0
   for pick in 0..sett_size {
-    invariant if is_same { shared_colors == 2 * sett_size * pick }
-
     for end in 0..sett_size {
       invariant if is_same { shared_colors == 2 * (sett_size * pick + end) }
 
