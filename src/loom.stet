@@ -38,6 +38,11 @@ spec fn takes_its_time(job: Job) -> Bool {
   }
 }
 
+// The loom comes free by Friday, and the job would end within the season's 180 shifts.
+spec fn has_time(loom: Loom, week: Week, shifts: Int) -> Bool {
+  loom.booked_until < 15 * week and max(loom.booked_until, 15 * (week - 1)) + shifts <= 180
+}
+
 pub fn Loom.new() -> Loom { Loom {} }
 
 pub fn Loom.warp_left(self) -> Size { @warp?.yards.size else 0 }
@@ -66,6 +71,10 @@ pub fn Loom.thread(
   preference: Preference,
 ) -> Job {
   claim if fails { self == old self and store == old store }
+  claim succeeds
+    == (old @warp is none
+      and has_time(old self, week, 9)
+      and (old store).has_enough(stripes, yards))
   claim if succeeds {
     old @warp is none
       and @warp is some(warp)
@@ -103,6 +112,10 @@ pub fn Loom.weave(
   preference: Preference,
 ) -> Job {
   claim if fails { self == old self and store == old store }
+  claim succeeds
+    == ((old self).warp_left() >= yards
+      and has_time(old self, week, yards)
+      and (old store).has_enough(weft, yards))
   claim if succeeds {
     @jobs == old @jobs + [result] and result.starts >= calendar.start_of(week)
   }
@@ -162,6 +175,7 @@ pub fn Loom.cut_off(edit self) -> Warp {
 pub fn Loom.finish_week(edit self, week: Week) -> List<Job> {
   claim result + @jobs == old @jobs and @warp == old @warp
   claim every job in result { job.ends <= calendar.end_of(week) }
+  claim if @jobs.first() is some(job) { job.ends > calendar.end_of(week) }
 
   var done = List<Job>()
   while @jobs.first() is some(job) and job.ends <= calendar.end_of(week) {

@@ -49,6 +49,16 @@ pub fn Order.consider(self, offered: [Piece]) -> Deal {
     piece.yardage(result.kept) == piece.yardage(offered) - @yards
   }
 
+  // No number of remnants can be passed off as one piece.
+  claim if @buyer.wants_one_piece and offered.size != 1 { fails }
+
+  // One piece that's long enough is judged on the yards that would be cut from it, and is taken
+  // exactly when they're good enough.
+  claim if offered is [only] and only.yards.size >= @yards {
+    score = only.plaid.likeness(@sample) - @buyer.eye * piece.lot_changes(only.yards[..@yards])
+    if score >= @buyer.needs { succeeds and result.verdict.score == score } else { fails }
+  }
+
   if @buyer.wants_one_piece and offered.size > 1 { fail Objection.separate_pieces }
   length = piece.total_yards(offered)
   if length == 0 { fail Objection.too_short(0) }
