@@ -1,5 +1,5 @@
 import ./piece { Yard }
-import ./sett { Sett }
+import ./sett { Color, Sett }
 import ./yarn { Hank }
 
 const stripes = sett.parse("G6 K2 B4")
@@ -60,6 +60,20 @@ test "a change of lot counts only in the yards that the buyer gets" {
     lot_changes: 2,
     score: 90,
   })
+}
+
+test "a buyer sees a change of lot in any color, in the warp and in the weft" {
+  color = each(Color.all)
+  (warp_lot, weft_lot, score) = each((2, 1, 97), (1, 2, 97), (2, 2, 94))
+  solid = Sett { threads: [color; 12] }
+  plaid = Plaid { warp: solid, weft: solid }
+  yards = [(1, 1), (warp_lot, weft_lot)].map(((ends, picks)) => Yard {
+    warp: List.filled(12, Hank { color, lot: ends }),
+    weft: List.filled(12, Hank { color, lot: picks }),
+  })
+
+  order = Order { ..order_from(:tailor, 2), sample: plaid }
+  expect order.consider([Piece { label: "A", plaid, yards }]).verdict.score == score
 }
 
 test "pieces are judged by the worst, and their lots are compared with each other" {

@@ -1,4 +1,6 @@
 // Woven cloth. Each yard remembers the hanks that went into it.
+part proofs/piece
+
 import ./plaid { Plaid }
 import ./yarn { Hank, YardOfYarn }
 
@@ -51,9 +53,45 @@ pub fn measure_off(pieces: [Piece], yards: Size) -> (List<Piece>, List<Piece>) {
 // Each extra lot of a color shows, as a streak in the warp or a bar in the weft. A warp and a weft
 // from different lots blend evenly, so the two are counted apart.
 pub fn lot_changes(yards: [Yard]) -> Size {
+  claim result == changes_in(yards)
+
+  // Cloth passes as evenly dyed exactly when no color comes from two lots, either way.
+  claim (result == 0)
+    == (is_even(yards.flat_map(yard => yard.warp)) and is_even(yards.flat_map(yard => yard.weft)))
+
   extra_lots(yards.flat_map(yard => yard.warp)) + extra_lots(yards.flat_map(yard => yard.weft))
 }
 
 fn extra_lots(hanks: [Hank]) -> Size {
+  claim result == new_shades(hanks) by {
+    set_has_no_repeats(hanks)
+    set_has_no_repeats(hanks.map(hank => hank.color))
+    new_shades_are_extra_lots(hanks)
+  }
+
+  claim (result == 0) == is_even(hanks) by { even_has_no_new_shades(hanks) }
+
   Set.of(hanks).size - Set.of(hanks.map(hank => hank.color)).size
+}
+
+pub spec fn changes_in(yards: [Yard]) -> Int {
+  new_shades(yards.flat_map(yard => yard.warp)) + new_shades(yards.flat_map(yard => yard.weft))
+}
+
+// Goes along the yarn, and counts each hank whose color has been seen before, but not from its lot.
+spec fn new_shades(hanks: [Hank]) -> Int {
+  claim result >= 0
+
+  last = hanks.last() else return 0
+  before = hanks[..hanks.size - 1]
+  is_new = before.any(hank => hank.color == last.color) and not before.has(last)
+  new_shades(before) + if is_new { 1 } else { 0 }
+}
+
+spec fn is_even(hanks: [Hank]) -> Bool {
+  every a in hanks {
+    every b in hanks {
+      if a.color == b.color { a.lot == b.lot }
+    }
+  }
 }
