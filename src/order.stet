@@ -1,7 +1,7 @@
 // Buyers, their orders, and what they make of the cloth that they're offered.
 import ./calendar { Week }
 import ./piece { Piece }
-import ./plaid { Percent, Plaid }
+import ./plaid { Percent, Plaid, likeness_of }
 import ./sett { Sett }
 import ./yarn { Yards }
 
@@ -55,8 +55,26 @@ pub fn Order.consider(self, offered: [Piece]) -> Deal {
   // One piece that's long enough is judged on the yards that would be cut from it, and is taken
   // exactly when they're good enough.
   claim if offered is [only] and only.yards.size >= @yards {
-    score = only.plaid.likeness(@sample) - @buyer.eye * piece.lot_changes(only.yards[..@yards])
+    score = likeness_of(only.plaid, @sample) - @buyer.eye * piece.changes_in(only.yards[..@yards])
     if score >= @buyer.needs { succeeds and result.verdict.score == score } else { fails }
+  }
+
+  // Any number of pieces are taken exactly when the yards that would be handed over are good
+  // enough.
+  claim succeeds == would_do(self, offered)
+  claim if succeeds {
+    piece.all_yards(result.taken) + piece.all_yards(result.kept) == piece.all_yards(offered)
+  }
+
+  claim if succeeds {
+    result.taken.size <= offered.size
+      and every at, part in result.taken { piece.is_cut_from(part, offered[at]) }
+  }
+
+  claim if succeeds {
+    every part in result.kept {
+      any whole in offered { piece.is_rest_of(part, whole) }
+    }
   }
 
   if @buyer.wants_one_piece and offered.size > 1 { fail Objection.separate_pieces }
@@ -82,12 +100,36 @@ pub spec fn is_honest(order: Order, deal: Deal) -> Bool {
     and (if order.buyer.wants_one_piece { deal.taken.size == 1 })
     and deal.verdict.score >= order.buyer.needs
     and 0 < deal.price <= order.yards * order.buyer.rate
+    and deal.price == order.yards * order.buyer.rate * deal.verdict.score / 100
+    and is_fair(order, deal.taken, deal.verdict)
+}
+
+// The verdict comes from the crossings and the lots of these very pieces.
+spec fn is_fair(order: Order, pieces: [Piece], verdict: Verdict) -> Bool {
+  (every cloth in pieces { verdict.likeness <= likeness_of(cloth.plaid, order.sample) })
+    and (any cloth in pieces { verdict.likeness == likeness_of(cloth.plaid, order.sample) })
+    and verdict.lot_changes == piece.changes_in(piece.all_yards(pieces))
+    and verdict.score == verdict.likeness - order.buyer.eye * verdict.lot_changes
+}
+
+// There's enough cloth, and each piece that would be used meets the standard, even after the
+// changes of lot in all the yards that would be handed over.
+pub spec fn would_do(order: Order, offered: [Piece]) -> Bool {
+  if order.buyer.wants_one_piece and offered.size != 1 { return false }
+  if piece.yardage(offered) < order.yards { return false }
+  penalty = order.buyer.eye * piece.changes_in(piece.all_yards(offered)[..order.yards])
+  every at, cloth in offered {
+    if piece.yardage(offered[..at]) < order.yards {
+      likeness_of(cloth.plaid, order.sample) - penalty >= order.buyer.needs
+    }
+  }
 }
 
 // Several pieces are only as like the sample as the worst of them.
 fn Order.judge(self, taken: [Piece]) -> Verdict {
   claim result.score == result.likeness - @buyer.eye * result.lot_changes
   claim every cloth in taken { result.likeness <= cloth.plaid.likeness(@sample) }
+  claim is_fair(self, taken, result)
 
   likeness = taken.map(cloth => cloth.plaid.likeness(@sample)).min()
     else panic("consider judges a yard or more")

@@ -82,6 +82,22 @@ test "pieces are judged by the worst, and their lots are compared with each othe
     == Verdict { likeness: 91, lot_changes: 1, score: 88 }
 }
 
+test "every piece that's taken counts, however many there are, and none that's left" {
+  poor = sett.parse("G6 R2 B4")
+  pieces = [woven("A", [1]), woven("B", [2]), woven("C", [3], poor), woven("D", [4, 5])]
+  verdicts = [2, 3, 4].map(yards => order_from(:innkeeper, yards).consider(pieces).verdict)
+  expect verdicts == [
+    Verdict { likeness: 100, lot_changes: 1, score: 97 },
+    Verdict { likeness: 91, lot_changes: 2, score: 85 },
+    Verdict { likeness: 91, lot_changes: 3, score: 82 },
+  ]
+  expect order_from(:innkeeper, 5).consider(pieces) fails :too_far_off(Verdict {
+    likeness: 91,
+    lot_changes: 4,
+    score: 79,
+  })
+}
+
 test "every yard that's offered is either taken or kept, once" (
   lengths: List<Yards>,
   yards: Yards,

@@ -7,7 +7,7 @@ import ./yarn { Hank, YardOfYarn }
 pub data Yard { warp: YardOfYarn, weft: YardOfYarn }
 
 // One continuous length. Pieces are cut shorter, but never joined.
-pub data Piece { label: Text, plaid: Plaid, yards: List<Yard> }
+pub data Piece { label: Text, plaid: Plaid, yards: List<Yard> } where yards.size > 0
 
 // Pieces are lettered A to Z, and then AA, AB and so on.
 pub fn label(pieces_before: Size) -> Text {
@@ -18,6 +18,25 @@ pub fn label(pieces_before: Size) -> Text {
 expect [0, 25, 26, 27, 51, 52].map(number => label(number)) == ["A", "Z", "AA", "AB", "AZ", "BA"]
 
 pub spec fn yardage(pieces: [Piece]) -> Int { pieces.sum(cloth => cloth.yards.size) }
+
+pub spec fn all_yards(pieces: [Piece]) -> [Yard] {
+  claim result.size == yardage(pieces) by { counts_all_yards(pieces) }
+
+  pieces.flat_map(cloth => cloth.yards)
+}
+
+// It's the end of the whole that was woven first, or all of it.
+pub spec fn is_cut_from(part: Piece, whole: Piece) -> Bool {
+  part.label == whole.label and part.plaid == whole.plaid and part.yards.is_prefix_of(whole.yards)
+}
+
+// It's the end of the whole that was woven last, or all of it.
+pub spec fn is_rest_of(part: Piece, whole: Piece) -> Bool {
+  part.label == whole.label
+    and part.plaid == whole.plaid
+    and part.yards.size <= whole.yards.size
+    and part.yards == whole.yards[whole.yards.size - part.yards.size..]
+}
 
 pub fn total_yards(pieces: [Piece]) -> Int {
   claim result == yardage(pieces)
@@ -35,11 +54,24 @@ pub fn measure_off(pieces: [Piece], yards: Size) -> (List<Piece>, List<Piece>) {
     result.0 is [part] and part.plaid == only.plaid and part.yards == only.yards[..yards]
   }
 
+  // No yard is lost, repeated or changed by the cut.
+  claim all_yards(result.0) + all_yards(result.1) == all_yards(pieces)
+  claim every at, part in result.0 { is_cut_from(part, pieces[at]) }
+  claim result.1.size <= pieces.size
+    and every at, part in result.1 { is_rest_of(part, pieces[pieces.size - result.1.size + at]) }
+  claim every at in 0..pieces.size { (at < result.0.size) == (yardage(pieces[..at]) < yards) }
+
   var taken = List<Piece>(), kept = List<Piece>(), needed = yards
   for at, cloth in pieces {
     invariant yardage(taken) == yards - needed and taken.size <= at
     invariant yardage(taken) + yardage(kept) == yardage(pieces[..at])
     invariant needed == 0 or yardage(kept) == 0
+    invariant needed == 0 or (kept.size == 0 and taken.size == at)
+    invariant all_yards(taken) + all_yards(kept) == all_yards(pieces[..at])
+    invariant every i, part in taken { is_cut_from(part, pieces[i]) }
+    invariant kept.size <= at
+      and every i, part in kept { is_rest_of(part, pieces[at - kept.size + i]) }
+    invariant every i in 0..at { (i < taken.size) == (yardage(pieces[..i]) < yards) }
 
     cut = min(needed, cloth.yards.size)
     if cut > 0 { taken.push(Piece { ..cloth, yards: cloth.yards[..cut] }) }

@@ -38,3 +38,13 @@ proof fn even_has_no_new_shades(hanks: [Hank]) {
 
   if hanks.size > 0 { even_has_no_new_shades(hanks[..hanks.size - 1]) }
 }
+
+proof fn counts_all_yards(pieces: [Piece]) {
+  claim pieces.flat_map(cloth => cloth.yards).size == yardage(pieces)
+
+  if pieces.size > 0 {
+    before = pieces[..pieces.size - 1]
+    counts_all_yards(before)
+    flat_map_join(before, pieces[pieces.size - 1..], cloth => cloth.yards)
+  }
+}
