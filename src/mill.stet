@@ -2,7 +2,7 @@
 import ./calendar { Week, season_weeks }
 import ./loom { Job, Loom, Warp }
 import ./market { Market }
-import ./order { Deal, Objection, Order }
+import ./order { Deal, Objection, Order, worth }
 import ./piece { Piece }
 import ./sett { Color, Sett }
 import ./yarn { BatchSize, Preference, Store, Yards }
@@ -136,8 +136,23 @@ pub fn Mill.forecast(self, wanted: Order) -> Deal {
 
 // Returns the one piece that would fetch the most, or all of them if none would do by itself.
 fn best_choice(wanted: Order, pieces: [Piece]) -> List<Piece> {
+  claim if pieces.any(cloth => worth(wanted, cloth) > 0) {
+    result is [best]
+      and pieces.has(best)
+      and every cloth in pieces { worth(wanted, cloth) <= worth(wanted, best) }
+  } else {
+    result == pieces
+  }
+
   var choice = copy pieces, best_price = 0
-  for cloth in pieces {
+  for at, cloth in pieces {
+    invariant best_price >= 0 and every seen in pieces[..at] { worth(wanted, seen) <= best_price }
+    invariant if best_price == 0 {
+      choice == pieces
+    } else {
+      choice is [best] and pieces.has(best) and worth(wanted, best) == best_price
+    }
+
     deal = wanted.consider([cloth]) catch _ { continue }
     if deal.price > best_price {
       choice = [cloth]
@@ -159,6 +174,9 @@ pub fn Mill.cut_off(edit self, side: Side) -> Int {
 
 // Returns the pieces with these letters, each once however often it's named.
 fn Mill.pieces(self, labels: [Text]) -> List<Piece> {
+  claim succeeds == labels.all(label => @shelf.any(cloth => cloth.label == label))
+  claim if succeeds { result == named(@shelf, labels) }
+
   if labels.first_where(label => not @shelf.any(cloth => cloth.label == label)) is some(missing) {
     fail Refusal.no_such_piece(missing)
   }
@@ -178,6 +196,24 @@ pub fn Mill.sell(edit self, number: Int, labels: [Text]) -> Sale {
     result.order.number == number and not @orders.any(each => each.number == number)
   }
 
+  // The buyer leaves with cloth from the named pieces, and nothing on the shelf is joined or
+  // altered.
+  claim if succeeds {
+    (old @orders).has(result.order) and every part in result.deal.taken {
+      labels.has(part.label) and any whole in old @shelf { piece.is_cut_from(part, whole) }
+    }
+  }
+
+  claim every part in @shelf {
+    any whole in old @shelf { piece.is_rest_of(part, whole) }
+  }
+
+  // An offer is turned away only if it names something that isn't there, or wouldn't do.
+  claim succeeds
+    == ((old @orders).first_where(each => each.number == number) is some(asked)
+      and labels.all(label => (old @shelf).any(cloth => cloth.label == label))
+      and order.would_do(asked, shortest_first(named(old @shelf, labels))))
+
   wanted = @order(number)
   offered = @pieces(labels)
   deal = offer(wanted, offered) catch objection { fail Refusal.declined(wanted, objection) }
@@ -190,9 +226,32 @@ pub fn Mill.sell(edit self, number: Int, labels: [Text]) -> Sale {
   sale
 }
 
-// The shortest pieces are used first, so that what's left is as long as it can be.
 fn offer(wanted: Order, pieces: [Piece]) -> Deal {
-  wanted.consider(pieces.sorted_by(cloth => cloth.yards.size))
+  claim succeeds == order.would_do(wanted, shortest_first(pieces))
+  claim if succeeds {
+    order.is_honest(wanted, result)
+      and piece.yardage(result.kept) == piece.yardage(pieces) - wanted.yards
+      and (every part in result.taken {
+        any whole in pieces { piece.is_cut_from(part, whole) }
+      })
+      and every part in result.kept {
+        any whole in pieces { piece.is_rest_of(part, whole) }
+      }
+  }
+
+  wanted.consider(shortest_first(pieces))
+}
+
+// The shortest pieces are used first, so that what's left is as long as it can be.
+fn shortest_first(pieces: [Piece]) -> List<Piece> {
+  claim is_permutation(result, pieces)
+  claim every at in 1..result.size { result[at - 1].yards.size <= result[at].yards.size }
+
+  pieces.sorted_by(cloth => cloth.yards.size)
+}
+
+spec fn named(shelf: [Piece], labels: [Text]) -> [Piece] {
+  shelf.filter(cloth => labels.has(cloth.label))
 }
 
 // The ragman takes anything. Returns what he paid.

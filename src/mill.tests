@@ -120,3 +120,22 @@ test "a second try is delivered in place of a poor first one" {
   expect mill.run_week().deliveries is [:sold(_)]
   expect mill.lengths() == "A5"
 }
+
+test "of several pieces that would do, Friday delivers the one that pays most" {
+  best = each(0..3)
+  var mill = threaded()
+  _ = mill.run_week()
+  for at in 0..3 {
+    _ = mill.weave_for(
+      1,
+      :left,
+      if at == best { green_and_blue } else { sett.parse("G7 B5") },
+      5,
+      :even,
+    )
+  }
+
+  expect mill.forecast(mill.order(1)).price == 350
+  expect mill.run_week().deliveries is [:sold(sale)] and sale.deal.price == 350
+  expect mill.lengths() == ["B5 C5", "A5 C5", "A5 B5"][best]
+}

@@ -59,6 +59,10 @@ pub fn Order.consider(self, offered: [Piece]) -> Deal {
     if score >= @buyer.needs { succeeds and result.verdict.score == score } else { fails }
   }
 
+  claim if offered is [only] {
+    worth(self, only) == if succeeds { result.price } else { 0 }
+  }
+
   // Any number of pieces are taken exactly when the yards that would be handed over are good
   // enough.
   claim succeeds == would_do(self, offered)
@@ -106,6 +110,8 @@ pub spec fn is_honest(order: Order, deal: Deal) -> Bool {
 
 // The verdict comes from the crossings and the lots of these very pieces.
 spec fn is_fair(order: Order, pieces: [Piece], verdict: Verdict) -> Bool {
+  opaque
+
   (every cloth in pieces { verdict.likeness <= likeness_of(cloth.plaid, order.sample) })
     and (any cloth in pieces { verdict.likeness == likeness_of(cloth.plaid, order.sample) })
     and verdict.lot_changes == piece.changes_in(piece.all_yards(pieces))
@@ -115,6 +121,8 @@ spec fn is_fair(order: Order, pieces: [Piece], verdict: Verdict) -> Bool {
 // There's enough cloth, and each piece that would be used meets the standard, even after the
 // changes of lot in all the yards that would be handed over.
 pub spec fn would_do(order: Order, offered: [Piece]) -> Bool {
+  opaque
+
   if order.buyer.wants_one_piece and offered.size != 1 { return false }
   if piece.yardage(offered) < order.yards { return false }
   penalty = order.buyer.eye * piece.changes_in(piece.all_yards(offered)[..order.yards])
@@ -123,6 +131,14 @@ pub spec fn would_do(order: Order, offered: [Piece]) -> Bool {
       likeness_of(cloth.plaid, order.sample) - penalty >= order.buyer.needs
     }
   }
+}
+
+// What this piece would fetch by itself, or 0 if it would be refused.
+pub spec fn worth(order: Order, cloth: Piece) -> Int {
+  if cloth.yards.size < order.yards { return 0 }
+  score = likeness_of(cloth.plaid, order.sample)
+    - order.buyer.eye * piece.changes_in(cloth.yards[..order.yards])
+  if score < order.buyer.needs { 0 } else { order.yards * order.buyer.rate * score / 100 }
 }
 
 // Several pieces are only as like the sample as the worst of them.
