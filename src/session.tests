@@ -2,6 +2,8 @@ import ./audit { Audit }
 import ./calendar { Week }
 import ./command { Verb }
 import ./fixtures { small_market }
+import ./market { Market }
+import ./model { Model }
 import ./players { Style, Whim }
 
 fn small_game() -> Session { Session { mill: Mill.new(small_market()) } }
@@ -218,13 +220,23 @@ test "the order book never has to be wrapped" (seed: u16) {
   }
 }
 
-type AuditedGame { game: Session, books: Audit, earlier_books: List<Audit> = [] }
+type AuditedGame { game: Session, model: Model, books: Audit, earlier_books: List<Audit> = [] }
+
+fn AuditedGame.new(season: Market) -> AuditedGame {
+  AuditedGame {
+    game: Session { mill: Mill.new(season) },
+    model: Model.new(season),
+    books: Audit.new(),
+  }
+}
 
 fn AuditedGame.type_line(edit self, line: Str) {
   before = @game.mill
   moves = @game.earlier.size
   _ = @game.answer(line)
   typed = command.parse(line)
+  @model.obey(typed)
+  @model.compare(@game.mill)
   if typed is :next {
     @books.record(before, typed)
     @earlier_books.clear()
@@ -239,13 +251,13 @@ fn AuditedGame.type_line(edit self, line: Str) {
   }
 }
 
-test "yarn, cloth and money add up through a season of good and bad moves" (
+test "a season of good and bad moves adds up, and goes as it does in a plain mill" (
   seed: u16,
   style: Style,
   whims: List<(Week, Whim)>,
 ) {
   set_time_limit(120s)
-  var run = AuditedGame { game: Session.new(seed), books: Audit.new() }
+  var run = AuditedGame.new(market.deal(seed))
   while not run.game.is_over() {
     for (week, whim) in whims {
       if week != run.game.mill.week { continue }

@@ -1,0 +1,286 @@
+// A plain mill, written from NOTES.md and the game's help. It decides for itself which commands are
+// obeyed, which lots are drawn, and what each buyer takes and pays. It borrows the game's records,
+// the buyers' table, the dealt orders and `likeness`, which has a proof and a model of its own.
+import ./command { Command, Plan }
+import ./market { Market }
+import ./mill { Mill, Side }
+import ./order { Order }
+import ./piece { Piece, Yard }
+import ./plaid { Plaid }
+import ./sett { Color, Sett }
+import ./yarn { Hank }
+
+data PlainLoom { stripes: Sett? = none, warp: List<List<Hank>> = [], busy_until: Int = 0 }
+data Booked { side: Side, cloth: Piece, ends: Int }
+data Sold { number: Int, taken: List<Piece>, score: Int, price: Int }
+data Reply { sold: Sold?, kept: List<Piece> = [], wants_more: Bool = false }
+
+data State {
+  orders: List<Order>,
+  week: Int = 1,
+  is_closed: Bool = false,
+  cash: Int = 3500,
+  lots: List<(Color, Int)> = [],
+  looms: List<PlainLoom> = [PlainLoom {}, PlainLoom {}],
+  booked: List<Booked> = [],
+  letters_used: Size = 0,
+  shelf: List<Piece> = [],
+  // Each is a piece's letter and an order's number.
+  promises: List<(Text, Int)> = [],
+  sales: List<Sold> = [],
+}
+
+pub type Model { market: Market, now: State, earlier: List<State> = [] }
+
+pub fn Model.new(market: Market) -> Model {
+  Model { market, now: State { orders: placed(market, 1) } }
+}
+
+fn placed(market: Market, week: Int) -> List<Order> {
+  market.arrivals.filter_map(((when, order)) => if when == week { order } else { none })
+}
+
+// A move is tried on a copy, which is thrown away if it's refused.
+pub fn Model.obey(edit self, command: Command) {
+  var after = @now
+  is_made = match command {
+    :dye(batches) => after.dye(batches)
+    :warp(plan) => after.warp(plan)
+    :weave(plan) => after.weave(plan)
+    :cut(side) => not replace(edit after.looms[Int(side)].warp, []).is_empty()
+    :sell(number, labels) => after.has_all(labels) and after.sell(number, labels).sold is not none
+    :rag(labels) => after.rag(labels)
+    :undo => {
+      @now = @earlier.pop() else return
+      return
+    }
+    :next => {
+      @earlier.clear()
+      @now.next(@market)
+      return
+    }
+    :look | :order(_) | :share(_) | :share_with(_) | :swatch(_) | :help | :quit => false
+  }
+
+  if is_made { @earlier.push(replace(edit @now, after)) }
+}
+
+pub fn Model.compare(self, works: Mill) {
+  expect (works.week, works.is_closed, works.cash) == (@now.week, @now.is_closed, @now.cash)
+  expect works.orders == @now.orders
+  expect works.store.lots.map(lot => (lot.color, Int(lot.left))) == @now.lots
+  expect works.shelf == @now.shelf
+  expect works.sales.map(sale => Sold {
+    number: sale.order.number,
+    taken: sale.deal.taken,
+    score: sale.deal.verdict.score,
+    price: sale.deal.price,
+  }) == @now.sales
+
+  for side in Side.all {
+    loom = works.loom(side)
+    expect (loom.warp?.yards else []) == @now.looms[Int(side)].warp
+    expect loom.booked_until == @now.looms[Int(side)].busy_until
+    expect loom.pieces() == @now.booked.filter(job => job.side == side).map(job => job.cloth)
+  }
+}
+
+fn State.dye(edit self, batches: [mill.Batch]) -> Bool {
+  for batch in batches {
+    @cash -= 50 + batch.hanks
+    @lots.push((batch.color, batch.hanks))
+  }
+
+  @cash >= 0
+}
+
+// Returns the job's stripes and length, and the order that it's for.
+fn State.details(self, plan: Plan, is_warp: Bool) -> (Sett, Int, Order?)? {
+  match plan.design {
+    :own(yards, stripes) => (stripes, yards, none)
+    :for_order(number, yards, stripes) => {
+      order = try @orders.first_where(each => each.number == number)
+      usual = if is_warp { order.sample.warp } else { order.sample.weft }
+      (stripes else usual, yards else order.yards, order)
+    }
+  }
+}
+
+fn State.book(edit self, side: Side, shifts: Int, last_week: Int) -> Bool {
+  edit loom = @looms[Int(side)]
+  starts = max(loom.busy_until, 15 * (@week - 1))
+  loom.busy_until = starts + shifts
+  starts < 15 * @week and loom.busy_until <= 15 * last_week
+}
+
+// Takes all the hanks of one color, in the order that they'll be woven.
+fn State.draw_color(edit self, color: Color, needed: Int, uses_dregs: Bool) -> List<Hank>? {
+  var hanks = List<Hank>()
+  while hanks.size < needed {
+    usable =
+      List.filled_by(@lots.size, at => at).filter(at => @lots[at].0 == color and @lots[at].1 > 0)
+    enough = usable.filter(at => uses_dregs or @lots[at].1 >= needed)
+    at = try (enough.min_by(each => @lots[each].1) else usable.min_by(each => -@lots[each].1))
+    count = min(@lots[at].1, needed - hanks.size)
+    @lots[at].1 -= count
+    hanks.grow_by(count, Hank { color, lot: at + 1 })
+  }
+
+  hanks
+}
+
+fn State.draw(edit self, stripes: Sett, yards: Int, plan: Plan) -> List<List<Hank>>? {
+  var piles = List<List<Hank>>()
+  for color in Color.all {
+    needed = stripes.threads.count(thread => thread == color) * yards
+    piles.push(try @draw_color(color, needed, plan.preference is :dregs))
+  }
+
+  var drawn = List.filled(yards, List<Hank>())
+  for edit yard in drawn {
+    for thread in stripes.threads { yard.push(piles[Int(thread)].remove(0)) }
+  }
+
+  drawn
+}
+
+fn State.warp(edit self, plan: Plan) -> Bool {
+  (stripes, yards, _) = @details(plan, true) else return false
+  if not @looms[Int(plan.side)].warp.is_empty() { return false }
+  @looms[Int(plan.side)].warp = @draw(stripes, yards, plan) else return false
+  @looms[Int(plan.side)].stripes = stripes
+  @book(plan.side, 9, 12)
+}
+
+fn State.weave(edit self, plan: Plan) -> Bool {
+  (weft, length, order) = @details(plan, false) else return false
+  picks = @draw(weft, length, plan) else return false
+  if not @book(plan.side, length, order?.due else 12) { return false }
+  edit loom = @looms[Int(plan.side)]
+  warp = loom.stripes else return false
+  if loom.warp.size < length { return false }
+
+  var yards = List<Yard>()
+  for pick in picks { yards.push(Yard { warp: loom.warp.remove(0), weft: pick }) }
+  label = letters(@letters_used)
+  @letters_used += 1
+  if order is some(wanted) { @promises.push((label, wanted.number)) }
+  cloth = Piece { label, plaid: Plaid { warp, weft }, yards }
+  @booked.push(Booked { side: plan.side, cloth, ends: loom.busy_until })
+  true
+}
+
+// Two looms can't weave more than 360 pieces in a season, so two letters are enough.
+fn letters(number: Size) -> Text {
+  alphabet = "ABCDEFGHIJKLMNOPQRSTUVWXYZ".char_list()
+  if number < 26 {
+    "{alphabet[number]}"
+  } else {
+    "{alphabet[number / 26 - 1]}{alphabet[number % 26]}"
+  }
+}
+
+fn State.has_all(self, labels: [Text]) -> Bool {
+  labels.all(label => @shelf.any(cloth => cloth.label == label))
+}
+
+fn State.rag(edit self, labels: [Text]) -> Bool {
+  if not @has_all(labels) { return false }
+  for cloth in @shelf {
+    if labels.has(cloth.label) { @cash += 10 * cloth.yards.size }
+  }
+
+  @shelf.retain(cloth => not labels.has(cloth.label))
+  true
+}
+
+fn lot_changes(yards: [Yard]) -> Int {
+  var changes = 0
+  for hanks in [yards.flat_map(yard => yard.warp), yards.flat_map(yard => yard.weft)] {
+    for color in Color.all {
+      var lots = List<Int>()
+      for hank in hanks {
+        if hank.color == color { lots.push_unique(hank.lot) }
+      }
+
+      if lots.size > 1 { changes += lots.size - 1 }
+    }
+  }
+
+  changes
+}
+
+fn reply(order: Order, offered: [Piece]) -> Reply {
+  if order.buyer.wants_one_piece and offered.size > 1 { return Reply { sold: none } }
+
+  var taken = List<Piece>(), kept = List<Piece>(), handed = List<Yard>(), worst = 100
+  for cloth in offered.sorted_by(each => each.yards.size) {
+    var cut = List<Yard>(), rest = List<Yard>()
+    for yard in cloth.yards {
+      if handed.size + cut.size < order.yards { cut.push(yard) } else { rest.push(yard) }
+    }
+
+    if not rest.is_empty() { kept.push(Piece { ..cloth, yards: rest }) }
+    if cut.is_empty() { continue }
+    worst = min(worst, cloth.plaid.likeness(order.sample))
+    handed.extend(cut)
+    taken.push(Piece { ..cloth, yards: cut })
+  }
+
+  score = worst - order.buyer.eye * lot_changes(handed)
+  if score < order.buyer.needs { return Reply { sold: none } }
+  if handed.size < order.yards {
+    return Reply { sold: none, wants_more: not order.buyer.wants_one_piece }
+  }
+
+  price = order.yards * order.buyer.rate * score / 100
+  Reply { sold: Sold { number: order.number, taken, score, price }, kept }
+}
+
+fn State.sell(edit self, number: Int, labels: [Text]) -> Reply {
+  at = @orders.find_where(each => each.number == number) else return Reply { sold: none }
+  answer = reply(@orders[at], @shelf.filter(cloth => labels.has(cloth.label)))
+  if answer.sold is some(sold) {
+    @shelf = @shelf.filter(cloth => not labels.has(cloth.label)) + answer.kept
+    @cash += sold.price
+    @sales.push(sold)
+    _ = @orders.remove(at)
+  }
+
+  answer
+}
+
+fn State.deliver(edit self, order: Order) {
+  held = @shelf.filter(cloth => @promises.has((cloth.label, order.number)))
+  if held.is_empty() { return }
+  alone = held.filter_map(cloth => (cloth.label, (try reply(order, [cloth]).sold).price))
+  labels: List<Text> = if alone.min_by(((_, price)) => -price) is some((label, _)) {
+    [label]
+  } else {
+    held.map(cloth => cloth.label)
+  }
+
+  if not @sell(order.number, labels).wants_more {
+    @promises.retain(((label, _)) => not labels.has(label))
+  }
+}
+
+fn State.next(edit self, market: Market) {
+  friday = 15 * @week
+  for job in @booked.sorted_by(each => Int(each.side)) {
+    if job.ends <= friday { @shelf.push(job.cloth) }
+  }
+
+  @booked.retain(job => job.ends > friday)
+  for order in copy @orders { @deliver(order) }
+  week = @week
+  @orders.retain(order => order.due > week)
+  @cash -= 200
+  if @week == 12 or @cash < -500 {
+    @is_closed = true
+    _ = @rag(@shelf.map(cloth => cloth.label))
+  } else {
+    @week += 1
+    @orders.extend(placed(market, @week))
+  }
+}
