@@ -1,9 +1,12 @@
+import random
 import ./audit { Audit }
 import ./calendar { Week }
 import ./command { Verb }
 import ./fixtures { small_market }
+import ./jumble
 import ./market { Market }
 import ./model { Model }
+import ./piece
 import ./players { Style, Whim }
 
 fn small_game() -> Session { Session { mill: Mill.new(small_market()) } }
@@ -270,6 +273,40 @@ test "a season of good and bad moves adds up, and goes as it does in a plain mil
 
     run.type_line("next")
   }
+}
+
+fn jumbled_season(seed: Int) -> Mill {
+  var rng = random.new(seed)
+  var run = AuditedGame.new(jumble.market(edit rng))
+  while not run.game.is_over() {
+    for _ in 0..14 {
+      for line in jumble.next_move(edit rng, run.game.mill) { run.type_line(line) }
+    }
+
+    run.type_line("next")
+  }
+
+  run.game.mill
+}
+
+test "a season of small pieces and mixed lots goes as it does in a plain mill" (seed: u32) {
+  set_time_limit(120s)
+  expect jumbled_season(seed).is_closed
+}
+
+test "those seasons reach the sales that are hardest to judge" {
+  set_time_limit(120s)
+  seasons = List.filled_by(10, seed => jumbled_season(seed))
+  deals = seasons.flat_map(works => works.sales.map(sale => sale.deal))
+  expect seasons.count(works => works.week == 12) >= 5
+  expect deals.any(
+    deal => deal.taken.size >= 3
+      and deal.verdict.lot_changes > piece.lot_changes(deal.taken[0].yards)
+  )
+  expect deals.any(deal => deal.taken.any(cloth => cloth.plaid != deal.taken[0].plaid))
+  expect deals.any(
+    deal => deal.taken.any(cloth => Set.of(cloth.yards.flat_map(yard => yard.warp)).size > 2)
+  )
 }
 
 table Word | text: Str {

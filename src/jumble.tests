@@ -1,0 +1,102 @@
+// A cramped world, where the rare things are common: small orders in two colors, many short pieces
+// for the same buyer, and yarn from little batches.
+import random { Rng }
+import ./calendar
+import ./market { Market }
+import ./mill { Mill, Side }
+import ./order { Buyer, Order }
+import ./piece
+import ./plaid { Plaid }
+import ./sett { Color, Sett }
+
+// None is the same as its reverse. The first two are near matches, and the last is far from both.
+const setts: List<Sett> =
+  ["G6 B6", "G7 B5", "G6 B6", "G7 B5", "B2 G B9"].map(text => sett.parse(text))
+
+fn pick<T: Copy>(edit rng: Rng, choices: [T]) -> T { choices[rng.below(choices.size)] }
+
+pub fn market(edit rng: Rng) -> Market {
+  var arrivals = List<(calendar.Week, Order)>()
+  for week in 1..=12 {
+    for buyer in [
+      pick(edit rng, Buyer.all),
+      pick(edit rng, [Buyer.innkeeper, :theater, :quilter]),
+    ] {
+      arrivals.push(
+        (
+          week,
+          Order {
+            number: arrivals.size + 1,
+            buyer,
+            sample: Plaid { warp: pick(edit rng, setts[..2]), weft: pick(edit rng, setts) },
+            yards: rng.between(3, 7),
+            due: min(week + rng.between(0, 2), 12),
+          },
+        )
+      )
+    }
+  }
+
+  Market { fashions: [], arrivals }
+}
+
+// Returns the lines for one move, which may well be refused.
+pub fn next_move(edit rng: Rng, works: Mill) -> List<Text> {
+  side = pick(edit rng, Side.all)
+  wanted = if works.orders.is_empty() { none } else { some(pick(edit rng, works.orders)) }
+  number = wanted?.number else 0
+  letters = pick(edit rng, setts).letters()
+  dregs = pick(edit rng, ["", "dregs"])
+  if works.loom(side).warp is none and rng.below(4) > 0 {
+    design =
+      pick(edit rng, ["25 {letters}", "25 for {number}", "for {number}", "{letters} for {number}"])
+    return restock(edit rng, works, 170) + ["warp {side.name} {design} {dregs}"]
+  }
+
+  yards = rng.between(1, 3)
+  match rng.below(40) {
+    0..30 => {
+      design = pick(edit rng, [
+        "{yards} for {number}",
+        "{yards} for {number}",
+        "{yards} {letters} for {number}",
+        "for {number}",
+        "{letters} for {number}",
+        "{yards * yards} {letters}",
+      ])
+      restock(edit rng, works, 40) + ["weave {side.name} {design} {dregs}"]
+    }
+    30..35 => ["sell {number} {labels(edit rng, works, rng.between(1, 4))}"]
+    35 => ["rag {labels(edit rng, works, 2)}"]
+    36 => [pick(edit rng, ["cut {side.name}", "warp {side.name} 1 {letters}"])]
+    37 => ["dye {pick(edit rng, ["G", "B"])} {rng.between(1, 9)}"]
+    else => ["undo"]
+  }
+}
+
+fn restock(edit rng: Rng, works: Mill, hanks: Int) -> List<Text> {
+  var lines = List<Text>()
+  for color in [Color.green, :blue] {
+    if works.store.stock(color) >= hanks { continue }
+    lines.push("dye {color.name} {rng.between(hanks, hanks + 100)}")
+  }
+
+  lines
+}
+
+// Now and then one of them has been sold, or is still on a loom.
+fn labels(edit rng: Rng, works: Mill, count: Int) -> Text {
+  var named = List<Text>()
+  for _ in 0..count {
+    is_stray = works.shelf.is_empty() or rng.below(12) == 0
+    named.push(
+      if is_stray {
+        piece.label(rng.below(works.pieces_booked + 1))
+      } else {
+        pick(edit rng, works.shelf).label
+      }
+    )
+  }
+
+  named.join(" ")
+}
