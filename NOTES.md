@@ -38,6 +38,8 @@ The game's `help` gives the prices and the main rules. These are the finer point
   come no sooner than the next Monday.
 - A piece that a buyer would refuse can still be woven for them, after a warning, and becomes a
   remnant. One that's only short is held for the rest, if that buyer takes separate pieces.
+- A buyer takes the promised piece that pays most, on the first Friday that one would do, and doesn't
+  wait for a better one. The forecast says what they'll do, and warns if the new piece won't be used.
 - Orders needn't be accepted, and letting one lapse costs nothing. None arrive in the last week.
 - Three tartans are in fashion at a time, and the next is announced two weeks ahead.
 - Wages can put the mill in debt, and dyeing can't. When it closes, the ragman buys the shelf.

@@ -129,9 +129,36 @@ pub fn Mill.promised_pieces(self, wanted: Order) -> List<Piece> {
   pieces.filter(cloth => @promised_to(cloth) == wanted.number)
 }
 
-// What the buyer would say to all that's been promised to them.
+// What the buyer will make of the pieces that are promised to them. It goes a Friday at a time, as
+// `deliver` will, since a buyer doesn't wait for a better piece that's still on a loom.
 pub fn Mill.forecast(self, wanted: Order) -> Deal {
-  offer(wanted, best_choice(wanted, @promised_pieces(wanted)))
+  var held = @held_for(wanted), last_word = Objection.too_short(0)
+  for week in @week..=wanted.due {
+    held.extend(@coming_off(week).filter(cloth => @promised_to(cloth) == wanted.number))
+    if held.is_empty() { continue }
+    return offer(wanted, best_choice(wanted, held)) catch objection {
+      if not wanted.can_be_topped_up(objection) { held.clear() }
+      last_word = objection
+      continue
+    }
+  }
+
+  fail last_word
+}
+
+fn Mill.held_for(self, wanted: Order) -> List<Piece> {
+  @shelf.filter(cloth => @promised_to(cloth) == wanted.number)
+}
+
+// Returns the booked pieces that will be finished in this week.
+fn Mill.coming_off(self, week: Int) -> List<Piece> {
+  @looms.flat_map(loom => loom.jobs).filter_map(job => {
+    if job.work is :weaving(cloth) and calendar.week_ending(job.ends) == week {
+      cloth
+    } else {
+      none
+    }
+  })
 }
 
 // Returns the one piece that would fetch the most, or all of them if none would do by itself.
@@ -319,7 +346,7 @@ fn Mill.run_looms(edit self) -> List<(Side, Job)> {
 
 // Offers a buyer what's held for them. Returns none if there's nothing to tell yet.
 fn Mill.deliver(edit self, wanted: Order) -> Delivery? {
-  held = @shelf.filter(cloth => @promised_to(cloth) == wanted.number)
+  held = @held_for(wanted)
   if held.is_empty() { return none }
 
   sale = @sell(wanted.number, best_choice(wanted, held).map(cloth => cloth.label)) catch refusal {

@@ -48,6 +48,32 @@ test "the forecast counts a change of lot, and says when a piece won't sell" {
     .ends_with("The laird scores it 75, and needs 100. It won't sell.")
 }
 
+test "the forecast knows that a buyer won't wait for a better piece" {
+  var game = small_game()
+  _ = game.say("dye G 300 B 300\nwarp left 20 for 1\nweave left G7 B5 for 1")
+  expect game.say("weave left for 1")
+    .ends_with("The tailor will take A instead, for £332. This piece will be a remnant.")
+  expect game.say("next").contains("takes 5 yards of A for order 1, scores it 95 and pays £332.")
+}
+
+test "the forecast warns of a poor piece, even if a good one is promised" {
+  var game = small_game()
+  _ = game.say("dye G 300 B 300\nwarp left 20 for 1\nnext\nweave left for 1")
+  expect game.say("weave left B12 for 1")
+    .ends_with("The tailor will take A instead, for £350. This piece will be a remnant.")
+}
+
+test "the forecast leaves out a poor piece that will have been refused by then" {
+  var game = small_game()
+  _ = game.say(
+    "dye G 300 B 300 R 12\nwarp left 20 for 2\nweave left 1 R12 for 2\nweave left 3 G6 B6\nweave left 3 for 2"
+  )
+  expect game.say("warp right 9 for 2\nweave right 5 G6 B6\nweave right 2 for 2")
+    .ends_with("The quilter will score it 100 and pay £220.")
+  expect game.say("next").contains("Order 2 is refused. The quilter scores it 50, and needs 62.")
+  expect game.say("next").contains("takes 2 yards of E, 3 yards of C for order 2, scores it 100")
+}
+
 // The left loom finishes A for order 1 and a stray B, and the right loom starts C for order 2.
 fn busy_game() -> Session {
   var game = small_game()
@@ -283,10 +309,25 @@ fn jumbled_season(seed: Int) -> Mill {
       for line in jumble.next_move(edit rng, run.game.mill) { run.type_line(line) }
     }
 
+    check_forecasts(run.game.mill)
     run.type_line("next")
   }
 
   run.game.mill
+}
+
+// Leaves a copy of the mill to run by itself, and compares what each buyer does with the forecast.
+fn check_forecasts(works: Mill) {
+  var future = works
+  while not future.is_closed { _ = future.run_week() }
+  for wanted in works.orders.filter(each => each.due <= future.week) {
+    if future.sales.first_where(sale => sale.order == wanted) is some(sale) {
+      expect works.forecast(wanted).price == sale.deal.price
+      expect works.forecast(wanted).taken == sale.deal.taken
+    } else {
+      expect works.forecast(wanted) fails _
+    }
+  }
 }
 
 test "a season of small pieces and mixed lots goes as it does in a plain mill" (seed: u32) {

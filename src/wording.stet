@@ -60,10 +60,16 @@ pub fn objection(wanted: Order, reason: Objection) -> Text {
   }
 }
 
-pub fn forecast(works: Mill, wanted: Order) -> Text {
+// Follows the booking of this job for the order.
+pub fn forecast(works: Mill, wanted: Order, booking: Job) -> Text {
   deal = works.forecast(wanted) catch reason {
     advice = if wanted.can_be_topped_up(reason) { "Weave them the rest." } else { "It won't sell." }
     return "{objection(wanted, reason)} {advice}"
+  }
+
+  labels = deal.taken.map(cloth => cloth.label)
+  if booking.work is :weaving(cloth) and not labels.has(cloth.label) {
+    return "The {wanted.buyer.title()} will take {labels.join(" and ")} instead, for {pounds(deal.price)}. This piece will be a remnant."
   }
 
   "The {wanted.buyer.title()} will score it {score(deal.verdict)} and pay {pounds(deal.price)}."
