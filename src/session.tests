@@ -2,12 +2,16 @@ import random
 import ./audit { Audit }
 import ./calendar { Week }
 import ./command { Verb }
+import ./drawing
 import ./fixtures { small_market }
 import ./jumble
 import ./market { Market }
 import ./model { Model }
+import ./order { Order }
 import ./piece
+import ./plaid { Plaid }
 import ./players { Style, Whim }
+import ./sett { Sett }
 
 fn small_game() -> Session { Session { mill: Mill.new(small_market()) } }
 
@@ -166,6 +170,74 @@ test "order sets the sample beside each loom" {
   ]
   expect lines.has("The tailor wants 5 yards in one continuous piece, by Friday of week 2.")
   expect game.say("order 3") == "Order 3 isn't open."
+}
+
+// There's one order, for two yards of this sample, and plenty of every color.
+fn game_for(sample: Plaid) -> Session {
+  wanted = Order { number: 1, buyer: :quilter, sample, yards: 2, due: 2 }
+  var game = Session { mill: Mill.new(Market { fashions: [], arrivals: [(1, wanted)] }) }
+  _ = game.say("dye K 300 B 300 G 300 R 300 Y 300 W 300")
+  game
+}
+
+test "swatch draws any warp crossed with any weft" (warp: Sett, weft: Sett) {
+  var game = small_game()
+  expect game.answer("swatch {warp.letters()} / {weft.letters()}")
+    == drawing.rows(warp, weft, 72, 24)
+  expect game.answer("swatch {warp.letters()}") == drawing.rows(warp, warp, 72, 24)
+}
+
+test "order draws the buyer's own sample, and its weft on each loom's warp" (
+  sample: Plaid,
+  left: Sett,
+  right: Sett,
+) {
+  var game = game_for(sample)
+  _ = game.say("warp left 1 {left.letters()}\nwarp right 1 {right.letters()}")
+  lines = game.answer("order 1")
+  expect drawing.card_titled(lines, "The sample")
+    == drawing.card("needs 62", sample.warp, sample.weft)
+  for (side, warp) in [("left", left), ("right", right)] {
+    likeness = Plaid { warp, weft: sample.weft }.likeness(sample)
+    expect drawing.card_titled(lines, "On the {side} loom")
+      == drawing.card("likeness {likeness}", warp, sample.weft)
+  }
+}
+
+test "Friday draws each piece from its loom's warp and its own weft" (
+  sample: Plaid,
+  warp: Sett,
+  wefts: [Sett; 3],
+) {
+  var game = game_for(sample)
+  _ = game.say("""
+    warp left 9 for 1
+    warp right 3 {warp.letters()}
+    weave left for 1
+    weave right 1 {wefts[0].letters()}
+    weave right {wefts[1].letters()} for 1
+    weave left 7 {wefts[2].letters()}
+    """)
+  lines = game.answer("next")
+  expect drawing.card_titled(lines, "Piece A, left")
+    == drawing.card("2 yards", sample.warp, sample.weft)
+  expect drawing.card_titled(lines, "Piece B, right") == drawing.card("1 yard", warp, wefts[0])
+  expect drawing.card_titled(lines, "Piece C, right") == drawing.card("2 yards", warp, wefts[1])
+  expect drawing.card_titled(lines, "Piece D, left")
+    == drawing.card("4 of 7 yards so far", sample.warp, wefts[2])
+  expect drawing.card_titled(game.answer("next"), "Piece D, left")
+    == drawing.card("7 yards", sample.warp, wefts[2])
+}
+
+test "look and share keep an order's warp apart from its weft" {
+  var game = game_for(Plaid { warp: sett.parse("G6 B6"), weft: sett.parse("R4 W8") })
+  _ = game.say("warp left 2 G8 B4\nwarp right 2 for 1")
+  expect game.say("look")
+    .contains("\n1  quilter   2+  GGGGGGBBBBBB  RRRRWWWWWWWW    62    1   £88    2  91  100\n")
+  expect game.say("share 1") == """
+    A warp of GGGGGGBBBBBB would suit 2 yards of orders, worth £88:
+      1  quilter  2 yards  scores 100  £88  by week 2
+    """
 }
 
 test "a remnant that would fill an order is pointed out, and sells at that price" {
