@@ -38,3 +38,17 @@ expect parse("cut middle") fails :bad_loom
 expect parse("sell 3 a Bc") == :sell(3, ["A", "BC"])
 expect parse("sell A 3") fails :bad_order
 expect parse("rag") fails :usage(:rag)
+
+test "every way to describe a job is read back as it was meant" (plan: Plan, is_warp: Bool) {
+  design = match plan.design {
+    :own(yards, given) => "{yards} {given.letters()}"
+    :for_order(number, yards, given) => "{yards.map(count => "{count}") else ""} {given.map(each => each.letters()) else ""} for {number}"
+  }
+
+  rest = "{plan.side.name} {design} {if plan.preference is :dregs { "dregs" } else { "" }}"
+  if is_warp {
+    expect parse("warp {rest}") == :warp(plan)
+  } else {
+    expect parse("weave {rest}") == :weave(plan)
+  }
+}

@@ -31,6 +31,15 @@ pub fn Session.is_over(self) -> Bool { @has_quit or @mill.is_closed }
 pub fn Session.answer(edit self, line: Str) -> List<Text> {
   require not @is_over()
 
+  // A line that can't be read costs nothing. Nor does any other, unless it can be undone.
+  claim if command.parse(line) returns typed {
+    typed is :next | :undo
+      or (identical(@mill, old @mill) and identical(@earlier, old @earlier))
+      or identical(@earlier, old @earlier + [old @mill])
+  } else {
+    identical(self, old self)
+  }
+
   if line.is_blank() { return [] }
   parsed = command.parse(line) catch mistake { return [mistake.message()] }
   before = copy @mill
@@ -58,6 +67,9 @@ fn is_move(command: Command) -> Bool {
 
 fn Session.obey(edit self, command: Command) -> List<Text> {
   claim if fails { identical(self, old self) }
+  claim if command is not :next | :undo {
+    identical(@earlier, old @earlier) and (is_move(command) or identical(@mill, old @mill))
+  }
 
   match command {
     :dye(batches) => {
@@ -120,6 +132,12 @@ fn Session.weave(edit self, plan: Plan) -> List<Text> {
 }
 
 fn Session.undo(edit self) -> Text {
+  claim if (old @earlier).is_empty() {
+    identical(self, old self)
+  } else {
+    identical(@earlier + [@mill], old @earlier)
+  }
+
   @mill = @earlier.pop() else return "There's nothing to undo this week."
   "Undone. You have {wording.pounds(@mill.cash)}."
 }

@@ -41,6 +41,54 @@ test "dyeing, threading, weaving and cutting off" {
   expect game.say("cut left") == "You cut off 12 yards of warp as waste."
 }
 
+test "dregs uses up the smallest lot first, however the job is described" {
+  verb = each("warp", "weave")
+  design = each("5 G6 B6", "for 1", "5 for 1", "G6 B6 for 1", "5 G6 B6 for 1")
+  var game = small_game()
+  if verb == "weave" {
+    _ = game.say("dye G 30 B 30\nwarp left for 1")
+  } else {
+    _ = game.say("dye R 1 R 1")
+  }
+
+  _ = game.say("dye G 300 B 300 G 5")
+  expect game.answer("{verb} left {design}")[1] == "Hanks used: 30 blue (lot 4), 30 green (lot 3)."
+  expect game.answer("undo").size == 1
+  expect game.answer("{verb} left {design} dregs")[1..3] == [
+    "Hanks used: 30 blue (lot 4), 25 green (lot 3), 5 green (lot 5).",
+    "The change of lot will show in the green.",
+  ]
+}
+
+test "a buyer notices the dregs in a warp, in the yards that have them" {
+  var game = small_game()
+  _ = game.say(
+    "dye G 300 B 300\ndye B 5\nwarp left 20 G6 B6 dregs\nweave left for 1\nweave left for 2"
+  )
+  expect game.say("next").contains("scores it 97 (100 less 1 change of dye lot) and pays £339.")
+  expect game.say("next").contains("5 yards of B for order 2, scores it 100 and pays £220.")
+}
+
+test "a refused line says why, and leaves nothing to undo" {
+  (line, answer) = each(
+    ("dye R 5 G many", "The vat holds 1 to 300 hanks."),
+    ("warp left 61 G12", "Give a length from 1 to 60 yards."),
+    ("weave left 1 G13", "A stripe is 1 to 12 threads wide."),
+    ("weave left 1 G6 R6", "That takes G 6 R 6 in hanks, and you're short by R 6."),
+    ("weave left 16 for 1", "That loom couldn't finish it by Friday of week 2."),
+    ("warp left 1 G12", "That loom still has 14 yards of warp. Weave it or cut it first."),
+    ("cut right", "That loom has no warp to spare."),
+    ("sell 1 A B", "The tailor wants one continuous piece, not remnants."),
+    ("sell 1 A", "The tailor wants 5 yards, and that's only 3."),
+    ("rag A C", "There's no piece C on the shelf."),
+  )
+  var game = small_game()
+  _ = game.say("dye G 300 B 300\nwarp left 20 for 1\nweave left 3 G6 B6\nweave left 3 G6 B6\nnext")
+  before = game
+  expect game.say(line) == answer
+  expect game == before
+}
+
 test "the forecast counts a change of lot, and says when a piece won't sell" {
   var game = small_game()
   _ = game.say("dye G 300 B 300 G 5\nwarp left 20 for 1\nwarp right 10 for 1")
