@@ -4,7 +4,7 @@ import ./calendar { Time, Week }
 import ./piece { Piece, Yard }
 import ./plaid { Plaid }
 import ./sett { Color, Sett }
-import ./yarn { Preference, Store, YardOfYarn, Yards }
+import ./yarn { Hank, Preference, Store, YardOfYarn, Yards }
 
 pub const threading_days = 3
 
@@ -41,6 +41,15 @@ spec fn takes_its_time(job: Job) -> Bool {
 // The loom comes free by Friday, and the job would end within the season's 180 shifts.
 spec fn has_time(loom: Loom, week: Week, shifts: Int) -> Bool {
   loom.booked_until < 15 * week and max(loom.booked_until, 15 * (week - 1)) + shifts <= 180
+}
+
+// How many hanks of this color and lot are in its spare warp and its booked pieces.
+pub spec fn Loom.tally(self, hank: Hank) -> Int {
+  tally_of_jobs(@jobs, hank) + if @warp is some(warp) { yarn.tally(warp.yards, hank) } else { 0 }
+}
+
+pub spec fn tally_of_jobs(jobs: [Job], hank: Hank) -> Int {
+  jobs.sum(job => if job.work is :weaving(cloth) { piece.woven_into(cloth.yards, hank) } else { 0 })
 }
 
 pub fn Loom.new() -> Loom { Loom {} }
@@ -93,6 +102,11 @@ pub fn Loom.thread(
     }
   }
 
+  // It gains just the hanks that leave the store.
+  claim every hank: Hank {
+    @tally(hank) - (old self).tally(hank) == store.issued(hank) - (old store).issued(hank)
+  }
+
   if @warp is some(warp) { fail Refusal.still_warped(warp.yards.size) }
   (starts, ends) = @next_slot(week, threading_days * calendar.shifts_a_day)
   @warp = Warp { stripes, yards: store.draw(stripes, yards, preference) }
@@ -141,6 +155,11 @@ pub fn Loom.weave(
       }
   }
 
+  // It gains just the hanks that leave the store.
+  claim every hank: Hank {
+    @tally(hank) - (old self).tally(hank) == store.issued(hank) - (old store).issued(hank)
+  }
+
   warp = @warp else fail Refusal.no_warp
   if warp.yards.size < yards { fail Refusal.warp_too_short(warp.yards.size) }
   (starts, ends) = @next_slot(week, yards)
@@ -167,6 +186,7 @@ pub fn Loom.weave(
 pub fn Loom.cut_off(edit self) -> Warp {
   claim fails == (old @warp is none)
   claim @warp is none and @jobs == old @jobs
+  claim if succeeds { old @warp == result }
 
   @warp.take() else fail Refusal.no_warp
 }
@@ -176,6 +196,9 @@ pub fn Loom.finish_week(edit self, week: Week) -> List<Job> {
   claim result + @jobs == old @jobs and @warp == old @warp
   claim every job in result { job.ends <= calendar.end_of(week) }
   claim if @jobs.first() is some(job) { job.ends > calendar.end_of(week) }
+  claim every hank: Hank {
+    @tally(hank) + tally_of_jobs(result, hank) == (old self).tally(hank)
+  }
 
   var done = List<Job>()
   while @jobs.first() is some(job) and job.ends <= calendar.end_of(week) {

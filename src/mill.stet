@@ -5,7 +5,7 @@ import ./market { Market }
 import ./order { Deal, Objection, Order, worth }
 import ./piece { Piece }
 import ./sett { Color, Sett }
-import ./yarn { BatchSize, Preference, Store, Yards }
+import ./yarn { BatchSize, Hank, Preference, Store, Yards }
 
 // Money is in whole pounds.
 pub const starting_cash = 3500
@@ -45,6 +45,16 @@ pub type Mill {
   pub readonly sales: List<Sale> = [],
 }
   claim every sale in @sales { order.is_honest(sale.order, sale.deal) }
+  // Every hank that has left a lot is in exactly one place.
+  claim every hank: Hank {
+    @store.issued(hank)
+      == @looms[0].tally(hank)
+        + @looms[1].tally(hank)
+        + piece.tally(@shelf, hank)
+        + piece.tally(@rags, hank)
+        + @wasted.sum(warp => yarn.tally(warp.yards, hank))
+        + @sales.sum(sale => piece.tally(sale.deal.taken, hank))
+  }
 
 pub fn Mill.new(take market: Market) -> Mill { Mill { orders: market.orders_placed(1), market } }
 
@@ -65,6 +75,15 @@ pub fn dyeing_cost(batches: [Batch]) -> Int {
 pub fn Mill.dye(edit self, batches: [Batch]) -> List<Int> {
   claim if fails { identical(self, old self) }
   claim if succeeds { @cash == old @cash - dyeing_cost(batches) and @cash >= 0 }
+  claim succeeds == (dyeing_cost(batches) <= old @cash)
+  claim if succeeds {
+    @store.lots
+      == old @store.lots + batches.map(batch => yarn.Lot {
+        color: batch.color,
+        dyed: batch.hanks,
+        left: batch.hanks,
+      })
+  }
 
   cost = dyeing_cost(batches)
   if cost > @cash { fail Refusal.cannot_afford(cost, @cash) }
@@ -245,11 +264,25 @@ pub fn Mill.sell(edit self, number: Int, labels: [Text]) -> Sale {
   offered = @pieces(labels)
   deal = offer(wanted, offered) catch objection { fail Refusal.declined(wanted, objection) }
   @shelf.retain(cloth => not labels.has(cloth.label))
+  prove every hank: Hank {
+    piece.tally(@shelf, hank) + piece.tally(offered, hank) == piece.tally(old @shelf, hank)
+  }
+
   @shelf.extend(deal.kept)
+  prove every hank: Hank {
+    piece.tally(@shelf, hank) + piece.tally(deal.taken, hank) == piece.tally(old @shelf, hank)
+  }
+
   @orders.retain(each => each.number != number)
   @cash += deal.price
   sale = Sale { order: wanted, deal }
   @sales.push(sale)
+  prove every hank: Hank {
+    @sales.sum(each => piece.tally(each.deal.taken, hank))
+      == (old @sales).sum(each => piece.tally(each.deal.taken, hank))
+        + piece.tally(sale.deal.taken, hank)
+  }
+
   sale
 }
 
@@ -264,6 +297,12 @@ fn offer(wanted: Order, pieces: [Piece]) -> Deal {
       and every part in result.kept {
         any whole in pieces { piece.is_rest_of(part, whole) }
       }
+  }
+
+  claim if succeeds {
+    every hank: Hank {
+      piece.tally(result.taken, hank) + piece.tally(result.kept, hank) == piece.tally(pieces, hank)
+    }
   }
 
   wanted.consider(shortest_first(pieces))
@@ -335,13 +374,32 @@ pub fn Mill.run_week(edit self) -> WeekReport {
 fn Mill.run_looms(edit self) -> List<(Side, Job)> {
   var finished = List<(Side, Job)>()
   for side in Side.all {
-    for job in @looms[Int(side)].finish_week(@week) {
-      if job.work is :weaving(cloth) { @shelf.push(cloth) }
-      finished.push((side, job))
+    invariant every hank: Hank {
+      @looms[0].tally(hank) + @looms[1].tally(hank) + piece.tally(@shelf, hank)
+        == (old @looms)[0].tally(hank) + (old @looms)[1].tally(hank) + piece.tally(old @shelf, hank)
     }
+
+    done = @looms[Int(side)].finish_week(@week)
+    shelve(edit @shelf, done)
+    finished.extend(done.map(job => (side, job)))
   }
 
   finished
+}
+
+fn shelve(edit shelf: List<Piece>, done: [Job]) {
+  claim every hank: Hank {
+    piece.tally(shelf, hank) == piece.tally(old shelf, hank) + loom.tally_of_jobs(done, hank)
+  }
+
+  for at, job in done {
+    invariant every hank: Hank {
+      piece.tally(shelf, hank)
+        == piece.tally(old shelf, hank) + loom.tally_of_jobs(done[..at], hank)
+    }
+
+    if job.work is :weaving(cloth) { shelf.push(cloth) }
+  }
 }
 
 // Offers a buyer what's held for them. Returns none if there's nothing to tell yet.

@@ -3,7 +3,7 @@ import ./calendar { Week }
 import ./piece { Piece }
 import ./plaid { Percent, Plaid, likeness_of }
 import ./sett { Sett }
-import ./yarn { Yards }
+import ./yarn { Hank, Yards }
 
 // A buyer scores cloth by its likeness to their sample, less `eye` for each change of dye lot.
 // `rate` is what they pay for a yard that scores 100.
@@ -78,6 +78,12 @@ pub fn Order.consider(self, offered: [Piece]) -> Deal {
   claim if succeeds {
     every part in result.kept {
       any whole in offered { piece.is_rest_of(part, whole) }
+    }
+  }
+
+  claim if succeeds {
+    every hank: Hank {
+      piece.tally(result.taken, hank) + piece.tally(result.kept, hank) == piece.tally(offered, hank)
     }
   }
 

@@ -25,6 +25,15 @@ pub spec fn all_yards(pieces: [Piece]) -> [Yard] {
   pieces.flat_map(cloth => cloth.yards)
 }
 
+// How many hanks of this color and lot are woven into these pieces.
+pub spec fn tally(pieces: [Piece], hank: Hank) -> Int {
+  pieces.sum(cloth => woven_into(cloth.yards, hank))
+}
+
+pub spec fn woven_into(yards: [Yard], hank: Hank) -> Int {
+  yards.sum(yard => yard.warp.count(each => each == hank) + yard.weft.count(each => each == hank))
+}
+
 // It's the end of the whole that was woven first, or all of it.
 pub spec fn is_cut_from(part: Piece, whole: Piece) -> Bool {
   part.label == whole.label and part.plaid == whole.plaid and part.yards.is_prefix_of(whole.yards)
@@ -56,6 +65,10 @@ pub fn measure_off(pieces: [Piece], yards: Size) -> (List<Piece>, List<Piece>) {
 
   // No yard is lost, repeated or changed by the cut.
   claim all_yards(result.0) + all_yards(result.1) == all_yards(pieces)
+  claim every hank: Hank {
+    tally(result.0, hank) + tally(result.1, hank) == tally(pieces, hank)
+  }
+
   claim every at, part in result.0 { is_cut_from(part, pieces[at]) }
   claim result.1.size <= pieces.size
     and every at, part in result.1 { is_rest_of(part, pieces[pieces.size - result.1.size + at]) }
@@ -68,6 +81,10 @@ pub fn measure_off(pieces: [Piece], yards: Size) -> (List<Piece>, List<Piece>) {
     invariant needed == 0 or yardage(kept) == 0
     invariant needed == 0 or (kept.size == 0 and taken.size == at)
     invariant all_yards(taken) + all_yards(kept) == all_yards(pieces[..at])
+    invariant every hank: Hank {
+      tally(taken, hank) + tally(kept, hank) == tally(pieces[..at], hank)
+    }
+
     invariant every i, part in taken { is_cut_from(part, pieces[i]) }
     invariant kept.size <= at
       and every i, part in kept { is_rest_of(part, pieces[at - kept.size + i]) }

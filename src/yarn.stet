@@ -31,12 +31,32 @@ pub fn Store.stock(self, color: Color) -> Int {
   @lots.sum(lot => if lot.color == color { lot.left } else { 0 })
 }
 
+// How many hanks of this color and lot have left the store.
+pub spec fn Store.issued(self, hank: Hank) -> Int {
+  lot = @lots.get(hank.lot - 1) else return 0
+  if lot.color == hank.color { lot.dyed - lot.left } else { 0 }
+}
+
+// How many hanks of this color and lot are in these yards.
+pub spec fn tally(yards: [YardOfYarn], hank: Hank) -> Int {
+  yards.sum(yard => yard.count(each => each == hank))
+}
+
+// Each lot still has the color and the size that it was dyed with.
+pub spec fn same_batches(a: Store, b: Store) -> Bool {
+  a.lots.size == b.lots.size and every at, lot in a.lots {
+    lot.color == b.lots[at].color and lot.dyed == b.lots[at].dyed
+  }
+}
+
 // Returns the new lot's number.
 pub fn Store.add_lot(edit self, color: Color, hanks: BatchSize) -> Int {
   claim @lots == old @lots + [Lot { color, dyed: hanks, left: hanks }]
   claim every each: Color {
     @stock(each) == (old self).stock(each) + if each == color { hanks } else { 0 }
   }
+
+  claim every hank: Hank { @issued(hank) == (old self).issued(hank) }
 
   @lots.push(Lot { color, dyed: hanks, left: hanks })
   @lots.size
@@ -71,6 +91,14 @@ pub fn Store.draw(
     }
   }
 
+  // Each hank came out of the lot that it names.
+  claim same_batches(self, old self)
+  claim if succeeds {
+    every hank: Hank {
+      @issued(hank) == (old self).issued(hank) + tally(result, hank)
+    }
+  }
+
   if not @has_enough(stripes, yards) {
     fail Shortage {
       needed: amounts(color => stripes.count(color) * yards),
@@ -83,6 +111,11 @@ pub fn Store.draw(
   for done in 0..yards {
     invariant every color: Color {
       @stock(color) == (old self).stock(color) - stripes.count(color) * done
+    }
+
+    invariant same_batches(self, old self)
+    invariant every hank: Hank {
+      @issued(hank) == (old self).issued(hank) + tally(drawn, hank)
     }
 
     drawn.push(@draw_yard(stripes, order))
@@ -117,10 +150,20 @@ fn Store.draw_yard(edit self, stripes: Sett, order: [Int]) -> YardOfYarn {
     @stock(color) == (old self).stock(color) - stripes.count(color)
   }
 
+  claim same_batches(self, old self)
+  claim every hank: Hank {
+    @issued(hank) == (old self).issued(hank) + result.count(each => each == hank)
+  }
+
   var yard = List<Hank>()
   for at, thread in stripes.threads {
     invariant every color: Color {
       @stock(color) == (old self).stock(color) - stripes.threads[..at].count(each => each == color)
+    }
+
+    invariant same_batches(self, old self)
+    invariant every hank: Hank {
+      @issued(hank) == (old self).issued(hank) + yard.count(each => each == hank)
     }
 
     yard.push(@draw_hank(thread, order))
@@ -133,6 +176,11 @@ fn Store.draw_hank(edit self, color: Color, order: [Int]) -> Hank {
   claim result.color == color
   claim every each: Color {
     @stock(each) == (old self).stock(each) - if each == color { 1 } else { 0 }
+  }
+
+  claim same_batches(self, old self)
+  claim every hank: Hank {
+    @issued(hank) == (old self).issued(hank) + if hank == result { 1 } else { 0 }
   }
 
   at = order.first_where(at => @lots[at].color == color and @lots[at].left > 0)
