@@ -30,6 +30,13 @@ pub type Loom {
   // It does one job at a time, and each for as long as that takes.
   claim every at in 1..@jobs.size { @jobs[at - 1].ends <= @jobs[at].starts }
   claim every job in @jobs { job.ends <= @booked_until and takes_its_time(job) }
+  // Its warp and its pieces are made of the stripes that they're said to have.
+  claim if @warp is some(warp) {
+    every yard in warp.yards { yarn.follows(yard, warp.stripes) }
+  }
+  claim every job in @jobs {
+    if job.work is :weaving(cloth) { piece.is_true_to_plaid(cloth) }
+  }
 
 spec fn takes_its_time(job: Job) -> Bool {
   job.ends - job.starts == match job.work {

@@ -45,6 +45,11 @@ pub type Mill {
   pub readonly sales: List<Sale> = [],
 }
   claim every sale in @sales { order.is_honest(sale.order, sale.deal) }
+  // Cloth that's for sale, or sold, is made of the yarn that its swatch shows.
+  claim every cloth in @shelf { piece.is_true_to_plaid(cloth) }
+  claim every sale in @sales {
+    every cloth in sale.deal.taken { piece.is_true_to_plaid(cloth) }
+  }
   // Every hank that has left a lot is in exactly one place.
   claim every hank: Hank {
     @store.issued(hank)
@@ -372,8 +377,22 @@ pub fn Mill.run_week(edit self) -> WeekReport {
 }
 
 fn Mill.run_looms(edit self) -> List<(Side, Job)> {
+  // No cloth can be sold before its last shift is over.
+  claim every cloth in @shelf {
+    (old @shelf).has(cloth) or any each in old @looms { is_done_on(each, cloth, @week) }
+  }
+
   var finished = List<(Side, Job)>()
   for side in Side.all {
+    invariant every cloth in @shelf { piece.is_true_to_plaid(cloth) }
+    invariant every at in 0..2 {
+      every job in @looms[at].jobs { (old @looms)[at].jobs.has(job) }
+    }
+
+    invariant every cloth in @shelf {
+      (old @shelf).has(cloth) or any each in old @looms { is_done_on(each, cloth, @week) }
+    }
+
     invariant every hank: Hank {
       @looms[0].tally(hank) + @looms[1].tally(hank) + piece.tally(@shelf, hank)
         == (old @looms)[0].tally(hank) + (old @looms)[1].tally(hank) + piece.tally(old @shelf, hank)
@@ -387,7 +406,17 @@ fn Mill.run_looms(edit self) -> List<(Side, Job)> {
   finished
 }
 
+spec fn is_done_on(busy: Loom, cloth: Piece, week: Week) -> Bool {
+  any job in busy.jobs {
+    job.work is :weaving(woven) and woven == cloth and job.ends <= 15 * week
+  }
+}
+
 fn shelve(edit shelf: List<Piece>, done: [Job]) {
+  claim every cloth in shelf {
+    (old shelf).has(cloth) or any job in done { job.work is :weaving(woven) and woven == cloth }
+  }
+
   claim every hank: Hank {
     piece.tally(shelf, hank) == piece.tally(old shelf, hank) + loom.tally_of_jobs(done, hank)
   }

@@ -25,6 +25,13 @@ pub spec fn all_yards(pieces: [Piece]) -> [Yard] {
   pieces.flat_map(cloth => cloth.yards)
 }
 
+// The yarn in every yard has the stripes that its swatch is drawn from.
+pub spec fn is_true_to_plaid(cloth: Piece) -> Bool {
+  every yard in cloth.yards {
+    yarn.follows(yard.warp, cloth.plaid.warp) and yarn.follows(yard.weft, cloth.plaid.weft)
+  }
+}
+
 // How many hanks of this color and lot are woven into these pieces.
 pub spec fn tally(pieces: [Piece], hank: Hank) -> Int {
   pieces.sum(cloth => woven_into(cloth.yards, hank))
