@@ -17,3 +17,8 @@ test "the changes in each color add up" {
   warps: List<(Color, Int)> = [(:red, 1), (:blue, 2), (:red, 3), (:blue, 4), (:red, 5), (:white, 6)]
   expect lot_changes(warps.map(warp => yard_of(warp, (:green, 7)))) == 3
 }
+
+// Commands and promises name pieces by their letters. Two looms have 360 shifts in a season.
+test "no two pieces in a season have the same letters" {
+  expect Set.of(List.filled_by(360, number => label(number))).size == 360
+}

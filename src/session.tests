@@ -3,15 +3,16 @@ import ./audit { Audit }
 import ./calendar { Week }
 import ./command { Verb }
 import ./drawing
-import ./fixtures { small_market }
+import ./fixtures { green_and_blue, small_market }
 import ./jumble
 import ./market { Market }
 import ./model { Model }
-import ./order { Order }
+import ./order { Buyer, Order }
 import ./piece
 import ./plaid { Plaid }
 import ./players { Style, Whim }
 import ./sett { Sett }
+import ./yarn { Yards }
 
 fn small_game() -> Session { Session { mill: Mill.new(small_market()) } }
 
@@ -174,6 +175,100 @@ test "Friday shows swatches, finished lengths, sales and remnants" {
     """
 }
 
+test "a crowded Friday leaves out no swatch, length, sale or remnant" {
+  sample = Plaid { warp: green_and_blue, weft: green_and_blue }
+  terms: List<(Buyer, Yards, Week)> = [
+    (:innkeeper, 3, 1),
+    (:quilter, 4, 2),
+    (:laird, 1, 1),
+    (:draper, 9, 1),
+  ]
+  arrivals: List<(Week, Order)> = List.filled_by(4, at => {
+    (1, Order { number: at + 1, buyer: terms[at].0, sample, yards: terms[at].1, due: terms[at].2 })
+  })
+
+  var game = Session { mill: Mill.new(Market { fashions: [], arrivals }) }
+  _ = game.say("""
+    dye G 300 B 300 G 2 R 12
+    warp left 6 for 1
+    warp right 6 for 1
+    weave left 1 for 1
+    weave left 1 for 1 dregs
+    weave right 1 for 1
+    weave left 2 for 2
+    weave left 1 R12
+    weave right 1 G7 B5 for 3
+    weave right 3 B12
+    """)
+  lines = game.answer("next")
+  for label in "ABCDEFG".chars {
+    expect lines.count(line => line.contains("Piece {label}, ")) == 1
+  }
+
+  expect lines.join("\n").cut_text("\n\nFinished\n").1?.cut_text("\nWages").0 == """
+      left   threaded with 6 yards of GGGGGGBBBBBB
+      left   piece A, 1 yard, evenly dyed
+      left   piece B, 1 yard, 1 change of lot
+      left   piece D, 2 yards, evenly dyed
+      left   piece E, 1 yard, evenly dyed
+      right  threaded with 6 yards of GGGGGGBBBBBB
+      right  piece C, 1 yard, evenly dyed
+      right  piece F, 1 yard, evenly dyed
+      right  piece G, 3 yards, evenly dyed
+    Buyers
+      The innkeeper takes 1 yard of A, 1 yard of B, 1 yard of C for order 1, scores it 97 (100 less 1 change of dye lot) and pays £162.
+      Order 3 is refused. The laird scores it 95, and needs 100.
+      Gone elsewhere: the laird (3), the draper (4).
+    Waiting for more
+      D  2 yards  GGGGGGBBBBBB / GGGGGGBBBBBB  evenly dyed  held for order 2
+    Remnants nobody wanted
+      E  1 yard   GGGGGGBBBBBB / RRRRRRRRRRRR  evenly dyed
+      F  1 yard   GGGGGGBBBBBB / GGGGGGGBBBBB  evenly dyed
+      G  3 yards  GGGGGGBBBBBB / BBBBBBBBBBBB  evenly dyed
+    """
+}
+
+test "Friday's swatches and an order's are colored too" {
+  var game = busy_game()
+  game.ink = :colored
+  expect game.answer(each("order 1", "next")).count(line => line.starts_with("\u{1b}[48;5;28;")) > 0
+}
+
+// The claims take each buyer's terms from the table, so they're written out again here.
+test "each buyer keeps to the terms that the player is shown" {
+  (buyer, takes_remnants, needs, eye, price) = each(
+    (Buyer.laird, false, 100, 6, 210),
+    (Buyer.kiltmaker, false, 95, 5, 180),
+    (Buyer.pipe_band, false, 91, 4, 152),
+    (Buyer.tailor, false, 87, 3, 140),
+    (Buyer.draper, false, 83, 2, 120),
+    (Buyer.innkeeper, true, 80, 3, 112),
+    (Buyer.theater, true, 74, 1, 100),
+    (Buyer.quilter, true, 62, 1, 88),
+  )
+  var game = game_for(Plaid { warp: green_and_blue, weft: green_and_blue }, buyer)
+  _ = game.say("warp left 2 for 1\nweave left 1 G6 B6\nweave left 1 G6 B6\nnext")
+  row = game.answer("look").first_where(line => line.starts_with("1 ")) else ""
+  expect row.words().list().join(" ")
+    == "1 {buyer.title()} 2{if takes_remnants { "+" } else { "" }} GGGGGGBBBBBB the same {needs} {eye} £{price} 2 - -"
+  expect game.say("order 1")
+    .contains(if takes_remnants { "in any number of pieces" } else { "in one continuous piece" })
+  expect game.say("sell 1 A B")
+    .ends_with(if takes_remnants { "pays £{price}." } else { "not remnants." })
+}
+
+test "look lists every lot that has yarn left" {
+  var game = small_game()
+  expect game.say("dye G 12 G 30 R 7 G 40\nwarp left 1 G12\nlook")
+    .contains("\n  G green  30 in lot 2, 40 in lot 4\n  R red    7 in lot 3\n")
+}
+
+test "the next fashion is announced two weeks ahead" {
+  var game = Session.new(7)
+  expect not game.say("look").contains("coming")
+  expect game.say("next").contains("coming in week 4")
+}
+
 test "look shows the orders, and how well each warp would suit them" {
   var game = busy_game()
   expect game.say("next\nlook") == """
@@ -221,8 +316,8 @@ test "order sets the sample beside each loom" {
 }
 
 // There's one order, for two yards of this sample, and plenty of every color.
-fn game_for(sample: Plaid) -> Session {
-  wanted = Order { number: 1, buyer: :quilter, sample, yards: 2, due: 2 }
+fn game_for(sample: Plaid, buyer: Buyer = :quilter) -> Session {
+  wanted = Order { number: 1, buyer, sample, yards: 2, due: 2 }
   var game = Session { mill: Mill.new(Market { fashions: [], arrivals: [(1, wanted)] }) }
   _ = game.say("dye K 300 B 300 G 300 R 300 Y 300 W 300")
   game
@@ -294,6 +389,15 @@ test "a remnant that would fill an order is pointed out, and sells at that price
     .ends_with("\nThe laird would pay £210 now: sell 3 A")
   expect game.say("sell 3 A")
     == "The laird takes 2 yards of A for order 3, scores it 100 and pays £210."
+}
+
+test "every remnant that would do is pointed out, and no other" {
+  var game = small_game()
+  _ = game.say(
+    "dye G 300 B 300\nwarp left 6 G6 B6\nweave left 2 G6 B6\nweave left 2 G7 B5\nweave left 2 G6 B6"
+  )
+  expect game.answer("next").filter(line => line.contains("would pay"))
+    == ["The laird would pay £210 now: sell 3 A", "The laird would pay £210 now: sell 3 C"]
 }
 
 test "the season ends after twelve weeks, with the remnants sold and the yarn accounted for" {
