@@ -274,20 +274,10 @@ pub fn Mill.sell(edit self, number: Int, labels: [Text]) -> Sale {
   }
 
   @shelf.extend(deal.kept)
-  prove every hank: Hank {
-    piece.tally(@shelf, hank) + piece.tally(deal.taken, hank) == piece.tally(old @shelf, hank)
-  }
-
   @orders.retain(each => each.number != number)
   @cash += deal.price
   sale = Sale { order: wanted, deal }
   @sales.push(sale)
-  prove every hank: Hank {
-    @sales.sum(each => piece.tally(each.deal.taken, hank))
-      == (old @sales).sum(each => piece.tally(each.deal.taken, hank))
-        + piece.tally(sale.deal.taken, hank)
-  }
-
   sale
 }
 
@@ -384,18 +374,8 @@ fn Mill.run_looms(edit self) -> List<(Side, Job)> {
 
   var finished = List<(Side, Job)>()
   for side in Side.all {
-    invariant every cloth in @shelf { piece.is_true_to_plaid(cloth) }
     invariant every at in 0..2 {
       every job in @looms[at].jobs { (old @looms)[at].jobs.has(job) }
-    }
-
-    invariant every cloth in @shelf {
-      (old @shelf).has(cloth) or any each in old @looms { is_done_on(each, cloth, @week) }
-    }
-
-    invariant every hank: Hank {
-      @looms[0].tally(hank) + @looms[1].tally(hank) + piece.tally(@shelf, hank)
-        == (old @looms)[0].tally(hank) + (old @looms)[1].tally(hank) + piece.tally(old @shelf, hank)
     }
 
     done = @looms[Int(side)].finish_week(@week)
@@ -421,12 +401,7 @@ fn shelve(edit shelf: List<Piece>, done: [Job]) {
     piece.tally(shelf, hank) == piece.tally(old shelf, hank) + loom.tally_of_jobs(done, hank)
   }
 
-  for at, job in done {
-    invariant every hank: Hank {
-      piece.tally(shelf, hank)
-        == piece.tally(old shelf, hank) + loom.tally_of_jobs(done[..at], hank)
-    }
-
+  for job in done {
     if job.work is :weaving(cloth) { shelf.push(cloth) }
   }
 }

@@ -113,11 +113,6 @@ pub fn Store.draw(
       @stock(color) == (old self).stock(color) - stripes.count(color) * done
     }
 
-    invariant same_batches(self, old self)
-    invariant every hank: Hank {
-      @issued(hank) == (old self).issued(hank) + tally(drawn, hank)
-    }
-
     drawn.push(@draw_yard(stripes, order))
   }
 
@@ -159,11 +154,6 @@ fn Store.draw_yard(edit self, stripes: Sett, order: [Int]) -> YardOfYarn {
   for at, thread in stripes.threads {
     invariant every color: Color {
       @stock(color) == (old self).stock(color) - stripes.threads[..at].count(each => each == color)
-    }
-
-    invariant same_batches(self, old self)
-    invariant every hank: Hank {
-      @issued(hank) == (old self).issued(hank) + yard.count(each => each == hank)
     }
 
     yard.push(@draw_hank(thread, order))

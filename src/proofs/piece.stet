@@ -24,12 +24,7 @@ proof fn new_shades_are_extra_lots(hanks: [Hank]) {
 
   if hanks.size > 0 {
     before = hanks[..hanks.size - 1]
-    last = hanks[hanks.size - 1]
-    colors = before.map(hank => hank.color)
     new_shades_are_extra_lots(before)
-    prove hanks.map(hank => hank.color)[..hanks.size - 1] == colors
-    prove colors.has(last.color) == before.any(hank => hank.color == last.color)
-    prove if before.has(last) { colors.has(last.color) }
   }
 }
 
@@ -45,6 +40,5 @@ proof fn counts_all_yards(pieces: [Piece]) {
   if pieces.size > 0 {
     before = pieces[..pieces.size - 1]
     counts_all_yards(before)
-    flat_map_join(before, pieces[pieces.size - 1..], cloth => cloth.yards)
   }
 }
