@@ -8,6 +8,9 @@ SPEC.md is a short brief, so these were decided here.
 - Should a warp lose some yarn to tying on, as a real one does? It doesn't, because yarn has to
   match the length woven exactly. Warp is only wasted when the player cuts it off.
 - Should a season be saved? It isn't. It takes one sitting, and its seed deals the same orders again.
+- Should Friday leave a poor piece out of an offer of several? It doesn't. If no promised piece would
+  do by itself, the buyer is offered all that are finished, so a poor one can spoil good ones. The
+  forecast warns of it, and the good ones can be sold on Monday if the order is still open.
 
 ## Rules that must always hold
 1. A swatch shows what my warp and my weft really make where they cross.
@@ -30,6 +33,8 @@ The game's `help` gives the prices and the main rules. These are the finer point
   compare one order with another.
 - Several pieces for one order have the likeness of the worst, and their lots are counted together.
   The shortest are used first.
+- A job takes each color from the smallest lot that covers it, or else from the largest lots first.
+  Of two lots the same size, it takes the older.
 - Cloth is cut from the end that was woven first, and the remnant keeps the piece's letter.
 - Dyeing takes no time. A job takes all its yarn when it's booked.
 - A job has to start in the week that it's booked, and end within the season. A piece for an order

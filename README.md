@@ -25,26 +25,52 @@ on the same warp. The right loom is yours to fill. A profit of £4,500 is a good
 
 ## What's proved
 
-- Each letter of a swatch is the thread that's on top where that warp and weft cross.
+Swatches
+- Each letter of a swatch is the thread that's on top where that warp and weft cross. Which warp and
+  weft a screen asks to have drawn, and the layout and colors, are only tested.
+- Cloth on a loom, on the shelf or sold is made of yarn with the stripes that it's recorded as having.
+
+Yarn and looms
 - Booking a warp or a weft on a loom takes from the store, in each color, exactly the thread count
-  times the yards.
+  times the yards. Each hank comes out of the lot that it names. Choosing the lots is only tested.
+- After every command, each hank that has left a lot is in exactly one place: on a loom, on the
+  shelf, with a buyer, with the ragman or cut off. Dyeing adds just the batches that were paid for.
 - A booked piece has the stripes and the next yards of its loom's warp. A loom does one job at a
-  time, and takes nine shifts to thread and one for each yard.
-- Every sale is for exactly the yards ordered, with a score that meets the buyer's standard, at no
-  more than the order's price. An order for one continuous piece is filled from just one piece.
-- A sale takes just the ordered yards off the shelf, and closes the order.
-- A single piece that's long enough is accepted exactly when its likeness, less its changes of lot in
-  the yards to be cut, meets the standard. Cloth that's the same as the sample has a likeness of 100.
-  Working out any other likeness, and counting the changes of lot, are only tested.
-- A command that the mill refuses changes nothing.
+  time, and takes nine shifts to thread and one for each yard. Friday puts a piece on the shelf only
+  when its last shift is over.
+
+Buyers
+- Likeness is the share of colors that cloth and sample have in common, crossing by crossing, with
+  each sett taken whichever way round matches better.
+- Each extra lot of a color is one change, counted apart in the warp and the weft.
+- Every sale is for exactly the yards ordered. Its score is the worst likeness of the pieces handed
+  over, less the changes of lot in those very yards, and its price is that percentage of the order's.
+- An offer of any number of pieces is accepted exactly when there's enough, and the yards that would
+  be cut from them, shortest piece first, meet the buyer's standard. An order for one continuous
+  piece is filled from just one, and pieces are never joined.
+- A sale takes just the ordered yards off the shelf, cut from the pieces that were named. It adds its
+  price to the cash, and closes the order.
+- Of the pieces held for an order, the one chosen for Friday pays most, if any would do by itself.
+  Finding the held pieces, and handing the chosen one over, are only tested.
+
+Commands
+- A command that the mill refuses changes nothing, and nor does a line that can't be read.
+- Any line but `next` or `undo` either leaves the mill as it was, or saves it exactly for `undo`.
+
+The proofs take each buyer's terms from the table in src/order.stet, which a test writes out again.
+They don't cover how a line's words become a job or an offer, or anything that's printed.
 
 ## What's only tested
 
-- Likeness, against a separate count of every crossing in a whole repeat.
-- That yarn, cloth and money add up each week, against separate books that are kept through whole
-  seasons of good and careless moves.
-- Which lots a job draws on, Friday's deliveries, undo, the dealing of orders, the reading of
-  commands, and the layout and colors of all that's printed.
+- Whole seasons of good and careless moves, against a plain mill (src/model.tests) that works out for
+  itself which commands are refused, which lots are drawn, what's delivered on Friday, and every
+  score, price and wage. The two are compared after each command. Separate books check the closing
+  account of yarn.
+- The forecast, against what happens when the mill is left to run.
+- The swatches of `swatch`, `order` and Friday, against a plain drawing, for generated setts.
+- That no two pieces have the same letters, the dealing of orders, the reading of commands, and the
+  wording of what's printed.
 - That a long, shared warp pays better than one for each order, with simple automatic players.
 
-Indexes and arithmetic that aren't proved safe are checked as the program runs.
+Indexes and arithmetic that aren't proved safe are checked as the program runs, and so is the rule
+that a piece is at least a yard long. The proofs say nothing of a command that such a check stops.

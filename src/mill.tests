@@ -139,3 +139,14 @@ test "of several pieces that would do, Friday delivers the one that pays most" {
   expect mill.run_week().deliveries is [:sold(sale)] and sale.deal.price == 350
   expect mill.lengths() == ["B5 C5", "A5 C5", "A5 B5"][best]
 }
+
+// NOTES.md asks whether this is wanted.
+test "a poor piece spoils Friday's offer of several, and the good ones can be sold on Monday" {
+  var mill = threaded()
+  _ = mill.dye([Batch { color: :red, hanks: 12 }])
+  _ = mill.weave_for(2, :left, sett.parse("R12"), 1, :even)
+  for yards in [2, 3] { _ = mill.weave_for(2, :left, green_and_blue, yards, :even) }
+  expect mill.forecast(mill.order(2)) fails :too_far_off(_)
+  expect mill.run_week().deliveries is [:turned_down(_, :too_far_off(_))]
+  expect mill.sell(2, ["B", "C"]).deal.price == 220
+}
