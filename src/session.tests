@@ -127,6 +127,23 @@ test "the forecast leaves out a poor piece that will have been refused by then" 
   expect game.say("next").contains("takes 2 yards of E, 3 yards of C for order 2, scores it 100")
 }
 
+test "the forecast warns of a poor piece that will be refused before a good one is finished" {
+  var game = small_game()
+  _ = game.say("dye G 300 B 300 R 24\nwarp left 20 for 2\nweave left 5 G6 B6\nweave left 3 for 2")
+  expect game.say("warp right 2 for 2\nweave right 2 R12 for 2")
+    .ends_with("The quilter scores it 50, and needs 62. It won't sell.")
+  expect game.say("next").contains("Order 2 is refused. The quilter scores it 50, and needs 62.")
+}
+
+test "the forecast doesn't blame a piece for what's wrong with a later one" {
+  var game = small_game()
+  _ = game.say("dye G 300 B 300\nwarp left 20 for 1\nweave left 8 B12 for 1")
+  expect game.say("warp right 3 for 1\nweave right 3 for 1")
+    .ends_with("The tailor wants 5 yards, and that's only 3. It won't sell.")
+  expect game.say("next")
+    .contains("Order 1 is refused. The tailor wants 5 yards, and that's only 3.")
+}
+
 // The left loom finishes A for order 1 and a stray B, and the right loom starts C for order 2.
 fn busy_game() -> Session {
   var game = small_game()
