@@ -100,3 +100,26 @@ fn labels(edit rng: Rng, works: Mill, count: Int) -> Text {
 
   named.join(" ")
 }
+
+pub fn two_orders(edit rng: Rng) -> Market {
+  arrivals: List<(calendar.Week, Order)> = List.filled_by(2, at => {
+    buyer = pick(edit rng, [Buyer.tailor, :innkeeper, :theater])
+    sample = Plaid { warp: setts[0], weft: setts[0] }
+    (1, Order { number: at + 1, buyer, sample, yards: rng.between(3, 14), due: rng.between(2, 5) })
+  })
+
+  Market { fashions: [], arrivals }
+}
+
+pub fn two_long_warps(edit rng: Rng) -> List<Text> {
+  [
+    "dye" + " G 300 B 300".repeat(4) + " R 300",
+    "warp left {rng.between(20, 50)} for 1",
+    "warp right {rng.between(20, 50)} for 1",
+  ]
+}
+
+pub fn racing_piece(edit rng: Rng) -> Text {
+  weft = pick(edit rng, ["G6 B6", "G6 B6", "G7 B5", "B12", "R12"])
+  "weave {pick(edit rng, Side.all).name} {rng.between(1, 9)} {weft} for {rng.between(1, 2)}"
+}

@@ -4,6 +4,7 @@ import ./calendar { Week }
 import ./command { Verb }
 import ./drawing
 import ./fixtures { green_and_blue, small_market }
+import ./hindsight
 import ./jumble
 import ./market { Market }
 import ./model { Model }
@@ -503,7 +504,7 @@ fn AuditedGame.new(season: Market) -> AuditedGame {
 fn AuditedGame.type_line(edit self, line: Str) {
   before = @game.mill
   moves = @game.earlier.size
-  _ = @game.answer(line)
+  answer = @game.answer(line)
   typed = command.parse(line)
   @model.obey(typed)
   @model.compare(@game.mill)
@@ -514,6 +515,9 @@ fn AuditedGame.type_line(edit self, line: Str) {
   } else if @game.earlier.size > moves {
     @earlier_books.push(@books)
     @books.record(before, typed)
+    if typed is :weave(plan) and plan.design is :for_order(number, _, _) {
+      hindsight.check_forecast(answer[answer.size - 1], @game.mill, @game.mill.order(number))
+    }
   } else if @game.earlier.size < moves {
     @books = @earlier_books.pop() else panic("it undid a move that wasn't made")
   } else {
@@ -589,6 +593,17 @@ test "those seasons reach the sales that are hardest to judge" {
   expect deals.any(
     deal => deal.taken.any(cloth => Set.of(cloth.yards.flat_map(yard => yard.warp)).size > 2)
   )
+}
+
+// Both looms race to weave for the same two orders, so their pieces come off in any order.
+test "the forecast holds, however the pieces for an order overtake each other" (seed: u32) {
+  var rng = random.new(seed)
+  var run = AuditedGame.new(jumble.two_orders(edit rng))
+  for line in jumble.two_long_warps(edit rng) { run.type_line(line) }
+  while not run.game.is_over() and not run.game.mill.orders.is_empty() {
+    for _ in 0..rng.between(2, 8) { run.type_line(jumble.racing_piece(edit rng)) }
+    run.type_line("next")
+  }
 }
 
 table Word | text: Str {
