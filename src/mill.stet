@@ -153,21 +153,24 @@ pub fn Mill.promised_pieces(self, wanted: Order) -> List<Piece> {
   pieces.filter(cloth => @promised_to(cloth) == wanted.number)
 }
 
+// For each promised piece, by its letter, what the buyer says the last time that it's offered.
+pub data Unfilled { objections: Map<Text, Objection> }
+
 // What the buyer will make of the pieces that are promised to them. It goes a Friday at a time, as
 // `deliver` will, since a buyer doesn't wait for a better piece that's still on a loom.
 pub fn Mill.forecast(self, wanted: Order) -> Deal {
-  var held = @held_for(wanted), last_word = Objection.too_short(0)
+  var held = @held_for(wanted), objections = Map<Text, Objection>()
   for week in @week..=wanted.due {
     held.extend(@coming_off(week).filter(cloth => @promised_to(cloth) == wanted.number))
     if held.is_empty() { continue }
     return offer(wanted, best_choice(wanted, held)) catch objection {
+      for cloth in held { objections[cloth.label] = objection }
       if not wanted.can_be_topped_up(objection) { held.clear() }
-      last_word = objection
       continue
     }
   }
 
-  fail last_word
+  fail Unfilled { objections }
 }
 
 fn Mill.held_for(self, wanted: Order) -> List<Piece> {

@@ -146,7 +146,11 @@ test "a poor piece spoils Friday's offer of several, and the good ones can be so
   _ = mill.dye([Batch { color: :red, hanks: 12 }])
   _ = mill.weave_for(2, :left, sett.parse("R12"), 1, :even)
   for yards in [2, 3] { _ = mill.weave_for(2, :left, green_and_blue, yards, :even) }
-  expect mill.forecast(mill.order(2)) fails :too_far_off(_)
+  expect mill.forecast(mill.order(2)) fails _
+  _ = mill.forecast(mill.order(2)) catch Unfilled(unfilled) {
+    expect ["A", "B", "C"].all(label => unfilled.objections.get(label) is some(:too_far_off(_)))
+  }
+
   expect mill.run_week().deliveries is [:turned_down(_, :too_far_off(_))]
   expect mill.sell(2, ["B", "C"]).deal.price == 220
 }

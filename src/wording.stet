@@ -62,13 +62,15 @@ pub fn objection(wanted: Order, reason: Objection) -> Text {
 
 // Follows the booking of this job for the order.
 pub fn forecast(works: Mill, wanted: Order, booking: Job) -> Text {
-  deal = works.forecast(wanted) catch reason {
+  :weaving(booked) = booking.work else panic("only a piece is promised")
+  deal = works.forecast(wanted) catch unfilled {
+    reason = unfilled.objections.get(booked.label) else panic("it's finished before it's due")
     advice = if wanted.can_be_topped_up(reason) { "Weave them the rest." } else { "It won't sell." }
     return "{objection(wanted, reason)} {advice}"
   }
 
   labels = deal.taken.map(cloth => cloth.label)
-  if booking.work is :weaving(cloth) and not labels.has(cloth.label) {
+  if not labels.has(booked.label) {
     return "The {wanted.buyer.title()} will take {labels.join(" and ")} instead, for {pounds(deal.price)}. This piece will be a remnant."
   }
 
