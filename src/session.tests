@@ -145,6 +145,16 @@ test "the forecast doesn't blame a piece for what's wrong with a later one" {
     .contains("Order 1 is refused. The tailor wants 5 yards, and that's only 3.")
 }
 
+test "the forecast warns that the bank will close the mill before a piece is paid for" {
+  var game = Session.new(7)
+  _ = game.say("dye R 300 K 300 G 300 W 300" + " Y 300".repeat(6) + "\nwarp left 30 for 2")
+  expect game.say("next\nnext\nweave left 12 Y12\nweave left for 9").ends_with("""
+    The theater will score it 91 and pay £455.
+    But as things stand, the bank will close the mill on Friday of week 3.
+    """)
+  expect game.say("next").contains("The bank closes the mill")
+}
+
 // The left loom finishes A for order 1 and a stray B, and the right loom starts C for order 2.
 fn busy_game() -> Session {
   var game = small_game()
