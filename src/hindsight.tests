@@ -4,12 +4,17 @@ import ./order { Objection, Order }
 import ./piece
 import ./wording { pounds }
 
-// `said` followed the booking of the mill's newest piece, for this order.
-pub fn check_forecast(said: Str, works: Mill, wanted: Order) {
+// `answer` followed the booking of the mill's newest piece, for this order.
+pub fn check_forecast(answer: [Text], works: Mill, wanted: Order) {
+  said = answer[answer.size - 1]
   label = piece.label(works.pieces_booked - 1)
   var future = works, refusal: Objection? = none
   while future.orders.has(wanted) {
-    if future.is_closed { return }
+    if future.is_closed {
+      expect said.ends_with("the bank will close the mill on Friday of week {future.week}.")
+      return
+    }
+
     for delivery in future.run_week().deliveries {
       :turned_down(refused, objection) = delivery else continue
       is_finished = future.shelf.any(cloth => cloth.label == label)

@@ -526,7 +526,7 @@ fn AuditedGame.type_line(edit self, line: Str) {
     @earlier_books.push(@books)
     @books.record(before, typed)
     if typed is :weave(plan) and plan.design is :for_order(number, _, _) {
-      hindsight.check_forecast(answer[answer.size - 1], @game.mill, @game.mill.order(number))
+      hindsight.check_forecast(answer, @game.mill, @game.mill.order(number))
     }
   } else if @game.earlier.size < moves {
     @books = @earlier_books.pop() else panic("it undid a move that wasn't made")
