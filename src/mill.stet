@@ -173,6 +173,18 @@ pub fn Mill.forecast(self, wanted: Order) -> Deal {
   fail Unfilled { objections }
 }
 
+// Returns the week in which the bank will close the mill if it's left to run, provided that this
+// order will still be open then.
+pub fn Mill.closure_before(self, wanted: Order) -> Week? {
+  var future = self
+  while future.orders.has(wanted) {
+    if future.is_closed { return future.week }
+    _ = future.run_week()
+  }
+
+  none
+}
+
 fn Mill.held_for(self, wanted: Order) -> List<Piece> {
   @shelf.filter(cloth => @promised_to(cloth) == wanted.number)
 }

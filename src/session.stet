@@ -123,7 +123,7 @@ fn Session.weave(edit self, plan: Plan) -> List<Text> {
       wanted = @mill.order(number)
       (yards, weft) = (length else wanted.yards, stripes else wanted.sample.weft)
       promised = @mill.weave_for(number, plan.side, weft, yards, plan.preference)
-      forecast.push(wording.forecast(@mill, wanted, promised))
+      forecast = wording.forecast(@mill, wanted, promised)
       promised
     }
   }

@@ -150,7 +150,7 @@ test "the forecast warns that the bank will close the mill before a piece is pai
   _ = game.say("dye R 300 K 300 G 300 W 300" + " Y 300".repeat(6) + "\nwarp left 30 for 2")
   expect game.say("next\nnext\nweave left 12 Y12\nweave left for 9").ends_with("""
     The theater will score it 91 and pay £455.
-    But as things stand, the bank will close the mill on Friday of week 3.
+    As things stand, the bank will close the mill on Friday of week 3.
     """)
   expect game.say("next").contains("The bank closes the mill")
 }

@@ -61,7 +61,16 @@ pub fn objection(wanted: Order, reason: Objection) -> Text {
 }
 
 // Follows the booking of this job for the order.
-pub fn forecast(works: Mill, wanted: Order, booking: Job) -> Text {
+pub fn forecast(works: Mill, wanted: Order, booking: Job) -> List<Text> {
+  var lines: List<Text> = [buyers_answer(works, wanted, booking)]
+  if works.closure_before(wanted) is some(week) {
+    lines.push("As things stand, the bank will close the mill on Friday of week {week}.")
+  }
+
+  lines
+}
+
+fn buyers_answer(works: Mill, wanted: Order, booking: Job) -> Text {
   :weaving(booked) = booking.work else panic("only a piece is promised")
   deal = works.forecast(wanted) catch unfilled {
     reason = unfilled.objections.get(booked.label) else panic("it's finished before it's due")
