@@ -428,6 +428,17 @@ test "every remnant that would do is pointed out, and no other" {
     == ["The laird would pay £210 now: sell 3 A", "The laird would pay £210 now: sell 3 C"]
 }
 
+test "a piece that's held for one order isn't pointed out as a remnant for another" {
+  var game = small_game()
+  _ = game.say("dye G 300 B 300\nwarp left 20 for 2\nweave left 3 for 2")
+  expect not game.say("next").contains("would pay")
+  expect game.say("weave left 2 for 2").ends_with("The quilter will score it 100 and pay £220.")
+  expect not game.say("look").contains("would pay")
+
+  // The player may still choose to sell it.
+  expect game.say("sell 3 A").ends_with("pays £210.")
+}
+
 test "the season ends after twelve weeks, with the remnants sold and the yarn accounted for" {
   var game = busy_game()
   _ = game.say("cut left")
