@@ -1,4 +1,5 @@
 // Checks what the game tells the player against what then happens, if the mill is left to run.
+import ./command
 import ./mill { Mill }
 import ./order { Objection, Order }
 import ./piece
@@ -34,4 +35,21 @@ pub fn check_forecast(answer: [Text], works: Mill, wanted: Order) {
   } else {
     expect said.ends_with("Weave them the rest.")
   }
+}
+
+// Each sale that these lines suggest pays what they say, and costs no other order its own.
+pub fn check_hints(lines: [Text], works: Mill) {
+  for line in lines {
+    (promise, some(hint)) = line.cut_text(" now: ") else continue
+    :sell(number, labels) = command.parse(hint) else panic("a hint is a line to type")
+    var after = works
+    expect promise.ends_with(" would pay {pounds(after.sell(number, labels).deal.price)}")
+    for wanted in after.orders {
+      expect price_to_come(after, wanted) == price_to_come(works, wanted)
+    }
+  }
+}
+
+fn price_to_come(works: Mill, wanted: Order) -> Int {
+  works.forecast(wanted).price catch _ { 0 }
 }

@@ -576,6 +576,7 @@ fn jumbled_season(seed: Int) -> Mill {
     }
 
     check_forecasts(run.game.mill)
+    hindsight.check_hints(run.game.answer("look"), run.game.mill)
     run.type_line("next")
   }
 
