@@ -59,9 +59,10 @@ pub fn comparison(works: Mill, wanted: Order, ink: Ink) -> List<Text> {
 
 // Points out each remnant that would fill an order by itself.
 pub fn remnant_sales(works: Mill) -> List<Text> {
+  remnants = works.remnants()
   var lines = List<Text>()
   for wanted in works.orders {
-    for cloth in works.shelf {
+    for cloth in remnants {
       deal = wanted.consider([cloth]) catch _ { continue }
       lines.push(
         "The {wanted.buyer.title()} would pay {pounds(deal.price)} now: sell {wanted.number} {cloth.label}"

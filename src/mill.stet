@@ -147,6 +147,9 @@ pub fn Mill.promised_to(self, cloth: Piece) -> Int? {
   if @orders.any(each => each.number == number) { number } else { none }
 }
 
+// Returns the pieces on the shelf that aren't held for anyone.
+pub fn Mill.remnants(self) -> List<Piece> { @shelf.filter(cloth => @promised_to(cloth) is none) }
+
 // Returns the pieces that are meant for this order, including those that aren't finished.
 pub fn Mill.promised_pieces(self, wanted: Order) -> List<Piece> {
   pieces = @shelf + @loom(:left).pieces() + @loom(:right).pieces()

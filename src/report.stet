@@ -8,13 +8,12 @@ import ./wording { pounds, yards }
 
 pub fn friday(works: Mill, report: WeekReport, ink: Ink) -> List<Text> {
   held = works.shelf.filter(cloth => works.promised_to(cloth) is not none)
-  remnants = works.shelf.filter(cloth => works.promised_to(cloth) is none)
   [heading("Friday of week {report.week}")]
     + swatch.cards(cards(works, report), ink)
     + section("Finished", finished(report))
     + section("Buyers", buyers(report))
     + (if held.is_empty() { [] } else { section("Waiting for more", screen.shelf(works, held)) })
-    + section("Remnants nobody wanted", screen.shelf(works, remnants))
+    + section("Remnants nobody wanted", screen.shelf(works, works.remnants()))
     + ["Wages were {pounds(mill.weekly_wages)}."]
 }
 
