@@ -331,6 +331,18 @@ test "share lists the waiting orders that a warp would suit" {
   expect game.say("share 1") == "No waiting order could be woven on GGGGGGBBBBBB."
 }
 
+test "share still lists an order whose promised pieces won't fill it" {
+  piece = each("3", "R12")
+  var game = small_game()
+  _ = game.say(
+    "dye G 300 B 300 R 60\nwarp left 20 for 1\nweave left {piece} for 2\nweave left for 1"
+  )
+  expect game.say("share 2") == """
+    A warp of GGGGGGBBBBBB would suit 5 yards of orders, worth £220:
+      2  quilter  5 yards  scores 100  £220  by week 2
+    """
+}
+
 test "order sets the sample beside each loom" {
   var game = busy_game()
   lines = game.answer("order 1")
