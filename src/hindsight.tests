@@ -50,6 +50,12 @@ pub fn check_hints(lines: [Text], works: Mill) {
   }
 }
 
+// `answer` is share's, for this order's own warp. It lists the order unless that's going to sell.
+pub fn check_sharing(answer: [Text], works: Mill, wanted: Order) {
+  is_listed = answer.any(line => line.words().first() == "{wanted.number}")
+  expect is_listed == (price_to_come(works, wanted) == 0)
+}
+
 fn price_to_come(works: Mill, wanted: Order) -> Int {
   works.forecast(wanted).price catch _ { 0 }
 }

@@ -589,6 +589,10 @@ fn jumbled_season(seed: Int) -> Mill {
 
     check_forecasts(run.game.mill)
     hindsight.check_hints(run.game.answer("look"), run.game.mill)
+    for wanted in copy run.game.mill.orders {
+      hindsight.check_sharing(run.game.answer("share {wanted.number}"), run.game.mill, wanted)
+    }
+
     run.type_line("next")
   }
 
