@@ -9,7 +9,7 @@ import ./wording { pounds, yards }
 // Lists the orders that could share this warp, each with its own weft.
 pub fn sharing(works: Mill, warp: Sett) -> List<Text> {
   suited = works.orders.filter_map(wanted => {
-    if works.promised_pieces(wanted).is_empty() { (wanted, try wanted.fit(warp)) } else { none }
+    if is_waiting(works, wanted) { (wanted, try wanted.fit(warp)) } else { none }
   })
 
   if suited.is_empty() {
@@ -28,6 +28,12 @@ pub fn sharing(works: Mill, warp: Sett) -> List<Text> {
   ])
   ["A warp of {warp.letters()} would suit {yards(length)} of orders, worth {pounds(income)}:"]
     + screen.columns(rows, [:right, :left, :right, :left, :right])
+}
+
+// An order waits until the pieces that are promised to it would fill it.
+fn is_waiting(works: Mill, wanted: Order) -> Bool {
+  _ = works.forecast(wanted) catch _ { return true }
+  false
 }
 
 // Sets a buyer's sample beside what each loom would make with its weft.
