@@ -202,7 +202,7 @@ pub fn Loom.cut_off(edit self) -> Warp {
 pub fn Loom.finish_week(edit self, week: Week) -> List<Job> {
   claim result + @jobs == old @jobs and @warp == old @warp
   claim every job in result { job.ends <= calendar.end_of(week) }
-  claim if @jobs.first() is some(job) { job.ends > calendar.end_of(week) }
+  claim every job in @jobs { job.ends > calendar.end_of(week) }
   claim every hank: Hank {
     @tally(hank) + tally_of_jobs(result, hank) == (old self).tally(hank)
   }

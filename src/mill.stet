@@ -364,6 +364,11 @@ pub data WeekReport {
 pub fn Mill.run_week(edit self) -> WeekReport {
   require not @is_closed
 
+  // Friday takes off the looms just the jobs whose last shift was in this week.
+  claim every at in 0..2 {
+    every job in (old @looms)[at].jobs { @looms[at].jobs.has(job) == (job.ends > 15 * old @week) }
+  }
+
   week = @week
   finished = @run_looms()
   var deliveries = List<Delivery>()
@@ -388,6 +393,10 @@ fn Mill.run_looms(edit self) -> List<(Side, Job)> {
   // No cloth can be sold before its last shift is over.
   claim every cloth in @shelf {
     (old @shelf).has(cloth) or any each in old @looms { is_done_on(each, cloth, @week) }
+  }
+
+  claim every at in 0..2 {
+    every job in (old @looms)[at].jobs { @looms[at].jobs.has(job) == (job.ends > 15 * @week) }
   }
 
   var finished = List<(Side, Job)>()
