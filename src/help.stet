@@ -41,7 +41,8 @@ pub fn rules() -> List<Text> {
               less their Eye for each change of dye lot. Below what they Need, they
               refuse it. Otherwise they pay that percentage of the price. They want
               one continuous piece, unless there's a + after the yards. L and R are
-              what each loom's warp could score, or the letter of a promised piece.
+              what each loom's warp would score with the order's own weft, or the
+              letter of a promised piece. "share" also uses each order's own weft.
       Money   Wages are {pounds(mill.weekly_wages)} a week, and the ragman pays {pounds(mill.rag_price)} a yard. Spare warp and
               yarn are worth nothing at the end. Owe over {pounds(mill.overdraft)}, and the mill closes.
       """.lines()
