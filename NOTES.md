@@ -10,7 +10,12 @@ SPEC.md is a short brief, so these were decided here.
 - Should a season be saved? It isn't. It takes one sitting, and its seed deals the same orders again.
 - Should Friday leave a poor piece out of an offer of several? It doesn't. If no promised piece would
   do by itself, the buyer is offered all that are finished, so a poor one can spoil good ones. The
-  forecast warns of it, and the good ones can be sold on Monday if the order is still open.
+  forecast says that the offer won't sell, and the good ones can be sold on Monday. But if that
+  Friday was the order's last, the order is lost. Friday could offer the best selection instead.
+- Should one passable piece beat several better ones? It does. A whole piece that scores 79 is
+  delivered in place of two halves that would score 100, and the forecast gives just the lower price.
+- Should `share` and the order book look for a better weft than the order's own? They don't. On an
+  unusual warp, such as a solid color, another weft can win over a quilter who's shown as unsuited.
 
 ## Rules that must always hold
 1. A swatch shows what my warp and my weft really make where they cross.
@@ -45,6 +50,11 @@ The game's `help` gives the prices and the main rules. These are the finer point
   remnant. One that's only short is held for the rest, if that buyer takes separate pieces.
 - A buyer takes the promised piece that pays most, on the first Friday that one would do, and doesn't
   wait for a better one. The forecast says what they'll do, and warns if the new piece won't be used.
+- The forecast also warns if the mill, left to run, would be closed by the bank with that order open.
+- `share` lists an order, at its full length, until the pieces promised to it would fill it. It
+  doesn't ask whether a loom has the time.
+- The game suggests selling only remnants, though a held piece can be sold or ragged too, with no
+  warning. It may suggest one for an order that's being woven, whose piece then becomes a remnant.
 - Orders needn't be accepted, and letting one lapse costs nothing. None arrive in the last week.
 - Three tartans are in fashion at a time, and the next is announced two weeks ahead.
 - Wages can put the mill in debt, and dyeing can't. When it closes, the ragman buys the shelf.

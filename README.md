@@ -36,8 +36,8 @@ Yarn and looms
 - After every command, each hank that has left a lot is in exactly one place: on a loom, on the
   shelf, with a buyer, with the ragman or cut off. Dyeing adds just the batches that were paid for.
 - A booked piece has the stripes and the next yards of its loom's warp. A loom does one job at a
-  time, and takes nine shifts to thread and one for each yard. Friday puts a piece on the shelf only
-  when its last shift is over.
+  time, and takes nine shifts to thread and one for each yard. Friday takes off the looms just the
+  jobs whose last shift is over.
 
 Buyers
 - Likeness is the share of colors that cloth and sample have in common, crossing by crossing, with
@@ -66,7 +66,9 @@ They don't cover how a line's words become a job or an offer, or anything that's
   itself which commands are refused, which lots are drawn, what's delivered on Friday, and every
   score, price and wage. The two are compared after each command. Separate books check the closing
   account of yarn.
-- The forecast, against what happens when the mill is left to run.
+- The forecast, as it's printed, against what becomes of that piece when the mill is left to run.
+- That a suggested sale pays what it says and spoils no other order, and which orders `share` counts
+  as waiting.
 - The swatches of `swatch`, `order` and Friday, against a plain drawing, for generated setts.
 - That no two pieces have the same letters, the dealing of orders, the reading of commands, and the
   wording of what's printed.
