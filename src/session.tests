@@ -155,6 +155,35 @@ test "the forecast warns that the bank will close the mill before a piece is pai
   expect game.say("next").contains("The bank closes the mill")
 }
 
+// Order 2 is the quilter's, for 6 yards by week 2, and both looms have its warp.
+fn season_seven() -> Session {
+  var game = Session.new(7)
+  _ = game.say("dye R 300 K 100 G 300 W 100 B 100\nwarp left 20 for 1\nwarp right 8 for 1")
+  game
+}
+
+// Ends the week, and returns Friday's report from the buyers to the remnants, a line at a time.
+fn Session.friday(edit self) -> List<Text> {
+  lines = @answer("next")
+  start = lines.find_where(line => line.starts_with("Buyers")) else panic("it's always printed")
+  end = lines.find_where(line => line.starts_with("Wages")) else panic("it's always printed")
+  lines[start..end]
+}
+
+test "a poor piece is left out of an order that the good ones fill, even on its last Friday" {
+  var game = season_seven()
+  if each(false, true) { _ = game.say("next") }
+  _ = game.say("weave left 1 B12 for 2\nweave left 3 for 2")
+  forecast = game.say("weave right 3 for 2")
+  expect game.friday().filter(line => not line.contains("Gone elsewhere")) == [
+    "Buyers",
+    "  The quilter takes 3 yards of B, 3 yards of C for order 2, scores it 100 and pays £264.",
+    "Remnants nobody wanted",
+    "  A  1 yard  RRRRRKGGGGKW / BBBBBBBBBBBB  evenly dyed",
+  ]
+  expect forecast.ends_with("The quilter will score it 100 and pay £264.")
+}
+
 // The left loom finishes A for order 1 and a stray B, and the right loom starts C for order 2.
 fn busy_game() -> Session {
   var game = small_game()
