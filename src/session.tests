@@ -184,6 +184,19 @@ test "a poor piece is left out of an order that the good ones fill, even on its 
   expect forecast.ends_with("The quilter will score it 100 and pay £264.")
 }
 
+test "two perfect halves are delivered in place of a whole piece that would only do" {
+  var game = season_seven()
+  _ = game.say("weave left 6 R5 K G4 K W for 2\nweave right 3 for 2")
+  forecast = game.say("weave right 3 for 2")
+  expect game.friday() == [
+    "Buyers",
+    "  The quilter takes 3 yards of B, 3 yards of C for order 2, scores it 100 and pays £264.",
+    "Remnants nobody wanted",
+    "  A  6 yards  RRRRRKGGGGKW / RRRRRKGGGGKW  evenly dyed",
+  ]
+  expect forecast.ends_with("The quilter will score it 100 and pay £264.")
+}
+
 // The left loom finishes A for order 1 and a stray B, and the right loom starts C for order 2.
 fn busy_game() -> Session {
   var game = small_game()
