@@ -2,7 +2,7 @@
 import ./command
 import ./mill { Mill }
 import ./order { Objection, Order }
-import ./piece
+import ./piece { Piece }
 import ./wording { pounds }
 
 // `answer` followed the booking of the mill's newest piece, for this order.
@@ -35,6 +35,31 @@ pub fn check_forecast(answer: [Text], works: Mill, wanted: Order) {
   } else {
     expect said.ends_with("Weave them the rest.")
   }
+}
+
+// Friday pays each order the most that `sell` would, for any of the finished pieces that are
+// promised to it. Above ten of them, it needn't.
+pub fn check_friday(before: Mill, after: Mill) {
+  for wanted in before.orders {
+    finished = before.promised_pieces(wanted).filter(cloth => not is_on_a_loom(after, cloth))
+    if finished.size > 10 { continue }
+    var best = 0
+    for picks in 0..1 << finished.size {
+      var offered = List<Piece>()
+      for at, cloth in finished {
+        if (picks >> at) & 1 == 1 { offered.push(cloth) }
+      }
+
+      price = wanted.consider(offered.sorted_by(cloth => cloth.yards.size)).price catch _ { 0 }
+      best = max(best, price)
+    }
+
+    expect after.sales.filter(sale => sale.order == wanted).sum(sale => sale.deal.price) == best
+  }
+}
+
+fn is_on_a_loom(works: Mill, cloth: Piece) -> Bool {
+  works.looms.any(loom => loom.pieces().has(cloth))
 }
 
 // Each sale that these lines suggest pays what they say, and costs no other order its own.

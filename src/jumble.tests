@@ -123,3 +123,25 @@ pub fn racing_piece(edit rng: Rng) -> Text {
   weft = pick(edit rng, ["G6 B6", "G6 B6", "G7 B5", "B12", "R12"])
   "weave {pick(edit rng, Side.all).name} {rng.between(1, 9)} {weft} for {rng.between(1, 2)}"
 }
+
+// One order, for a buyer who takes separate pieces.
+pub fn one_patchwork_order(edit rng: Rng) -> Market {
+  wanted = Order {
+    number: 1,
+    buyer: pick(edit rng, [Buyer.innkeeper, :theater, :quilter]),
+    sample: Plaid { warp: setts[0], weft: setts[0] },
+    yards: rng.between(3, 16),
+    due: rng.between(3, 5),
+  }
+
+  Market { fashions: [], arrivals: [(1, wanted)] }
+}
+
+// Its weft may be perfect, poor or on the edge of a buyer's standard, and may bring in a new lot.
+pub fn patch(edit rng: Rng) -> List<Text> {
+  weft = pick(edit rng, ["G6 B6", "G6 B6", "G7 B5", "G10 B2", "G12", "G3 R9", "R12"])
+  side = pick(edit rng, Side.all)
+  weave = "weave {side.name} {pick(edit rng, [1, 1, 1, 2, 3, 5])} {weft} for 1"
+  if rng.below(4) > 0 { return [weave] }
+  ["dye {pick(edit rng, ["G", "B"])} {rng.between(1, 12)}", "{weave} dregs"]
+}

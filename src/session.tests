@@ -587,6 +587,7 @@ fn AuditedGame.type_line(edit self, line: Str) {
     @books.record(before, typed)
     @earlier_books.clear()
     @books.compare(@game.mill)
+    hindsight.check_friday(before, @game.mill)
   } else if @game.earlier.size > moves {
     @earlier_books.push(@books)
     @books.record(before, typed)
@@ -684,6 +685,29 @@ test "the forecast holds, however the pieces for an order overtake each other" (
     for _ in 0..rng.between(2, 8) { run.type_line(jumble.racing_piece(edit rng)) }
     run.type_line("next")
   }
+}
+
+fn patchwork_season(seed: Int) -> Mill {
+  var rng = random.new(seed)
+  var run = AuditedGame.new(jumble.one_patchwork_order(edit rng))
+  run.type_line("dye G 300 G 300 B 300 B 300 R 200")
+  for side in mill.Side.all { run.type_line("warp {side.name} 22 for 1") }
+  run.type_line("next")
+  while not run.game.is_over() and not run.game.mill.orders.is_empty() {
+    for _ in 0..rng.between(2, 13) {
+      for line in jumble.patch(edit rng) { run.type_line(line) }
+    }
+
+    check_forecasts(run.game.mill)
+    run.type_line("next")
+  }
+
+  run.game.mill
+}
+
+test "Friday gets the best price out of a heap of good and poor pieces" (seed: u32) {
+  set_time_limit(120s)
+  _ = patchwork_season(seed)
 }
 
 table Word | text: Str {
