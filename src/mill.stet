@@ -277,6 +277,10 @@ pub fn Mill.sell(edit self, number: Int, labels: [Text]) -> Sale {
     any whole in old @shelf { piece.is_rest_of(part, whole) }
   }
 
+  claim if succeeds {
+    result.deal.price == price_of(result.order, named(old @shelf, labels))
+  }
+
   // An offer is turned away only if it names something that isn't there, or wouldn't do.
   claim succeeds
     == ((old @orders).first_where(each => each.number == number) is some(asked)
@@ -319,6 +323,11 @@ fn offer(wanted: Order, pieces: [Piece]) -> Deal {
   }
 
   wanted.consider(shortest_first(pieces))
+}
+
+// Returns what these pieces would fetch together, or 0 if they would be refused.
+fn price_of(wanted: Order, pieces: [Piece]) -> Int {
+  offer(wanted, pieces).price catch _ { 0 }
 }
 
 // The shortest pieces are used first, so that what's left is as long as it can be.
@@ -435,6 +444,17 @@ fn shelve(edit shelf: List<Piece>, done: [Job]) {
 
 // Offers a buyer what's held for them. Returns none if there's nothing to tell yet.
 fn Mill.deliver(edit self, wanted: Order) -> Delivery? {
+  // If any of the held pieces would fill the order, it's filled, and no others would fetch more.
+  spec promised = old @held_for(wanted)
+  claim if (old @orders).first_where(each => each.number == wanted.number) == wanted
+      and promised.size <= 10 {
+    every labels: List<Text> {
+      if price_of(wanted, named(promised, labels)) returns price {
+        price == 0 or (result is some(:sold(sale)) and sale.deal.price >= price)
+      }
+    }
+  }
+
   held = @held_for(wanted)
   if held.is_empty() { return none }
 
