@@ -1,4 +1,6 @@
 // The whole mill, and everything that the player can do to it.
+part proofs/mill
+
 import ./calendar { Week, season_weeks }
 import ./loom { Job, Loom, Warp }
 import ./market { Market }
@@ -14,6 +16,9 @@ pub const hank_price = 1
 pub const rag_price = 10
 pub const weekly_wages = 200
 pub const overdraft = 500
+
+// Each piece that's held for an order doubles the selections that Friday has to compare.
+const most_pieces_compared = 10
 
 pub type Side = left | right
 
@@ -166,7 +171,7 @@ pub fn Mill.forecast(self, wanted: Order) -> Deal {
   for week in @week..=wanted.due {
     held.extend(@coming_off(week).filter(cloth => @promised_to(cloth) == wanted.number))
     if held.is_empty() { continue }
-    return offer(wanted, best_choice(wanted, held)) catch objection {
+    return offer(wanted, picked(held, best_choice(wanted, held))) catch objection {
       for cloth in held { objections[cloth.label] = objection }
       if not wanted.can_be_topped_up(objection) { held.clear() }
       continue
@@ -203,8 +208,86 @@ fn Mill.coming_off(self, week: Int) -> List<Piece> {
   })
 }
 
+// Returns the letters of the pieces that would fetch the most together. The simple choice wins a
+// tie, and stands if nothing would sell, or if there are too many pieces to compare.
+fn best_choice(wanted: Order, pieces: [Piece]) -> List<Text> {
+  claim every label in result { pieces.any(cloth => cloth.label == label) }
+  claim if pieces.size <= 10 {
+    every labels: List<Text> {
+      if price_of(wanted, named(pieces, labels)) returns price {
+        price <= price_of(wanted, named(pieces, result))
+      }
+    }
+  }
+
+  var best = simple_choice(wanted, pieces).map(cloth => cloth.label)
+  if pieces.size > most_pieces_compared { return best }
+
+  // Of the others, the fewest pieces win a tie, and then the earliest letters.
+  letters = pieces.map(cloth => cloth.label)
+  choices = selections(letters)
+    .sorted_by(choice => (choice.size, choice.map(label => piece.label_order(label)).sorted()))
+  prove every choice in choices {
+    every label in choice { letters.has(label) }
+  }
+
+  prove every labels: List<Text> {
+    any choice in choices { identical(named(pieces, choice), named(pieces, labels)) }
+  } by {
+    stray_letters_name_nothing(pieces, labels)
+    prove choices.has(letters.filter(label => labels.has(label)))
+  }
+
+  var best_price = price_of(wanted, picked(pieces, best))
+  for at, choice in choices {
+    invariant every label in best { letters.has(label) }
+    invariant price_of(wanted, named(pieces, best)) == best_price
+    invariant every seen in choices[..at] {
+      if price_of(wanted, named(pieces, seen)) returns price { price <= best_price }
+    }
+
+    price = price_of(wanted, picked(pieces, choice))
+    if price > best_price {
+      best = choice
+      best_price = price
+    }
+  }
+
+  best
+}
+
+// Returns every way to pick from these letters.
+fn selections(letters: [Text]) -> List<List<Text>> {
+  claim every choice in result {
+    every label in choice { letters.has(label) }
+  }
+
+  claim every labels: List<Text> { result.has(letters.filter(label => labels.has(label))) }
+
+  var choices: List<List<Text>> = [[]]
+  for at, letter in letters {
+    invariant every choice in choices {
+      every label in choice { letters.has(label) }
+    }
+
+    invariant every labels: List<Text> {
+      choices.has(letters[..at].filter(label => labels.has(label)))
+    }
+
+    choices += choices.map(choice => choice + [letter])
+  }
+
+  choices
+}
+
+fn picked(pieces: [Piece], labels: [Text]) -> List<Piece> {
+  claim identical(result, named(pieces, labels))
+
+  pieces.filter(cloth => labels.has(cloth.label))
+}
+
 // Returns the one piece that would fetch the most, or all of them if none would do by itself.
-fn best_choice(wanted: Order, pieces: [Piece]) -> List<Piece> {
+fn simple_choice(wanted: Order, pieces: [Piece]) -> List<Piece> {
   claim if pieces.any(cloth => worth(wanted, cloth) > 0) {
     result is [best]
       and pieces.has(best)
@@ -250,7 +333,7 @@ fn Mill.pieces(self, labels: [Text]) -> List<Piece> {
     fail Refusal.no_such_piece(missing)
   }
 
-  @shelf.filter(cloth => labels.has(cloth.label))
+  picked(@shelf, labels)
 }
 
 pub fn Mill.sell(edit self, number: Int, labels: [Text]) -> Sale {
@@ -327,6 +410,8 @@ fn offer(wanted: Order, pieces: [Piece]) -> Deal {
 
 // Returns what these pieces would fetch together, or 0 if they would be refused.
 fn price_of(wanted: Order, pieces: [Piece]) -> Int {
+  claim (result > 0) == order.would_do(wanted, shortest_first(pieces))
+
   offer(wanted, pieces).price catch _ { 0 }
 }
 
@@ -458,7 +543,17 @@ fn Mill.deliver(edit self, wanted: Order) -> Delivery? {
   held = @held_for(wanted)
   if held.is_empty() { return none }
 
-  sale = @sell(wanted.number, best_choice(wanted, held).map(cloth => cloth.label)) catch refusal {
+  choice = best_choice(wanted, held)
+  prove every cloth in @shelf {
+    if choice.has(cloth.label) { @promised_to(cloth) == wanted.number }
+  }
+
+  prove identical(named(@shelf, choice), named(held, choice)) by {
+    named_in_part(@shelf, choice, cloth => @promised_to(cloth) == wanted.number)
+  }
+
+  prove choice.all(label => @shelf.any(cloth => cloth.label == label))
+  sale = @sell(wanted.number, choice) catch refusal {
     :declined(_, objection) =
       refusal else panic("the order is open and its pieces are on the shelf")
     if wanted.can_be_topped_up(objection) { return none }

@@ -140,17 +140,80 @@ test "of several pieces that would do, Friday delivers the one that pays most" {
   expect mill.lengths() == ["B5 C5", "A5 C5", "A5 B5"][best]
 }
 
-// NOTES.md asks whether this is wanted.
-test "a poor piece spoils Friday's offer of several, and the good ones can be sold on Monday" {
-  var mill = threaded()
-  _ = mill.dye([Batch { color: :red, hanks: 12 }])
-  _ = mill.weave_for(2, :left, sett.parse("R12"), 1, :even)
-  for yards in [2, 3] { _ = mill.weave_for(2, :left, green_and_blue, yards, :even) }
-  expect mill.forecast(mill.order(2)) fails _
-  _ = mill.forecast(mill.order(2)) catch Unfilled(unfilled) {
-    expect ["A", "B", "C"].all(label => unfilled.objections.get(label) is some(:too_far_off(_)))
-  }
+// Weaves each of these for the quilter, who wants 5 yards. A near match scores 95, and red
+// scores 50.
+fn Mill.promise(edit self, side: Side, lengths: [Yards], weft: Str = "G6 B6") {
+  for yards in lengths { _ = @weave_for(2, side, sett.parse(weft), yards, :even) }
+}
 
-  expect mill.run_week().deliveries is [:turned_down(_, :too_far_off(_))]
-  expect mill.sell(2, ["B", "C"]).deal.price == 220
+// Both looms are free for the whole of week 2, which is the quilter's last. Each color has one lot.
+fn last_week() -> Mill {
+  var mill = stocked()
+  for side in Side.all { _ = mill.thread(side, green_and_blue, 15, :even) }
+  _ = mill.dye([Batch { color: :red, hanks: 100 }])
+  _ = mill.run_week()
+  mill
+}
+
+// Ends the week, and returns the letters that the quilter took, as they were forecast.
+fn Mill.delivered(edit self) -> Text {
+  forecast = @forecast(@order(2)).taken catch _ { [] }
+  _ = @run_week()
+  taken = @sales.flat_map(sale => sale.deal.taken)
+  expect forecast == taken
+  taken.map(cloth => cloth.label).join(" ")
+}
+
+test "a poor piece is left out of Friday's offer, but not out of one that the player makes" {
+  var mill = last_week()
+  mill.promise(:left, [1], "R12")
+  mill.promise(:left, [2, 3])
+  var by_hand = copy mill
+  _ = by_hand.run_looms()
+  expect by_hand.sell(2, ["A", "B", "C"]) fails :declined(_, :too_far_off(_))
+  expect mill.delivered() == "B C"
+  expect (mill.sales[0].deal.price, mill.lengths()) == (220, "A1")
+}
+
+test "the simple choice wins a tie, even against fewer pieces or an earlier letter" {
+  var mill = last_week()
+  mill.promise(:left, [1, 2, 3])
+  expect mill.delivered() == "A B C"
+
+  // The left loom's pieces reach the shelf first.
+  mill = last_week()
+  mill.promise(:right, [5])
+  mill.promise(:left, [5])
+  expect mill.delivered() == "B"
+}
+
+test "otherwise the fewest pieces win a tie, and then the earliest letters" {
+  var mill = last_week()
+  mill.promise(:right, [1, 1, 3, 2])
+  mill.promise(:left, [3, 4])
+  mill.promise(:left, [1], "R12")
+  expect mill.delivered() == "A F"
+
+  mill = last_week()
+  mill.promise(:right, [2])
+  mill.promise(:left, [2, 3])
+  mill.promise(:left, [1], "R12")
+  expect mill.delivered() == "A C"
+}
+
+test "Z is an earlier letter than AA" {
+  var mill = last_week()
+  mill.pieces_booked = 24
+  mill.promise(:left, [1], "R12")
+  mill.promise(:right, [2])
+  mill.promise(:left, [2, 3])
+  expect mill.delivered() == "Z AB"
+}
+
+test "Friday compares the selections of ten pieces, and makes the simple choice from eleven" {
+  (small_pieces, letters) = each((9, "B C D E F"), (10, "A"))
+  var mill = last_week()
+  mill.promise(:left, [5], "G7 B5")
+  mill.promise(:right, List.filled(small_pieces, Yards(1)))
+  expect mill.delivered() == letters
 }

@@ -250,14 +250,45 @@ fn State.sell(edit self, number: Int, labels: [Text]) -> Reply {
   answer
 }
 
+fn price_for(order: Order, held: [Piece], labels: [Text]) -> Int {
+  reply(order, held.filter(cloth => labels.has(cloth.label))).sold?.price else 0
+}
+
+// Goes through the selections of this many of the letters, earliest first.
+fn selections(letters: [Text], size: Int) -> List<List<Text>> {
+  if size == 0 { return [[]] }
+  var all = List<List<Text>>()
+  for at, first in letters {
+    for rest in selections(letters[at + 1..], size - 1) { all.push([first] + rest) }
+  }
+
+  all
+}
+
 fn State.deliver(edit self, order: Order) {
   held = @shelf.filter(cloth => @promises.has((cloth.label, order.number)))
   if held.is_empty() { return }
   alone = held.filter_map(cloth => (cloth.label, (try reply(order, [cloth]).sold).price))
-  labels: List<Text> = if alone.min_by(((_, price)) => -price) is some((label, _)) {
+  var labels: List<Text> = if alone.min_by(((_, price)) => -price) is some((label, _)) {
     [label]
   } else {
     held.map(cloth => cloth.label)
+  }
+
+  // Promises are made in the order of their letters.
+  in_order =
+    @promises.map(((label, _)) => label).filter(label => held.any(cloth => cloth.label == label))
+  if held.size <= 10 {
+    var best = price_for(order, held, labels)
+    for size in 1..=held.size {
+      for other in selections(in_order, size) {
+        price = price_for(order, held, other)
+        if price > best {
+          labels = other
+          best = price
+        }
+      }
+    }
   }
 
   if not @sell(order.number, labels).wants_more {

@@ -17,6 +17,9 @@ pub fn label(pieces_before: Size) -> Text {
 
 expect [0, 25, 26, 27, 51, 52].map(number => label(number)) == ["A", "Z", "AA", "AB", "AZ", "BA"]
 
+// Labels sort by this in the order that they were given out, so Z comes before AA.
+pub fn label_order(letters: Str) -> (Int, Text) { (letters.size, letters) }
+
 pub spec fn yardage(pieces: [Piece]) -> Int { pieces.sum(cloth => cloth.yards.size) }
 
 pub spec fn all_yards(pieces: [Piece]) -> [Yard] {
