@@ -197,6 +197,45 @@ test "two perfect halves are delivered in place of a whole piece that would only
   expect forecast.ends_with("The quilter will score it 100 and pay £264.")
 }
 
+test "a poor piece is refused by itself, and a good one waits for the rest" {
+  var game = season_seven()
+  poor = game.say("weave left 1 B12 for 2")
+  good = game.say("weave left 3 for 2")
+  expect game.friday() == [
+    "Buyers",
+    "  Piece A is refused for order 2. The quilter scores it 50, and needs 62.",
+    "Waiting for more",
+    "  B  3 yards  RRRRRKGGGGKW / GGGGGKGGGGKW  evenly dyed  held for order 2",
+    "Remnants nobody wanted",
+    "  A  1 yard  RRRRRKGGGGKW / BBBBBBBBBBBB  evenly dyed",
+  ]
+  expect poor.ends_with("The quilter scores it 50, and needs 62. It won't sell.")
+  expect good.ends_with("The quilter wants 6 yards, and that's only 3. Weave them the rest.")
+  expect game.say("weave left 3 for 2").ends_with("The quilter will score it 100 and pay £264.")
+  expect game.friday()[1]
+    == "  The quilter takes 3 yards of B, 3 yards of C for order 2, scores it 100 and pays £264."
+}
+
+test "pieces whose dye lots clash stay held, since a later piece may go with one of them" {
+  var game = Session.new(7)
+  _ = game.say("dye R 300 K 100 G 300 W 100 B 27 B 27\nwarp left 20 for 1")
+  expect game.say("weave left 3 B5 K B4 K W for 2")
+    .ends_with("The quilter wants 6 yards, and that's only 3. Weave them the rest.")
+  expect game.say("weave left 3 B5 K B4 K W for 2").ends_with(
+    "The quilter scores it 61 (62 less 1 change of dye lot), and needs 62. It won't sell."
+  )
+  expect game.friday() == [
+    "Buyers: none",
+    "Waiting for more",
+    "  A  3 yards  RRRRRKGGGGKW / BBBBBKBBBBKW  evenly dyed  held for order 2",
+    "  B  3 yards  RRRRRKGGGGKW / BBBBBKBBBBKW  evenly dyed  held for order 2",
+    "Remnants nobody wanted: none",
+  ]
+  expect game.say("weave left 3 for 2").ends_with("The quilter will score it 62 and pay £163.")
+  expect game.friday()[1]
+    == "  The quilter takes 3 yards of A, 3 yards of C for order 2, scores it 62 and pays £163."
+}
+
 // The left loom finishes A for order 1 and a stray B, and the right loom starts C for order 2.
 fn busy_game() -> Session {
   var game = small_game()
