@@ -37,25 +37,41 @@ pub fn check_forecast(answer: [Text], works: Mill, wanted: Order) {
   }
 }
 
-// Friday pays each order the most that `sell` would, for any of the finished pieces that are
-// promised to it. Above ten of them, it needn't.
 pub fn check_friday(before: Mill, after: Mill) {
   for wanted in before.orders {
     finished = before.promised_pieces(wanted).filter(cloth => not is_on_a_loom(after, cloth))
-    if finished.size > 10 { continue }
-    var best = 0
-    for picks in 0..1 << finished.size {
-      var offered = List<Piece>()
-      for at, cloth in finished {
-        if (picks >> at) & 1 == 1 { offered.push(cloth) }
-      }
+    paid = after.sales.filter(sale => sale.order == wanted).sum(sale => sale.deal.price)
+    if finished.size <= 10 { expect paid == best_price(wanted, finished) }
 
-      price = wanted.consider(offered.sorted_by(cloth => cloth.yards.size)).price catch _ { 0 }
-      best = max(best, price)
+    // A buyer who's still collecting pieces lets go of just those that aren't good enough.
+    if after.orders.has(wanted) and not wanted.buyer.wants_one_piece {
+      for cloth in finished {
+        expect (after.promised_to(cloth) == wanted.number) == is_good_enough(wanted, cloth)
+      }
+    }
+  }
+}
+
+// Returns the most that `sell` would get for any of these pieces.
+fn best_price(wanted: Order, pieces: [Piece]) -> Int {
+  var best = 0
+  for picks in 0..1 << pieces.size {
+    var offered = List<Piece>()
+    for at, cloth in pieces {
+      if (picks >> at) & 1 == 1 { offered.push(cloth) }
     }
 
-    expect after.sales.filter(sale => sale.order == wanted).sum(sale => sale.deal.price) == best
+    price = wanted.consider(offered.sorted_by(cloth => cloth.yards.size)).price catch _ { 0 }
+    best = max(best, price)
   }
+
+  best
+}
+
+// Says whether the buyer would take this piece, if they wanted no more than it has.
+fn is_good_enough(wanted: Order, cloth: Piece) -> Bool {
+  smaller = Order { ..wanted, yards: min(wanted.yards, cloth.yards.size) }
+  best_price(smaller, [cloth]) > 0
 }
 
 fn is_on_a_loom(works: Mill, cloth: Piece) -> Bool {
