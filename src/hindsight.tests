@@ -10,6 +10,7 @@ pub fn check_forecast(answer: [Text], works: Mill, wanted: Order) {
   said = answer[answer.size - 1]
   label = piece.label(works.pieces_booked - 1)
   var future = works, refusal: Objection? = none
+  var held = works.promised_pieces(wanted)
   while future.orders.has(wanted) {
     if future.is_closed {
       expect said.ends_with("the bank will close the mill on Friday of week {future.week}.")
@@ -17,6 +18,11 @@ pub fn check_forecast(answer: [Text], works: Mill, wanted: Order) {
     }
 
     for delivery in future.run_week().deliveries {
+      if delivery is :piece_refused(_, poor, fault) {
+        held.retain(cloth => cloth.label != poor)
+        if poor == label { refusal = fault }
+      }
+
       :turned_down(refused, objection) = delivery else continue
       is_finished = future.shelf.any(cloth => cloth.label == label)
       if refused == wanted and is_finished and refusal is none { refusal = objection }
@@ -33,8 +39,20 @@ pub fn check_forecast(answer: [Text], works: Mill, wanted: Order) {
   } else if refusal is some(objection) {
     expect said == "{wording.objection(wanted, objection)} It won't sell."
   } else {
-    expect said.ends_with("Weave them the rest.")
+    check_unfilled(said, wanted, future.shelf.filter(cloth => held.has(cloth)))
   }
+}
+
+// These pieces were still held when the order lapsed.
+fn check_unfilled(said: Str, wanted: Order, held: [Piece]) {
+  _ = wanted.consider(held.sorted_by(cloth => cloth.yards.size)) catch objection {
+    advice = if objection is :too_short(_) { "Weave them the rest." } else { "It won't sell." }
+    expect said == "{wording.objection(wanted, objection)} {advice}"
+    return
+  }
+
+  // They would have done, but there were too many for Friday to find that out.
+  expect said.ends_with("It won't sell.")
 }
 
 pub fn check_friday(before: Mill, after: Mill) {

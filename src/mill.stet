@@ -161,7 +161,8 @@ pub fn Mill.promised_pieces(self, wanted: Order) -> List<Piece> {
   pieces.filter(cloth => @promised_to(cloth) == wanted.number)
 }
 
-// For each promised piece, by its letter, what the buyer says the last time that it's offered.
+// For each promised piece, by its letter, what the buyer says as they refuse it, or else what they
+// say of the pieces that are still held when the order lapses.
 pub data Unfilled { objections: Map<Text, Objection> }
 
 // What the buyer will make of the pieces that are promised to them. It goes a Friday at a time, as
@@ -172,8 +173,21 @@ pub fn Mill.forecast(self, wanted: Order) -> Deal {
     held.extend(@coming_off(week).filter(cloth => @promised_to(cloth) == wanted.number))
     if held.is_empty() { continue }
     return offer(wanted, picked(held, best_choice(wanted, held))) catch objection {
-      for cloth in held { objections[cloth.label] = objection }
-      if not wanted.can_be_topped_up(objection) { held.clear() }
+      if wanted.buyer.wants_one_piece {
+        for cloth in held { objections[cloth.label] = objection }
+        held.clear()
+        continue
+      }
+
+      for (label, fault) in poor_pieces(wanted, held) {
+        objections[label] = fault
+        held.retain(cloth => cloth.label != label)
+      }
+
+      // The rest can only be good enough together if there were too many pieces to compare. Then
+      // they wait for next Friday, and if there isn't one, this Friday's objection stands.
+      together = objection_to(wanted, held) else objection
+      for cloth in held { objections[cloth.label] = together }
       continue
     }
   }
@@ -315,6 +329,14 @@ fn simple_choice(wanted: Order, pieces: [Piece]) -> List<Piece> {
   choice
 }
 
+// Returns the letter of each piece that's below the buyer's standard by itself, with their
+// objection. The earliest letter comes first.
+fn poor_pieces(wanted: Order, pieces: [Piece]) -> List<(Text, Objection)> {
+  pieces
+    .sorted_by(cloth => piece.label_order(cloth.label))
+    .filter_map(cloth => (cloth.label, try wanted.fault_in(cloth)))
+}
+
 // Returns how many yards of warp were wasted.
 pub fn Mill.cut_off(edit self, side: Side) -> Int {
   claim if fails { identical(self, old self) }
@@ -415,6 +437,11 @@ fn price_of(wanted: Order, pieces: [Piece]) -> Int {
   offer(wanted, pieces).price catch _ { 0 }
 }
 
+fn objection_to(wanted: Order, pieces: [Piece]) -> Objection? {
+  _ = offer(wanted, pieces) catch objection { return objection }
+  none
+}
+
 // The shortest pieces are used first, so that what's left is as long as it can be.
 fn shortest_first(pieces: [Piece]) -> List<Piece> {
   claim is_permutation(result, pieces)
@@ -446,7 +473,10 @@ pub fn Mill.clear_shelf(edit self) -> Int {
   @sell_as_rags(@shelf.map(cloth => cloth.label)) catch _ { panic("these pieces are on the shelf") }
 }
 
-pub type Delivery = sold(Sale) | turned_down(Order, Objection)
+pub type Delivery =
+  | sold(Sale)
+  | turned_down(Order, Objection)
+  | piece_refused(Order, label: Text, Objection)
 
 pub data WeekReport {
   week: Week,
@@ -466,9 +496,7 @@ pub fn Mill.run_week(edit self) -> WeekReport {
   week = @week
   finished = @run_looms()
   var deliveries = List<Delivery>()
-  for wanted in copy @orders {
-    if @deliver(wanted) is some(delivery) { deliveries.push(delivery) }
-  }
+  for wanted in copy @orders { deliveries.extend(@deliver(wanted)) }
 
   lapsed = @orders.filter(each => each.due <= week)
   @orders.retain(each => each.due > week)
@@ -527,21 +555,21 @@ fn shelve(edit shelf: List<Piece>, done: [Job]) {
   }
 }
 
-// Offers a buyer what's held for them. Returns none if there's nothing to tell yet.
-fn Mill.deliver(edit self, wanted: Order) -> Delivery? {
+// Offers a buyer what's held for them. Returns what there is to tell, which may be nothing yet.
+fn Mill.deliver(edit self, wanted: Order) -> List<Delivery> {
   // If any of the held pieces would fill the order, it's filled, and no others would fetch more.
   spec promised = old @held_for(wanted)
   claim if (old @orders).first_where(each => each.number == wanted.number) == wanted
       and promised.size <= 10 {
     every labels: List<Text> {
       if price_of(wanted, named(promised, labels)) returns price {
-        price == 0 or (result is some(:sold(sale)) and sale.deal.price >= price)
+        price == 0 or (result is [:sold(sale)] and sale.deal.price >= price)
       }
     }
   }
 
   held = @held_for(wanted)
-  if held.is_empty() { return none }
+  if held.is_empty() { return [] }
 
   choice = best_choice(wanted, held)
   prove every cloth in @shelf {
@@ -556,10 +584,20 @@ fn Mill.deliver(edit self, wanted: Order) -> Delivery? {
   sale = @sell(wanted.number, choice) catch refusal {
     :declined(_, objection) =
       refusal else panic("the order is open and its pieces are on the shelf")
-    if wanted.can_be_topped_up(objection) { return none }
-    for cloth in held { _ = @promises.swap_remove(cloth.label) }
-    return :turned_down(wanted, objection)
+    return @release(wanted, held, objection)
   }
 
-  :sold(sale)
+  [:sold(sale)]
+}
+
+// Makes remnants of the held pieces that are no use for an order that they didn't fill.
+fn Mill.release(edit self, wanted: Order, held: [Piece], objection: Objection) -> List<Delivery> {
+  if wanted.buyer.wants_one_piece {
+    for cloth in held { _ = @promises.swap_remove(cloth.label) }
+    return [:turned_down(wanted, objection)]
+  }
+
+  poor = poor_pieces(wanted, held)
+  for (label, _) in poor { _ = @promises.swap_remove(label) }
+  poor.map(((label, fault)) => :piece_refused(wanted, label, fault))
 }

@@ -13,7 +13,7 @@ import ./yarn { Hank }
 data PlainLoom { stripes: Sett? = none, warp: List<List<Hank>> = [], busy_until: Int = 0 }
 data Booked { side: Side, cloth: Piece, ends: Int }
 data Sold { number: Int, taken: List<Piece>, score: Int, price: Int }
-data Reply { sold: Sold?, kept: List<Piece> = [], wants_more: Bool = false }
+data Reply { sold: Sold?, kept: List<Piece> = [], is_poor: Bool = false }
 
 data State {
   orders: List<Order>,
@@ -70,6 +70,9 @@ pub fn Model.compare(self, works: Mill) {
   expect works.orders == @now.orders
   expect works.store.lots.map(lot => (lot.color, Int(lot.left))) == @now.lots
   expect works.shelf == @now.shelf
+  expect works.remnants() == @now.shelf.filter(
+    cloth => not @now.orders.any(order => @now.promises.has((cloth.label, order.number)))
+  )
   expect works.sales.map(sale => Sold {
     number: sale.order.number,
     taken: sale.deal.taken,
@@ -228,10 +231,8 @@ fn reply(order: Order, offered: [Piece]) -> Reply {
   }
 
   score = worst - order.buyer.eye * lot_changes(handed)
-  if score < order.buyer.needs { return Reply { sold: none } }
-  if handed.size < order.yards {
-    return Reply { sold: none, wants_more: not order.buyer.wants_one_piece }
-  }
+  if score < order.buyer.needs { return Reply { sold: none, is_poor: true } }
+  if handed.size < order.yards { return Reply { sold: none } }
 
   price = order.yards * order.buyer.rate * score / 100
   Reply { sold: Sold { number: order.number, taken, score, price }, kept }
@@ -291,8 +292,11 @@ fn State.deliver(edit self, order: Order) {
     }
   }
 
-  if not @sell(order.number, labels).wants_more {
-    @promises.retain(((label, _)) => not labels.has(label))
+  if @sell(order.number, labels).sold is not none { return }
+  for cloth in held {
+    if order.buyer.wants_one_piece or reply(order, [cloth]).is_poor {
+      @promises.retain(((label, _)) => label != cloth.label)
+    }
   }
 }
 

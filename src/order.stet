@@ -99,6 +99,24 @@ pub fn Order.consider(self, offered: [Piece]) -> Deal {
   Deal { taken, kept, verdict, price: @price_at(verdict.score) }
 }
 
+// Returns the buyer's objection if this piece is below their standard, however short it is. A long
+// one is judged on the yards that would be cut from it.
+pub fn Order.fault_in(self, cloth: Piece) -> Objection? {
+  spec judged = cloth.yards[..min(cloth.yards.size, @yards)]
+  spec score = likeness_of(cloth.plaid, @sample) - @buyer.eye * piece.changes_in(judged)
+  claim if score < @buyer.needs {
+    result is some(:too_far_off(verdict)) and verdict.score == score
+  } else {
+    result is none
+  }
+
+  _ = @consider([cloth]) catch objection {
+    return if objection is :too_far_off(_) { objection } else { none }
+  }
+
+  none
+}
+
 // Says whether another piece could be added to the ones that drew this objection.
 pub fn Order.can_be_topped_up(self, objection: Objection) -> Bool {
   objection is :too_short(_) and not @buyer.wants_one_piece

@@ -52,6 +52,8 @@ fn buyers(report: WeekReport) -> List<Text> {
     :sold(sale) => "  {wording.sale(sale)}"
     :turned_down(wanted, objection) =>
       "  Order {wanted.number} is refused. {wording.objection(wanted, objection)}"
+    :piece_refused(wanted, label, objection) =>
+      "  Piece {label} is refused for order {wanted.number}. {wording.objection(wanted, objection)}"
   })
 
   lapsed = report.lapsed.map(wanted => "the {wanted.buyer.title()} ({wanted.number})")

@@ -124,7 +124,8 @@ test "the forecast leaves out a poor piece that will have been refused by then" 
   )
   expect game.say("warp right 9 for 2\nweave right 5 G6 B6\nweave right 2 for 2")
     .ends_with("The quilter will score it 100 and pay £220.")
-  expect game.say("next").contains("Order 2 is refused. The quilter scores it 50, and needs 62.")
+  expect game.say("next")
+    .contains("Piece A is refused for order 2. The quilter scores it 50, and needs 62.")
   expect game.say("next").contains("takes 2 yards of E, 3 yards of C for order 2, scores it 100")
 }
 
@@ -133,7 +134,8 @@ test "the forecast warns of a poor piece that will be refused before a good one 
   _ = game.say("dye G 300 B 300 R 24\nwarp left 20 for 2\nweave left 5 G6 B6\nweave left 3 for 2")
   expect game.say("warp right 2 for 2\nweave right 2 R12 for 2")
     .ends_with("The quilter scores it 50, and needs 62. It won't sell.")
-  expect game.say("next").contains("Order 2 is refused. The quilter scores it 50, and needs 62.")
+  expect game.say("next")
+    .contains("Piece C is refused for order 2. The quilter scores it 50, and needs 62.")
 }
 
 test "the forecast doesn't blame a piece for what's wrong with a later one" {
@@ -234,6 +236,51 @@ test "pieces whose dye lots clash stay held, since a later piece may go with one
   expect game.say("weave left 3 for 2").ends_with("The quilter will score it 62 and pay £163.")
   expect game.friday()[1]
     == "  The quilter takes 3 yards of A, 3 yards of C for order 2, scores it 62 and pays £163."
+}
+
+test "each poor piece gets its own score, and its own line in the order of the letters" {
+  var game = small_game()
+  _ = game.say("dye G 300 B 300 R 100\nwarp left 5 for 2\nwarp right 5 for 2")
+  expect game.say("weave right 1 R12 for 2").ends_with("scores it 50, and needs 62. It won't sell.")
+  expect game.say("weave left 2 G R11 for 2")
+    .ends_with("scores it 54, and needs 62. It won't sell.")
+  expect game.say("weave left 3 for 2").ends_with("and that's only 3. Weave them the rest.")
+  expect game.friday()[..4] == [
+    "Buyers",
+    "  Piece A is refused for order 2. The quilter scores it 50, and needs 62.",
+    "  Piece B is refused for order 2. The quilter scores it 54, and needs 62.",
+    "Waiting for more",
+  ]
+}
+
+test "among eleven pieces a poor one is still refused by itself, and the rest wait a week" {
+  var game = small_game()
+  _ = game.say(
+    "dye G 300 B 300 R 12\nwarp left 6 for 2\nwarp right 6 for 2\nweave left 1 R12 for 2"
+  )
+  expect game.say("weave left 1 for 2\nweave right 1 for 2\n".repeat(5)).ends_with(
+    "The quilter will take B and D and F and H and J instead, for £220. This piece will be a remnant."
+  )
+  expect game.friday()[..3] == [
+    "Buyers",
+    "  Piece A is refused for order 2. The quilter scores it 50, and needs 62.",
+    "Waiting for more",
+  ]
+  expect game.friday()[1].ends_with("1 yard of J for order 2, scores it 100 and pays £220.")
+}
+
+test "the forecast promises no sale that an eleventh piece would spoil on the last Friday" {
+  var game = small_game()
+  _ = game.say("dye G 300 B 300 R 12\nwarp left 20 for 2\nnext\nweave left 1 R12 for 2")
+  expect game.say("weave left 1 for 2\n".repeat(9)).contains("for £220.")
+  expect game.say("weave left 1 for 2")
+    .ends_with("The quilter scores it 50, and needs 62. It won't sell.")
+  expect game.say("share 2").contains("2  quilter")
+  expect game.friday()[..3] == [
+    "Buyers",
+    "  Piece A is refused for order 2. The quilter scores it 50, and needs 62.",
+    "  Gone elsewhere: the tailor (1), the quilter (2).",
+  ]
 }
 
 // The left loom finishes A for order 1 and a stray B, and the right loom starts C for order 2.
