@@ -283,6 +283,51 @@ test "the forecast promises no sale that an eleventh piece would spoil on the la
   ]
 }
 
+test "a piece from another dye lot is left out, if the others are enough" {
+  var game = Session.new(7)
+  _ = game.say("dye R 300 K 100 G 300 W 100 G 9\nwarp left 20 for 1\nwarp right 8 for 1")
+  expect game.say("weave left 1 for 2\nweave left 3 for 2")
+    .ends_with("The quilter wants 6 yards, and that's only 4. Weave them the rest.")
+  expect game.say("weave right 3 for 2").ends_with("The quilter will score it 100 and pay £264.")
+  expect game.friday()[1]
+    == "  The quilter takes 3 yards of B, 3 yards of C for order 2, scores it 100 and pays £264."
+}
+
+test "if all the pieces together pay as much as any, the shortest are used up" {
+  var game = season_seven()
+  _ = game.say("weave left 2 for 2\nweave left 2 for 2\nweave right 5 for 2")
+  expect game.friday() == [
+    "Buyers",
+    "  The quilter takes 2 yards of A, 2 yards of B, 2 yards of C for order 2, scores it 100 and pays £264.",
+    "Remnants nobody wanted",
+    "  C  3 yards  RRRRRKGGGGKW / GGGGGKGGGGKW  evenly dyed",
+  ]
+}
+
+test "a buyer doesn't wait for a piece that would make a better selection" {
+  var game = season_seven()
+  _ = game.say("weave left 6 R5 K G4 K W for 2\nweave right 3 for 2")
+  expect game.say("weave right 4 for 2")
+    .ends_with("The quilter will take A instead, for £208. This piece will be a remnant.")
+  expect game.friday()[1]
+    == "  The quilter takes 6 yards of A for order 2, scores it 79 and pays £208."
+}
+
+test "a buyer who wants one piece refuses good short ones all together" {
+  var game = season_seven()
+  expect game.say("weave left 3 for 1")
+    .ends_with("The laird wants 5 yards, and that's only 3. It won't sell.")
+  expect game.say("weave left 2 for 1")
+    .ends_with("The laird wants one continuous piece, not remnants. It won't sell.")
+  expect game.friday() == [
+    "Buyers",
+    "  Order 1 is refused. The laird wants one continuous piece, not remnants.",
+    "Remnants nobody wanted",
+    "  A  3 yards  RRRRRKGGGGKW / RRRRRKGGGGKW  evenly dyed",
+    "  B  2 yards  RRRRRKGGGGKW / RRRRRKGGGGKW  evenly dyed",
+  ]
+}
+
 // The left loom finishes A for order 1 and a stray B, and the right loom starts C for order 2.
 fn busy_game() -> Session {
   var game = small_game()

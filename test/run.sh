@@ -36,6 +36,26 @@ expect_text 'You end with £830, a loss of £2,670.'
 } | "$PROGRAM" > out
 expect_text 'piece A, 60 yards, 4 changes of lot'
 
+# Ten pieces are the most whose selections Friday compares, and thirty the most in a week.
+heap() {
+  echo 'dye R 300 R 300 K 200 G 300 W 100 B 12'
+  echo 'warp left 15 for 1'
+  echo 'warp right 15 for 1'
+  echo 'next'
+  echo 'weave left 1 B12 for 9'
+  for side in left right; do yes "weave $side $1 for 9" | head -n "$2"; done
+  echo "weave right $1 for 9"
+  echo 'share 9'
+  echo 'next'
+  echo 'next'
+}
+heap 3 4 | "$PROGRAM" --seed 7 > out
+expect_text 'The theater takes 3 yards of B, 3 yards of C, 3 yards of D, 1 yard of E for'
+heap 1 14 | "$PROGRAM" --seed 7 > out
+expect_text 'piece AD, 1 yard'
+expect_text 'Piece A is refused for order 9. The theater scores it 44, and needs 74.'
+expect_text 'The theater takes 1 yard of B, 1 yard of C, 1 yard of D, 1 yard of E,'
+
 # Very long lines, and a great many short ones.
 {
   printf 'dye'; yes ' R 300' | head -n 200000 | tr -d '\n'; echo
