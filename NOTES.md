@@ -8,14 +8,9 @@ SPEC.md is a short brief, so these were decided here.
 - Should a warp lose some yarn to tying on, as a real one does? It doesn't, because yarn has to
   match the length woven exactly. Warp is only wasted when the player cuts it off.
 - Should a season be saved? It isn't. It takes one sitting, and its seed deals the same orders again.
-- Should Friday leave a poor piece out of an offer of several? It doesn't. If no promised piece would
-  do by itself, the buyer is offered all that are finished, so a poor one can spoil good ones. The
-  forecast says that the offer won't sell, and the good ones can be sold on Monday. But if that
-  Friday was the order's last, the order is lost. Friday could offer the best selection instead.
-- Should one passable piece beat several better ones? It does. A whole piece that scores 79 is
-  delivered in place of two halves that would score 100, and the forecast gives just the lower price.
-- Should `share` and the order book look for a better weft than the order's own? They don't. On an
-  unusual warp, such as a solid color, another weft can win over a quilter who's shown as unsuited.
+- With more than ten pieces held, should Friday try again once the poor ones are refused? It doesn't.
+  The rest wait a week, even if they would fill the order, so on its last Friday the order is lost.
+  The forecast then gives the buyer's answer to all the pieces together, and says "It won't sell."
 
 ## Rules that must always hold
 1. A swatch shows what my warp and my weft really make where they cross.
@@ -26,6 +21,9 @@ SPEC.md is a short brief, so these were decided here.
 5. A sale takes just the yards that were ordered, and I keep the rest. No yard is sold twice.
 6. Threading takes days, and everything woven on that warp has its stripes.
 7. A command that is refused costs me nothing.
+8. If some of the finished pieces that I promised would fill the order, Friday fills it, at the best
+   price that any selection of them would fetch, up to the limit of ten pieces.
+9. The forecast says what Friday then does, if I leave the mill to run.
 
 ## Other rules
 The game's `help` gives the prices and the main rules. These are the finer points.
@@ -46,10 +44,17 @@ The game's `help` gives the prices and the main rules. These are the finer point
   has to end by the Friday that it's due. A job can only be undone in the week that it was booked.
 - Only pieces that were woven `for` an order are offered on Friday. Others wait for `sell`, which can
   come no sooner than the next Monday.
-- A piece that a buyer would refuse can still be woven for them, after a warning, and becomes a
-  remnant. One that's only short is held for the rest, if that buyer takes separate pieces.
-- A buyer takes the promised piece that pays most, on the first Friday that one would do, and doesn't
-  wait for a better one. The forecast says what they'll do, and warns if the new piece won't be used.
+- A piece that a buyer would refuse can still be woven for them, after a warning.
+- A buyer takes their pieces on the first Friday that any would do, and doesn't wait for one that's on
+  a loom. Those that they leave become remnants. `sell` offers just the pieces that are named.
+- The simple choice, which README.md describes, wins a tie if it's among the best. Otherwise the
+  fewest pieces win, and then the earliest letters: A and C before B and C, and Z before AA.
+- If nothing fills the order yet, a buyer who wants one piece refuses all that are held. Any other
+  judges each by itself, however many there are. One that's below their standard becomes a remnant,
+  with a line under Buyers, by order and then by letter. The rest stay held, even if their lots clash.
+- The forecast warns if the new piece won't be used. If an order for separate pieces won't be filled,
+  a new piece that's poor by itself gets its own score. Any other gets the buyer's answer to all the
+  pieces that will stay held, offered together.
 - The forecast also warns if the mill, left to run, would be closed by the bank with that order open.
 - `share` lists an order, at its full length, until the pieces promised to it would fill it. It
   doesn't ask whether a loom has the time.

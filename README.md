@@ -23,6 +23,10 @@ Type `help` for the commands and the rules. Here's one way to begin season 7:
 That threads the laird's red tartan, weaves his five yards, and starts a yellow weft for the quilter
 on the same warp. The right loom is yours to fill. A profit of £4,500 is a good season.
 
+On Friday, a buyer takes whichever selection of the finished pieces promised to them pays most. That
+goes for up to ten pieces for one order. With more, Friday makes the simple choice: the one piece that
+pays most, or all of them together if none would do by itself.
+
 ## What's proved
 
 Swatches
@@ -50,8 +54,13 @@ Buyers
   piece is filled from just one, and pieces are never joined.
 - A sale takes just the ordered yards off the shelf, cut from the pieces that were named. It adds its
   price to the cash, and closes the order.
-- Of the pieces held for an order, the one chosen for Friday pays most, if any would do by itself.
-  Finding the held pieces, and handing the chosen one over, are only tested.
+- When up to ten finished pieces are held for an order and some of them would fill it, delivering
+  that order makes a sale, for no less than `sell` would get for any selection of them. Finding the
+  held pieces, Friday's round of the open orders, and which selection wins a tie are only tested.
+- The simple choice is the piece that pays most, if any would do by itself, and otherwise all of them.
+  That it's the one delivered above ten pieces is only tested.
+- A piece that's judged by itself is found poor exactly when its score is below the buyer's standard.
+  That Friday lets go of just those pieces is only tested.
 
 Commands
 - A command that the mill refuses changes nothing, and nor does a line that can't be read.
@@ -66,6 +75,8 @@ They don't cover how a line's words become a job or an offer, or anything that's
   itself which commands are refused, which lots are drawn, what's delivered on Friday, and every
   score, price and wage. The two are compared after each command. Separate books check the closing
   account of yarn.
+- Each of those Fridays, and others with heaps of good and poor pieces for one order, against every
+  selection that could have been sold, and for which pieces stay held.
 - The forecast, as it's printed, against what becomes of that piece when the mill is left to run.
 - That a suggested sale pays what it says and spoils no other order, and which orders `share` counts
   as waiting.
