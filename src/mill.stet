@@ -279,17 +279,7 @@ fn selections(letters: [Text]) -> List<List<Text>> {
   claim every labels: List<Text> { result.has(letters.filter(label => labels.has(label))) }
 
   var choices: List<List<Text>> = [[]]
-  for at, letter in letters {
-    invariant every choice in choices {
-      every label in choice { letters.has(label) }
-    }
-
-    invariant every labels: List<Text> {
-      choices.has(letters[..at].filter(label => labels.has(label)))
-    }
-
-    choices += choices.map(choice => choice + [letter])
-  }
+  for letter in letters { choices += choices.map(choice => choice + [letter]) }
 
   choices
 }
