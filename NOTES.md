@@ -8,9 +8,6 @@ SPEC.md is a short brief, so these were decided here.
 - Should a warp lose some yarn to tying on, as a real one does? It doesn't, because yarn has to
   match the length woven exactly. Warp is only wasted when the player cuts it off.
 - Should a season be saved? It isn't. It takes one sitting, and its seed deals the same orders again.
-- With more than ten pieces held, should Friday try again once the poor ones are refused? It doesn't.
-  The rest wait a week, even if they would fill the order, so on its last Friday the order is lost.
-  The forecast then gives the buyer's answer to all the pieces together, and says "It won't sell."
 
 ## Rules that must always hold
 1. A swatch shows what my warp and my weft really make where they cross.
@@ -20,10 +17,12 @@ SPEC.md is a short brief, so these were decided here.
 4. An order for one continuous piece is never filled with separate remnants.
 5. A sale takes just the yards that were ordered, and I keep the rest. No yard is sold twice.
 6. Threading takes days, and everything woven on that warp has its stripes.
-7. A command that is refused costs me nothing.
+7. A command that is refused costs me nothing, and nor does `plan`.
 8. If some of the finished pieces that I promised would fill the order, Friday fills it, at the best
    price that any selection of them would fetch, up to the limit of ten pieces.
 9. The forecast says what Friday then does, if I leave the mill to run.
+10. A run that I book and leave alone fills each of its orders for just the score and price that
+    `plan` gave, unless it warned of the bank.
 
 ## Other rules
 The game's `help` gives the prices and the main rules. These are the finer points.
@@ -40,8 +39,10 @@ The game's `help` gives the prices and the main rules. These are the finer point
   Of two lots the same size, it takes the older.
 - Cloth is cut from the end that was woven first, and the remnant keeps the piece's letter.
 - Dyeing takes no time. A job takes all its yarn when it's booked.
-- A job has to start in the week that it's booked, and end within the season. A piece for an order
-  has to end by the Friday that it's due. A job can only be undone in the week that it was booked.
+- A job of `warp` or `weave` has to start in the week that it's booked. A run's may start later. Every
+  job has to end within the season, and a piece for an order by the Friday that it's due. A job can
+  only be undone in the week that it was booked.
+- Friday shows no swatch of a piece that isn't begun.
 - Only pieces that were woven `for` an order are offered on Friday. Others wait for `sell`, which can
   come no sooner than the next Monday.
 - A piece that a buyer would refuse can still be woven for them, after a warning.
@@ -52,6 +53,9 @@ The game's `help` gives the prices and the main rules. These are the finer point
 - If nothing fills the order yet, a buyer who wants one piece refuses all that are held. Any other
   judges each by itself, however many there are. One that's below their standard becomes a remnant,
   with a line under Buyers, by order and then by letter. The rest stay held, even if their lots clash.
+- With more than ten pieces held, Friday makes no second try once the poor ones are refused. The rest
+  wait a week, even if they would fill the order, so on its last Friday the order is lost. The
+  forecast then gives the buyer's answer to all the pieces together, and says "It won't sell."
 - The forecast warns if the new piece won't be used. If an order for separate pieces won't be filled,
   a new piece that's poor by itself gets its own score. Any other gets the buyer's answer to all the
   pieces that will stay held, offered together.
@@ -63,3 +67,23 @@ The game's `help` gives the prices and the main rules. These are the finer point
 - Orders needn't be accepted, and letting one lapse costs nothing. None arrive in the last week.
 - Three tartans are in fashion at a time, and the next is announced two weeks ahead.
 - Wages can put the mill in debt, and dyeing can't. When it closes, the ragman buys the shelf.
+
+Runs
+- `plan` works out a run, and `book` carries it out as one move for `undo`. Neither takes `dregs`.
+- A run uses the loom's spare warp. If there's none, it threads the sett that's given, or else the
+  first named order's warp, even if that order is left out. That's as long as was asked, or else just
+  long enough, and 60 yards at most.
+- Each order gets one promised piece, of its full length and its own weft. They follow the loom's
+  booked work, earliest due first, and then in the order named.
+- Before each job, each of its colors that no one lot covers is dyed, in the order K, B, G, R, Y, W.
+  The batch is what this job and the later ones take, up to 300 hanks. While the store is still short
+  for this job, the rest of that sum follows in further batches. It's all paid for on booking.
+- Orders are tried once each, in the order named. One is kept if it and those kept before would all
+  be filled, money aside. Otherwise it gets the first reason that fits: it has a piece promised, it
+  doesn't suit the warp, there's too little warp, there isn't the time, or a change of dye lot would
+  spoil a piece. If none is kept, there's nothing to weave, and nothing to undo.
+- An order that isn't open refuses the whole line. Failing that, so does a length or a sett for a
+  loom with spare warp.
+- If the dyeing costs more than I have, `plan` ends with `dye`'s refusal for the whole cost, and
+  `book` prints only that. A run that needs no dyeing can be booked in debt.
+- A run that I can pay for warns if the bank would close the mill with one of its orders open.
