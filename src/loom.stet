@@ -15,6 +15,9 @@ pub type Work = threading(stripes: Sett, yards: Yards) | weaving(Piece)
 
 pub data Job { work: Work, starts: Time, ends: Time } where starts < ends
 
+// A job that's booked by hand has to start this week. A run's jobs wait their turn.
+pub type Start = this_week | when_free
+
 pub type Refusal =
   | still_warped(yards_left: Int)
   | no_warp
@@ -45,9 +48,11 @@ spec fn takes_its_time(job: Job) -> Bool {
   }
 }
 
-// The loom comes free by Friday, and the job would end within the season's 180 shifts.
-spec fn has_time(loom: Loom, week: Week, shifts: Int) -> Bool {
-  loom.booked_until < 15 * week and max(loom.booked_until, 15 * (week - 1)) + shifts <= 180
+// The loom comes free by Friday or the job can wait, and it would end within the season's 180
+// shifts.
+spec fn has_time(loom: Loom, week: Week, shifts: Int, start: Start) -> Bool {
+  (loom.booked_until < 15 * week or start is :when_free)
+    and max(loom.booked_until, 15 * (week - 1)) + shifts <= 180
 }
 
 // How many hanks of this color and lot are in its spare warp and its booked pieces.
@@ -69,11 +74,11 @@ pub fn Loom.pieces(self) -> List<Piece> {
 
 pub fn Loom.free_at(self, week: Week) -> Time { max(@booked_until, calendar.start_of(week)) }
 
-// Returns when a new job would start and end. It has to start this week, so nothing that's booked
+// Returns when a new job would start and end. It follows the work that's booked, so none of that
 // ever needs to be canceled to make way for a later order.
-fn Loom.next_slot(self, week: Week, shifts: Yards) -> (Time, Time) {
+fn Loom.next_slot(self, week: Week, shifts: Yards, start: Start) -> (Time, Time) {
   starts = @free_at(week)
-  if starts >= calendar.end_of(week) { fail Refusal.week_is_full }
+  if start is :this_week and starts >= calendar.end_of(week) { fail Refusal.week_is_full }
   ends = Time.of(starts + shifts) else fail Refusal.season_ends_first
   (starts, ends)
 }
@@ -85,11 +90,12 @@ pub fn Loom.thread(
   stripes: Sett,
   yards: Yards,
   preference: Preference,
+  start: Start = :this_week,
 ) -> Job {
   claim if fails { self == old self and store == old store }
   claim succeeds
     == (old @warp is none
-      and has_time(old self, week, 9)
+      and has_time(old self, week, 9, start)
       and (old store).has_enough(stripes, yards))
   claim if succeeds {
     old @warp is none
@@ -115,7 +121,7 @@ pub fn Loom.thread(
   }
 
   if @warp is some(warp) { fail Refusal.still_warped(warp.yards.size) }
-  (starts, ends) = @next_slot(week, threading_days * calendar.shifts_a_day)
+  (starts, ends) = @next_slot(week, threading_days * calendar.shifts_a_day, start)
   @warp = Warp { stripes, yards: store.draw(stripes, yards, preference) }
   job = Job { work: :threading(stripes, yards), starts, ends }
   @jobs.push(job)
@@ -131,11 +137,12 @@ pub fn Loom.weave(
   weft: Sett,
   yards: Yards,
   preference: Preference,
+  start: Start = :this_week,
 ) -> Job {
   claim if fails { self == old self and store == old store }
   claim succeeds
     == ((old self).warp_left() >= yards
-      and has_time(old self, week, yards)
+      and has_time(old self, week, yards, start)
       and (old store).has_enough(weft, yards))
   claim if succeeds {
     @jobs == old @jobs + [result] and result.starts >= calendar.start_of(week)
@@ -169,7 +176,7 @@ pub fn Loom.weave(
 
   warp = @warp else fail Refusal.no_warp
   if warp.yards.size < yards { fail Refusal.warp_too_short(warp.yards.size) }
-  (starts, ends) = @next_slot(week, yards)
+  (starts, ends) = @next_slot(week, yards, start)
   picks = store.draw(weft, yards, preference)
   cloth = Piece {
     label,

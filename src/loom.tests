@@ -51,3 +51,22 @@ test "work has to be done by the last Friday" {
   expect loom.weave(edit store, 12, "A", all_red, 7, :even) fails Refusal.season_ends_first
   expect loom.weave(edit store, 12, "A", all_red, 6, :even).ends == 180
 }
+
+test "a job that can wait starts when the loom is free, but still has to end within the season" {
+  var store = full_store()
+  var loom = threaded(edit store, 10, 20)
+  _ = loom.weave(edit store, 10, "A", all_red, 20, :even)
+  expect loom.thread(edit store, 10, green_and_blue, 9, :even) fails Refusal.week_is_full
+  expect loom.thread(edit store, 10, green_and_blue, 9, :even, :when_free).starts == 164
+  expect loom.weave(
+    edit store,
+    10,
+    "B",
+    green_and_blue,
+    8,
+    :even,
+    :when_free,
+  ) fails Refusal.season_ends_first
+  job = loom.weave(edit store, 10, "B", green_and_blue, 7, :even, :when_free)
+  expect (job.starts, job.ends) == (173, 180)
+}

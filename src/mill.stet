@@ -2,7 +2,7 @@
 part proofs/mill
 
 import ./calendar { Week, season_weeks }
-import ./loom { Job, Loom, Warp }
+import ./loom { Job, Loom, Start, Warp }
 import ./market { Market }
 import ./order { Deal, Objection, Order, worth }
 import ./piece { Piece }
@@ -109,17 +109,25 @@ pub fn Mill.thread(
   stripes: Sett,
   yards: Yards,
   preference: Preference,
+  start: Start = :this_week,
 ) -> Job {
   claim if fails { identical(self, old self) }
 
-  @looms[Int(side)].thread(edit @store, @week, stripes, yards, preference)
+  @looms[Int(side)].thread(edit @store, @week, stripes, yards, preference, start)
 }
 
-pub fn Mill.weave(edit self, side: Side, weft: Sett, yards: Yards, preference: Preference) -> Job {
+pub fn Mill.weave(
+  edit self,
+  side: Side,
+  weft: Sett,
+  yards: Yards,
+  preference: Preference,
+  start: Start = :this_week,
+) -> Job {
   claim if fails { identical(self, old self) }
 
   label = piece.label(@pieces_booked)
-  job = @looms[Int(side)].weave(edit @store, @week, label, weft, yards, preference)
+  job = @looms[Int(side)].weave(edit @store, @week, label, weft, yards, preference, start)
   @pieces_booked += 1
   job
 }
@@ -132,6 +140,7 @@ pub fn Mill.weave_for(
   weft: Sett,
   yards: Yards,
   preference: Preference,
+  start: Start = :this_week,
 ) -> Job {
   claim if fails { identical(self, old self) }
 
@@ -141,7 +150,7 @@ pub fn Mill.weave_for(
   }
 
   label = piece.label(@pieces_booked)
-  job = @weave(side, weft, yards, preference)
+  job = @weave(side, weft, yards, preference, start)
   @promises[label] = number
   job
 }

@@ -17,7 +17,7 @@ pub fn friday(works: Mill, report: WeekReport, ink: Ink) -> List<Text> {
     + ["Wages were {pounds(mill.weekly_wages)}."]
 }
 
-// There's a swatch of each piece that was on a loom this week.
+// There's a swatch of each piece that was being woven this week, and none of those that wait.
 fn cards(works: Mill, report: WeekReport) -> List<Card> {
   Side.all.flat_map(side => {
     done =
@@ -29,6 +29,7 @@ fn cards(works: Mill, report: WeekReport) -> List<Card> {
 fn card(side: Side, job: Job, week: Week) -> Card? {
   :weaving(cloth) = job.work else return none
   woven = min(job.ends, calendar.end_of(week)) - job.starts
+  if woven <= 0 { return none }
   length = yards(cloth.yards.size)
   Card {
     title: "Piece {cloth.label}, {side.name} loom",

@@ -585,6 +585,21 @@ test "Friday draws each piece from its loom's warp and its own weft" (
     == drawing.card("7 yards", sample.warp, wefts[2])
 }
 
+test "Friday shows no swatch of a piece that isn't begun, even if it's next on the loom" {
+  var game = small_game()
+  _ = game.say("dye G 300 B 300\nwarp left 25 G6 B6\nweave left 6 G6 B6")
+  for yards in [14, 2, 1] {
+    _ = game.mill.weave(:left, green_and_blue, yards, :even, :when_free)
+  }
+
+  for begun in ["A", "BC", "CD"] {
+    report = game.say("next")
+    for label in "ABCD".chars {
+      expect report.contains("Piece {label}, left loom") == begun.contains("{label}")
+    }
+  }
+}
+
 test "look and share keep an order's warp apart from its weft" {
   var game = game_for(Plaid { warp: sett.parse("G6 B6"), weft: sett.parse("R4 W8") })
   _ = game.say("warp left 2 G8 B4\nwarp right 2 for 1")
