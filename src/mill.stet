@@ -1,5 +1,5 @@
 // The whole mill, and everything that the player can do to it.
-part proofs/mill
+part booking, proofs/mill
 
 import ./calendar { Week, season_weeks }
 import ./loom { Job, Loom, Start, Warp }

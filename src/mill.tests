@@ -217,3 +217,37 @@ test "Friday compares the selections of ten pieces, and makes the simple choice 
   mill.promise(:right, List.filled(small_pieces, Yards(1)))
   expect mill.delivered() == letters
 }
+
+// Threads this many yards on the left loom, for the tailor's five and then the quilter's.
+fn both_orders(mill: Mill, yards: Yards) -> Run {
+  Run { side: :left, new_warp: dyeing.Need { stripes: green_and_blue, yards }, orders: mill.orders }
+}
+
+test "a run is dyed, paid for and woven as it was rehearsed" {
+  var mill = Mill.new(small_market())
+  run = both_orders(mill, 12)
+  rehearsed = mill.rehearse(run)
+  expect mill.book(run) == rehearsed
+  expect rehearsed.batches.map(batch => (batch.color, batch.hanks)) == [(:blue, 132), (:green, 132)]
+  expect rehearsed.promises.map(each => (each.job.ends, each.price)) == [(14, 350), (19, 220)]
+  expect (mill.cash, rehearsed.warp_left, mill.store.stock(:green)) == (3136, 2, 0)
+  for _ in 0..2 { _ = mill.run_week() }
+  expect mill.sales.map(sale => sale.deal.price) == [350, 220]
+}
+
+test "a run that fails at its last piece, or at the till, leaves the mill as it was" {
+  var mill = Mill.new(small_market())
+  _ = mill.dye(List.filled(9, Batch { color: :red, hanks: 300 }))
+  before = mill
+  expect mill.book(both_orders(mill, 9)) fails loom.Refusal.warp_too_short(4)
+  expect mill.book(both_orders(mill, 11)) fails Refusal.cannot_afford(352, 350)
+  expect mill == before
+  expect dyeing_cost(mill.rehearse(both_orders(mill, 11)).batches) == 352
+}
+
+test "a run's dyeing may take the last pound" {
+  var mill = Mill.new(small_market())
+  _ = mill.dye(List.filled(10, Batch { color: :red, hanks: 266 }))
+  _ = mill.book(both_orders(mill, 10))
+  expect mill.cash == 0
+}
