@@ -1,6 +1,8 @@
 // Views that help the player to plan. They change nothing, and use the buyers' own judgment.
+import ./calendar { day_ending }
 import ./mill { Mill, Side }
 import ./order { Order }
+import ./planner { Proposal }
 import ./screen
 import ./sett { Sett }
 import ./swatch { Card, Ink }
@@ -34,6 +36,43 @@ pub fn sharing(works: Mill, warp: Sett) -> List<Text> {
 fn is_waiting(works: Mill, wanted: Order) -> Bool {
   _ = works.forecast(wanted) catch _ { return true }
   false
+}
+
+// Sets out a run, and then what stands in its way if it's booked.
+pub fn plan(works: Mill, proposal: Proposal) -> List<Text> {
+  var booked = works
+  _ = booked.book(proposal.run) catch mill.Refusal(refusal) {
+    return run_sheet(proposal) + [wording.mill_refusal(refusal)]
+  }
+
+  // If any of the run's orders is still open when the bank steps in, the last one is.
+  last = proposal.run.orders.last() else panic("a proposal keeps an order")
+  run_sheet(proposal) + wording.bank_warning(booked, last)
+}
+
+fn run_sheet(proposal: Proposal) -> List<Text> {
+  booking = proposal.booking
+  var lines = List<Text>()
+  if booking.threading is some(job) and job.work is :threading(stripes, length) {
+    lines.push("Thread {yards(length)} of {stripes.letters()}, until {day_ending(job.ends)}.")
+  }
+
+  rows: List<List<Text>> = booking.promises.map(promise => [
+    "{promise.order.number}",
+    promise.order.buyer.title(),
+    yards(promise.order.yards),
+    "scores {promise.score}",
+    pounds(promise.price),
+    day_ending(promise.job.ends),
+  ])
+  income = booking.promises.sum(promise => promise.price)
+  lines
+    + screen.columns(rows, [:right, :left, :right, :left, :right])
+    + wording.left_out(proposal.left_out)
+    + [
+      wording.to_dye(booking.batches),
+      "The run pays {pounds(income)}, and leaves {yards(booking.warp_left)} of warp.",
+    ]
 }
 
 // Sets a buyer's sample beside what each loom would make with its weft.

@@ -1,6 +1,7 @@
 // Reads the lines that the player types.
 import ./mill { Batch, Side }
 import ./plaid { Plaid }
+import ./planner { Request }
 import ./sett { Color, Sett, sett_size }
 import ./yarn { BatchSize, Preference, Yards }
 
@@ -13,6 +14,7 @@ pub type Command =
   | dye(List<Batch>)
   | warp(Plan)
   | weave(Plan)
+  | plan(Request)
   | cut(Side)
   | sell(order: Int, labels: List<Text>)
   | rag(List<Text>)
@@ -26,21 +28,22 @@ pub type Command =
   | help
   | quit
 
-pub table Verb | usage: Str                              | purpose: Str {
-  dye          | "dye COLOR HANKS ..."                   | "dye a batch of each color"
-  warp         | "warp LOOM [YARDS] [SETT] [for ORDER]"  | "thread the left or right loom"
-  weave        | "weave LOOM [YARDS] [SETT] [for ORDER]" | "weave a piece with this weft"
-  cut          | "cut LOOM"                              | "throw away what's left of a warp"
-  sell         | "sell ORDER PIECE ..."                  | "offer cloth from the shelf to a buyer"
-  rag          | "rag PIECE ..."                         | "sell remnants to the ragman"
-  undo         | "undo"                                  | "take back this week's last move"
-  next         | "next"                                  | "run the looms until Friday night"
-  look         | "look"                                  | "show the orders, looms, yarn and shelf"
-  order        | "order NUMBER"                          | "compare a sample with each loom"
-  share        | "share SETT, or share ORDER"            | "see which orders could share a warp"
-  swatch       | "swatch WARP [/ WEFT]"                  | "draw how two setts would cross"
-  help         | "help"                                  | "list the commands"
-  quit         | "quit"                                  | "leave the mill"
+pub table Verb | usage: Str                               | purpose: Str {
+  dye          | "dye COLOR HANKS ..."                    | "dye a batch of each color"
+  warp         | "warp LOOM [YARDS] [SETT] [for ORDER]"   | "thread the left or right loom"
+  weave        | "weave LOOM [YARDS] [SETT] [for ORDER]"  | "weave a piece with this weft"
+  plan         | "plan LOOM [YARDS] [SETT] for ORDER ..." | "work out a run of orders on one warp"
+  cut          | "cut LOOM"                               | "throw away what's left of a warp"
+  sell         | "sell ORDER PIECE ..."                   | "offer cloth from the shelf to a buyer"
+  rag          | "rag PIECE ..."                          | "sell remnants to the ragman"
+  undo         | "undo"                                   | "take back this week's last move"
+  next         | "next"                                   | "run the looms until Friday night"
+  look         | "look"                                   | "show the orders, looms, yarn and shelf"
+  order        | "order NUMBER"                           | "compare a sample with each loom"
+  share        | "share SETT, or share ORDER"             | "see which orders could share a warp"
+  swatch       | "swatch WARP [/ WEFT]"                   | "draw how two setts would cross"
+  help         | "help"                                   | "list the commands"
+  quit         | "quit"                                   | "leave the mill"
 }
 
 pub type Mistake =
@@ -78,6 +81,7 @@ pub fn parse(line: Str) -> Command {
     (:dye, [_, _, ..]) if rest.size % 2 == 0 => :dye(parse_batches(rest))
     (:warp, [side, ..]) => :warp(parse_plan(verb, side, rest[1..]))
     (:weave, [side, ..]) => :weave(parse_plan(verb, side, rest[1..]))
+    (:plan, [side, ..]) => :plan(parse_request(verb, side, rest[1..]))
     (:cut, [side]) => :cut(parse_side(side))
     (:sell, [number, _, ..]) => :sell(parse_order(number), parse_labels(rest[1..]))
     (:rag, [_, ..]) => :rag(parse_labels(rest))
@@ -136,14 +140,7 @@ fn parse_plan(verb: Verb, side_name: Str, words: [Text]) -> Plan {
     rest = rest[..rest.size - 2]
   }
 
-  var yards: Yards? = none
-  if rest is [first, ..] and not first[0].is_letter() {
-    yards = parse_yards(first) else fail Mistake.bad_yards
-    rest = rest[1..]
-  }
-
-  if rest.has("for") or rest.has("dregs") { fail Mistake.usage(verb) }
-  stripes = if rest.is_empty() { none } else { some(parse_sett(rest.join(" "))) }
+  (yards, stripes) = parse_yards_and_sett(verb, rest)
   design: Design = match (order, yards, stripes) {
     (some(number), _, _) => :for_order(number, yards, stripes)
     (none, some(length), some(given)) => :own(length, given)
@@ -151,6 +148,27 @@ fn parse_plan(verb: Verb, side_name: Str, words: [Text]) -> Plan {
   }
 
   Plan { side, design, preference }
+}
+
+// Reads [YARDS] [SETT] for ORDER ...
+fn parse_request(verb: Verb, side_name: Str, words: [Text]) -> Request {
+  side = parse_side(side_name)
+  at = words.find("for") else fail Mistake.usage(verb)
+  numbers = words[at + 1..].map(word => parse_order(word))
+  if numbers.is_empty() { fail Mistake.usage(verb) }
+  (yards, stripes) = parse_yards_and_sett(verb, words[..at])
+  Request { side, yards, stripes, numbers }
+}
+
+fn parse_yards_and_sett(verb: Verb, words: [Text]) -> (Yards?, Sett?) {
+  var rest = words, yards: Yards? = none
+  if rest is [first, ..] and not first[0].is_letter() {
+    yards = parse_yards(first) else fail Mistake.bad_yards
+    rest = rest[1..]
+  }
+
+  if rest.has("for") or rest.has("dregs") { fail Mistake.usage(verb) }
+  (yards, if rest.is_empty() { none } else { some(parse_sett(rest.join(" "))) })
 }
 
 fn parse_yards(word: Str) -> Yards? { Yards.of(try word.to_int()) }

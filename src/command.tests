@@ -35,6 +35,18 @@ expect parse("warp left 61 G12") fails :bad_yards
 expect parse("weave left -1 G12") fails :bad_yards
 expect parse("cut middle") fails :bad_loom
 
+expect parse("plan r for 3 1 3")
+  == :plan(Request { side: :right, yards: none, stripes: none, numbers: [3, 1, 3] })
+
+expect parse("PLAN left 20 G6 B6 FOR 2")
+  == :plan(Request { side: :left, yards: 20, stripes: stripes("G6B6"), numbers: [2] })
+
+expect parse("plan left 20") fails :usage(:plan)
+expect parse("plan left for") fails :usage(:plan)
+expect parse("plan left 61 for 1") fails :bad_yards
+expect parse("plan left G6 for 1") fails :bad_sett(:wrong_total(6))
+expect parse("plan left for 1 dregs") fails :bad_order
+
 expect parse("sell 3 a Bc") == :sell(3, ["A", "BC"])
 expect parse("sell A 3") fails :bad_order
 expect parse("rag") fails :usage(:rag)

@@ -59,7 +59,7 @@ pub fn Model.obey(edit self, command: Command) {
       @now.next(@market)
       return
     }
-    :look | :order(_) | :share(_) | :share_with(_) | :swatch(_) | :help | :quit => false
+    :look | :order(_) | :share(_) | :share_with(_) | :plan(_) | :swatch(_) | :help | :quit => false
   }
 
   if is_made { @earlier.push(replace(edit @now, after)) }

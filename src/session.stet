@@ -6,6 +6,7 @@ import ./help
 import ./loom
 import ./market
 import ./mill { Mill }
+import ./planner
 import ./report
 import ./screen
 import ./swatch { Ink }
@@ -44,13 +45,12 @@ pub fn Session.answer(edit self, line: Str) -> List<Text> {
   parsed = command.parse(line) catch mistake { return [mistake.message()] }
   before = copy @mill
   lines = @obey(parsed) catch e {
-    return [
-      match e {
-        yarn.Shortage(shortage) => wording.shortage(shortage)
-        loom.Refusal(refusal) => wording.loom_refusal(refusal)
-        mill.Refusal(refusal) => wording.mill_refusal(refusal)
-      },
-    ]
+    return match e {
+      yarn.Shortage(shortage) => [wording.shortage(shortage)]
+      loom.Refusal(refusal) => [wording.loom_refusal(refusal)]
+      mill.Refusal(refusal) => [wording.mill_refusal(refusal)]
+      planner.NothingToWeave(refusal) => wording.nothing_to_weave(refusal)
+    }
   }
 
   if is_move(parsed) { @earlier.push(before) }
@@ -60,8 +60,8 @@ pub fn Session.answer(edit self, line: Str) -> List<Text> {
 fn is_move(command: Command) -> Bool {
   match command {
     :dye(_) | :warp(_) | :weave(_) | :cut(_) | :sell(_, _) | :rag(_) => true
-    :undo | :next | :look | :order(_) | :share(_) | :share_with(_) | :swatch(_) | :help | :quit =>
-      false
+    :look | :order(_) | :share(_) | :share_with(_) | :plan(_) | :swatch(_) => false
+    :undo | :next | :help | :quit => false
   }
 }
 
@@ -78,6 +78,7 @@ fn Session.obey(edit self, command: Command) -> List<Text> {
     }
     :warp(plan) => @warp(plan)
     :weave(plan) => @weave(plan)
+    :plan(request) => advice.plan(@mill, planner.propose(@mill, request))
     :cut(side) => ["You cut off {wording.yards(@mill.cut_off(side))} of warp as waste."]
     :sell(number, labels) => [wording.sale(@mill.sell(number, labels))]
     :rag(labels) => [wording.rags(@mill.sell_as_rags(labels))]

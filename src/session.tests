@@ -675,6 +675,76 @@ test "undo takes back moves one at a time, but not past Monday" {
   expect game.say("next\nundo") == "There's nothing to undo this week."
 }
 
+test "plan sets out a run, and changes nothing" {
+  var game = Session.new(7)
+  expect game.say("plan left for 3 4 5 2 6 1") == """
+    Thread 35 yards of BBBBBKGGGGGY, until Wednesday of week 1.
+      3  kiltmaker   8 yards  scores 100  £720  Monday of week 2
+      2  quilter     6 yards  scores 70   £184  Wednesday of week 2
+      4  theater    12 yards  scores 91   £546  Tuesday of week 3
+      5  innkeeper   9 yards  scores 87   £438  Friday of week 3
+    Order 6 is left out: there isn't the time.
+    Order 1 is left out: it doesn't suit the warp.
+    Dye 142 black, 298 blue, 269 green, 73 yellow, 40 red, 18 white for £1,140.
+    The run pays £1,888, and leaves 0 yards of warp.
+    """
+  expect game.say("plan left for 3 4 5 6 2 3") == """
+    Thread 32 yards of BBBBBKGGGGGY, until Wednesday of week 1.
+      3  kiltmaker   8 yards  scores 100  £720  Monday of week 2
+      6  quilter     3 yards  scores 66    £87  Tuesday of week 2
+      4  theater    12 yards  scores 91   £546  Monday of week 3
+      5  innkeeper   9 yards  scores 87   £438  Thursday of week 3
+    Order 2 is left out: there isn't the time.
+    Dye 130 black, 283 blue, 212 green, 88 yellow, 40 red, 15 white for £1,068.
+    The run pays £1,791, and leaves 0 yards of warp.
+    """
+  expect game.say("plan right 20 B4 K2 G5 Y for 4 5 6") == """
+    Thread 20 yards of BBBBKKGGGGGY, until Wednesday of week 1.
+      6  quilter   3 yards  scores 66   £87  Thursday of week 1
+      4  theater  12 yards  scores 95  £570  Wednesday of week 2
+    Order 5 is left out: there's too little warp.
+    Dye 67 black, 176 blue, 112 green, 50 yellow, 15 white for £670.
+    The run pays £657, and leaves 5 yards of warp.
+    """
+  expect game == Session.new(7)
+}
+
+// The red of the left loom's warp changes lot after twelve yards.
+fn streaked_warp() -> Session {
+  var game = Session.new(7)
+  _ = game.say("dye R 60 R 40 K 100 G 200 W 50\nwarp left 20 for 1")
+  game
+}
+
+test "plan leaves out an order that would put a change of lot in anyone's piece" {
+  var game = streaked_warp()
+  expect game.say("plan left for 1 2 6") == """
+      2  quilter  6 yards  scores 100  £264  Friday of week 1
+      1  laird    5 yards  scores 100  £525  Tuesday of week 2
+    Order 6 is left out: a change of dye lot would spoil a piece.
+    Dye 25 red for £75.
+    The run pays £789, and leaves 9 yards of warp.
+    """
+  expect game.say("plan left for 2 6 1") == """
+      2  quilter  6 yards  scores 100  £264  Friday of week 1
+      6  quilter  3 yards  scores 95   £125  Monday of week 2
+    Order 1 is left out: a change of dye lot would spoil a piece.
+    Dye 18 yellow for £68.
+    The run pays £389, and leaves 11 yards of warp.
+    """
+}
+
+test "plan still sets out a run that I can't afford, and doesn't warn of the bank" {
+  var game = Session.new(7)
+  expect game.say("dye" + " Y 300".repeat(9) + "\nplan left for 7") == """
+    Thread 15 yards of WWWKKRGGGBBW, until Wednesday of week 1.
+      7  draper  15 yards  scores 100  £900  Wednesday of week 2
+    Dye 30 black, 60 blue, 90 green, 60 red, 120 white for £610.
+    The run pays £900, and leaves 0 yards of warp.
+    That would cost £610, and you have £350.
+    """
+}
+
 fn Session.plan_week(edit self, style: Style) {
   for side in mill.Side.all {
     while players.next_job(@mill, side, style) is some(lines) {

@@ -5,6 +5,7 @@ import ./loom { Job }
 import ./mill { Batch, Mill, Sale, Side }
 import ./order { Objection, Order, Verdict }
 import ./piece { Piece }
+import ./planner { LeftOut }
 import ./sett { Color }
 import ./yarn { Store }
 
@@ -62,12 +63,12 @@ pub fn objection(wanted: Order, reason: Objection) -> Text {
 
 // Follows the booking of this job for the order.
 pub fn forecast(works: Mill, wanted: Order, booking: Job) -> List<Text> {
-  var lines: List<Text> = [buyers_answer(works, wanted, booking)]
-  if works.closure_before(wanted) is some(week) {
-    lines.push("As things stand, the bank will close the mill on Friday of week {week}.")
-  }
+  [buyers_answer(works, wanted, booking)] + bank_warning(works, wanted)
+}
 
-  lines
+pub fn bank_warning(works: Mill, wanted: Order) -> List<Text> {
+  week = works.closure_before(wanted) else return []
+  ["As things stand, the bank will close the mill on Friday of week {week}."]
 }
 
 fn buyers_answer(works: Mill, wanted: Order, booking: Job) -> Text {
@@ -84,6 +85,20 @@ fn buyers_answer(works: Mill, wanted: Order, booking: Job) -> Text {
   }
 
   "The {wanted.buyer.title()} will score it {score(deal.verdict)} and pay {pounds(deal.price)}."
+}
+
+pub fn left_out(orders: [LeftOut]) -> List<Text> {
+  orders.map(each => "Order {each.number} is left out: {each.reason.message}.")
+}
+
+pub fn nothing_to_weave(refusal: planner.NothingToWeave) -> List<Text> {
+  left_out(refusal.left_out) + ["There's nothing to weave."]
+}
+
+pub fn to_dye(batches: [Batch]) -> Text {
+  if batches.is_empty() { return "No dyeing is needed." }
+  named = batches.map(batch => "{batch.hanks} {batch.color.name}")
+  "Dye {named.join(", ")} for {pounds(mill.dyeing_cost(batches))}."
 }
 
 // These are written as the dye command takes them.
