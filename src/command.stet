@@ -15,6 +15,7 @@ pub type Command =
   | warp(Plan)
   | weave(Plan)
   | plan(Request)
+  | book(Request)
   | cut(Side)
   | sell(order: Int, labels: List<Text>)
   | rag(List<Text>)
@@ -33,6 +34,7 @@ pub table Verb | usage: Str                               | purpose: Str {
   warp         | "warp LOOM [YARDS] [SETT] [for ORDER]"   | "thread the left or right loom"
   weave        | "weave LOOM [YARDS] [SETT] [for ORDER]"  | "weave a piece with this weft"
   plan         | "plan LOOM [YARDS] [SETT] for ORDER ..." | "work out a run of orders on one warp"
+  book         | "book LOOM [YARDS] [SETT] for ORDER ..." | "dye, thread and weave that run"
   cut          | "cut LOOM"                               | "throw away what's left of a warp"
   sell         | "sell ORDER PIECE ..."                   | "offer cloth from the shelf to a buyer"
   rag          | "rag PIECE ..."                          | "sell remnants to the ragman"
@@ -82,6 +84,7 @@ pub fn parse(line: Str) -> Command {
     (:warp, [side, ..]) => :warp(parse_plan(verb, side, rest[1..]))
     (:weave, [side, ..]) => :weave(parse_plan(verb, side, rest[1..]))
     (:plan, [side, ..]) => :plan(parse_request(verb, side, rest[1..]))
+    (:book, [side, ..]) => :book(parse_request(verb, side, rest[1..]))
     (:cut, [side]) => :cut(parse_side(side))
     (:sell, [number, _, ..]) => :sell(parse_order(number), parse_labels(rest[1..]))
     (:rag, [_, ..]) => :rag(parse_labels(rest))

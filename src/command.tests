@@ -41,6 +41,10 @@ expect parse("plan r for 3 1 3")
 expect parse("PLAN left 20 G6 B6 FOR 2")
   == :plan(Request { side: :left, yards: 20, stripes: stripes("G6B6"), numbers: [2] })
 
+expect parse("book l G12 for 2")
+  == :book(Request { side: :left, yards: none, stripes: stripes("G12"), numbers: [2] })
+
+expect parse("book middle for 1") fails :bad_loom
 expect parse("plan left 20") fails :usage(:plan)
 expect parse("plan left for") fails :usage(:plan)
 expect parse("plan left 61 for 1") fails :bad_yards

@@ -43,6 +43,11 @@ pub fn rules() -> List<Text> {
               one continuous piece, unless there's a + after the yards. L and R are
               what each loom's warp would score with the order's own weft, or the
               letter of a promised piece. "share" also uses each order's own weft.
+      Runs    "plan left for 3 4 5" gives each order one piece, earliest due first,
+              after the loom's booked work. It uses the spare warp, or threads SETT
+              or the first order's warp, YARDS long or just long enough. It shows
+              the dyeing and the pay, and leaves out an order that can't be filled
+              along with those named before it. "book" does it all, as one move.
       Money   Wages are {pounds(mill.weekly_wages)} a week, and the ragman pays {pounds(mill.rag_price)} a yard. Spare warp and
               yarn are worth nothing at the end. Owe over {pounds(mill.overdraft)}, and the mill closes.
       """.lines()

@@ -24,6 +24,10 @@ test "help and a long answer fit a terminal of 80 columns" with scenarios {
       .lines()
       .map(line => copy line)
     expect lines.any(line => line.starts_with("  weave LOOM"))
+    for start in ["  plan LOOM", "  book LOOM", "Runs "] {
+      expect lines.any(line => line.starts_with(start))
+    }
+
     expect lines.all(line => line.char_count() <= 80)
   })
 }

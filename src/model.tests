@@ -7,6 +7,7 @@ import ./mill { Mill, Side }
 import ./order { Order }
 import ./piece { Piece, Yard }
 import ./plaid { Plaid }
+import ./planner { Request }
 import ./sett { Color, Sett }
 import ./yarn { Hank }
 
@@ -47,6 +48,7 @@ pub fn Model.obey(edit self, command: Command) {
     :dye(batches) => after.dye(batches)
     :warp(plan) => after.warp(plan)
     :weave(plan) => after.weave(plan)
+    :book(request) => after.run(request).is_booked
     :cut(side) => not replace(edit after.looms[Int(side)].warp, []).is_empty()
     :sell(number, labels) => after.has_all(labels) and after.sell(number, labels).sold is not none
     :rag(labels) => after.rag(labels)
@@ -109,11 +111,11 @@ fn State.details(self, plan: Plan, is_warp: Bool) -> (Sett, Int, Order?)? {
   }
 }
 
-fn State.book(edit self, side: Side, shifts: Int, last_week: Int) -> Bool {
+fn State.book(edit self, side: Side, shifts: Int, last_week: Int, can_wait: Bool) -> Bool {
   edit loom = @looms[Int(side)]
   starts = max(loom.busy_until, 15 * (@week - 1))
   loom.busy_until = starts + shifts
-  starts < 15 * @week and loom.busy_until <= 15 * last_week
+  (can_wait or starts < 15 * @week) and loom.busy_until <= 15 * last_week
 }
 
 // Takes all the hanks of one color, in the order that they'll be woven.
@@ -147,18 +149,18 @@ fn State.draw(edit self, stripes: Sett, yards: Int, plan: Plan) -> List<List<Han
   drawn
 }
 
-fn State.warp(edit self, plan: Plan) -> Bool {
+fn State.warp(edit self, plan: Plan, can_wait: Bool = false) -> Bool {
   (stripes, yards, _) = @details(plan, true) else return false
   if not @looms[Int(plan.side)].warp.is_empty() { return false }
   @looms[Int(plan.side)].warp = @draw(stripes, yards, plan) else return false
   @looms[Int(plan.side)].stripes = stripes
-  @book(plan.side, 9, 12)
+  @book(plan.side, 9, 12, can_wait)
 }
 
-fn State.weave(edit self, plan: Plan) -> Bool {
+fn State.weave(edit self, plan: Plan, can_wait: Bool = false) -> Bool {
   (weft, length, order) = @details(plan, false) else return false
   picks = @draw(weft, length, plan) else return false
-  if not @book(plan.side, length, order?.due else 12) { return false }
+  if not @book(plan.side, length, order?.due else 12, can_wait) { return false }
   edit loom = @looms[Int(plan.side)]
   warp = loom.stripes else return false
   if loom.warp.size < length { return false }
@@ -171,6 +173,100 @@ fn State.weave(edit self, plan: Plan) -> Bool {
   cloth = Piece { label, plaid: Plaid { warp, weft }, yards }
   @booked.push(Booked { side: plan.side, cloth, ends: loom.busy_until })
   true
+}
+
+pub data PlainRun { is_booked: Bool = false, left_out: List<Text> = [] }
+
+fn State.run(edit self, request: Request) -> PlainRun {
+  var named = List<Order>()
+  for number in request.numbers {
+    named.push_unique(@orders.first_where(each => each.number == number) else return PlainRun {})
+  }
+
+  loom = @looms[Int(request.side)]
+  var stripes = request.stripes else named[0].sample.warp
+  if not loom.warp.is_empty() {
+    if request.yards is not none or request.stripes is not none { return PlainRun {} }
+    stripes = loom.stripes else panic("a warp has stripes")
+  }
+
+  var kept = List<Order>(), left_out = List<Text>(), best = self
+  for order in named {
+    var trial = self
+    if trial.add_to_run(request, stripes, kept, order) is some(reason) {
+      left_out.push("Order {order.number} is left out: {reason}.")
+    } else {
+      kept.push(order)
+      best = trial
+    }
+  }
+
+  is_booked = not kept.is_empty() and (best.cash >= 0 or best.lots.size == @lots.size)
+  self = best
+  PlainRun { is_booked, left_out }
+}
+
+// Books these orders and one more, on credit. Returns why they wouldn't all be filled.
+fn State.add_to_run(
+  edit self,
+  request: Request,
+  stripes: Sett,
+  kept: [Order],
+  new: Order,
+) -> Text? {
+  cloth_in_hand = @shelf + @booked.map(job => job.cloth)
+  if cloth_in_hand.any(cloth => @promises.has((cloth.label, new.number))) {
+    return "it has a piece promised"
+  }
+
+  if Plaid { warp: stripes, weft: new.sample.weft }.likeness(new.sample) < new.buyer.needs {
+    return "it doesn't suit the warp"
+  }
+
+  var orders = List<Order>()
+  for week in 1..=12 {
+    orders.extend((kept + [new]).filter(order => order.due == week))
+  }
+
+  length = orders.sum(order => order.yards)
+  spare = @looms[Int(request.side)].warp.size
+  warp_yards = if spare > 0 { spare } else { request.yards else min(length, 60) }
+  if warp_yards < length { return "there's too little warp" }
+
+  var to_come: List<(Sett, Int)> = orders.map(order => (order.sample.weft, order.yards))
+  if spare == 0 {
+    @dye_ahead([(stripes, warp_yards)] + to_come)
+    plan = Plan { side: request.side, design: :own(warp_yards, stripes), preference: :even }
+    if not @warp(plan, true) { return "there isn't the time" }
+  }
+
+  var is_spoiled = false
+  for order in orders {
+    @dye_ahead(to_come)
+    _ = to_come.remove(0)
+    design: command.Design = :for_order(order.number, none, none)
+    plan = Plan { side: request.side, design, preference: :even }
+    if not @weave(plan, true) { return "there isn't the time" }
+    if reply(order, [@booked[@booked.size - 1].cloth]).sold is none { is_spoiled = true }
+  }
+
+  if is_spoiled { "a change of dye lot would spoil a piece" } else { none }
+}
+
+// Dyes for the first of these jobs, each of which is a sett and a length.
+fn State.dye_ahead(edit self, jobs: [(Sett, Int)]) {
+  for color in [Color.black, :blue, :green, :red, :yellow, :white] {
+    takes = jobs.map(((stripes, yards)) => stripes.threads.count(each => each == color) * yards)
+    largest = @lots.filter(lot => lot.0 == color).map(lot => lot.1).max() else 0
+    if largest >= takes[0] { continue }
+
+    var rest = takes.sum()
+    loop {
+      _ = @dye([mill.Batch { color, hanks: min(rest, 300) }])
+      rest -= 300
+      if @lots.filter(lot => lot.0 == color).sum(lot => lot.1) >= takes[0] { break }
+    }
+  }
 }
 
 // Two looms can't weave more than 360 pieces in a season, so two letters are enough.

@@ -6,7 +6,7 @@ import ./help
 import ./loom
 import ./market
 import ./mill { Mill }
-import ./planner
+import ./planner { Request }
 import ./report
 import ./screen
 import ./swatch { Ink }
@@ -59,7 +59,7 @@ pub fn Session.answer(edit self, line: Str) -> List<Text> {
 
 fn is_move(command: Command) -> Bool {
   match command {
-    :dye(_) | :warp(_) | :weave(_) | :cut(_) | :sell(_, _) | :rag(_) => true
+    :dye(_) | :warp(_) | :weave(_) | :book(_) | :cut(_) | :sell(_, _) | :rag(_) => true
     :look | :order(_) | :share(_) | :share_with(_) | :plan(_) | :swatch(_) => false
     :undo | :next | :help | :quit => false
   }
@@ -79,6 +79,7 @@ fn Session.obey(edit self, command: Command) -> List<Text> {
     :warp(plan) => @warp(plan)
     :weave(plan) => @weave(plan)
     :plan(request) => advice.plan(@mill, planner.propose(@mill, request))
+    :book(request) => @book(request)
     :cut(side) => ["You cut off {wording.yards(@mill.cut_off(side))} of warp as waste."]
     :sell(number, labels) => [wording.sale(@mill.sell(number, labels))]
     :rag(labels) => [wording.rags(@mill.sell_as_rags(labels))]
@@ -130,6 +131,13 @@ fn Session.weave(edit self, plan: Plan) -> List<Text> {
   }
 
   [wording.booked(plan.side, job)] + wording.yarn_used(before, @mill.store) + forecast
+}
+
+fn Session.book(edit self, request: Request) -> List<Text> {
+  proposal = planner.propose(@mill, request)
+  lines = advice.plan(@mill, proposal)
+  _ = @mill.book(proposal.run)
+  lines + ["Booked. You have {wording.pounds(@mill.cash)}."]
 }
 
 fn Session.undo(edit self) -> Text {
