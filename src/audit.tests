@@ -42,6 +42,23 @@ pub fn Audit.record(edit self, before: Mill, obeyed: Command) {
   }
 }
 
+// Notes a run that was booked, going by the lines that it printed.
+pub fn Audit.record_run(edit self, before: Mill, side: Side, answer: [Text]) {
+  for line in answer {
+    words = line.replace(",", "").words().map(word => copy word)
+    match words[0] {
+      "Thread" => @record(before, command.parse("warp {side.name} {words[1]} {words[4]}"))
+      "Dye" => @record(before, command.parse("dye {swapped(words[1..words.size - 2])}"))
+      else => if line.starts_with("  ") {
+        @record(before, command.parse("weave {side.name} for {words[0]}"))
+      }
+    }
+  }
+}
+
+// A run prints the hanks before the color, and `dye` takes them after it.
+fn swapped(words: [Text]) -> Text { words.chunks(2).map(pair => "{pair[1]} {pair[0]}").join(" ") }
+
 fn wanted(works: Mill, design: command.Design, is_warp: Bool) -> (Sett, Int) {
   match design {
     :own(yards, stripes) => (stripes, yards)

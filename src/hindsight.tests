@@ -55,6 +55,35 @@ fn check_unfilled(said: Str, wanted: Order, held: [Piece]) {
   expect said.ends_with("It won't sell.")
 }
 
+// `answer` is plan's, for the run that was then booked. Each of its orders is filled in the week
+// and for the score and price that it gave, unless it warned that the bank would come first.
+pub fn check_run(answer: [Text], works: Mill) {
+  rows = answer.filter(line => line.starts_with("  "))
+  expect not rows.is_empty()
+  var warnings = List<Text>()
+  for row in rows {
+    wanted = works.order(row.words().first()?.to_int() else panic("a row starts with its order"))
+    var future = works
+    while future.orders.has(wanted) and not future.is_closed {
+      week = future.run_week().week
+      sale = future.sales.first_where(each => each.order == wanted) else continue
+      expect row.words()
+        .list()
+        .join(" ")
+        .contains(" scores {sale.deal.verdict.score} {pounds(sale.deal.price)} ")
+      expect row.ends_with(" of week {week}")
+    }
+
+    if future.sales.any(sale => sale.order == wanted) { continue }
+    expect future.orders.has(wanted)
+    warnings.push_unique(
+      "As things stand, the bank will close the mill on Friday of week {future.week}."
+    )
+  }
+
+  expect answer.filter(line => line.contains("the bank")) == warnings
+}
+
 pub fn check_friday(before: Mill, after: Mill) {
   for wanted in before.orders {
     finished = before.promised_pieces(wanted).filter(cloth => not is_on_a_loom(after, cloth))

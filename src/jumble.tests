@@ -74,6 +74,51 @@ pub fn next_move(edit rng: Rng, works: Mill) -> List<Text> {
   }
 }
 
+// Returns what follows `plan` or `book`. Now and then it names an order twice, or one that isn't
+// open.
+pub fn run_words(edit rng: Rng, works: Mill) -> Text {
+  side = pick(edit rng, Side.all)
+  var words: List<Text> = [side.name]
+  if works.loom(side).warp is none or rng.below(12) == 0 {
+    if rng.below(2) == 0 { words.push("{pick(edit rng, [5, 12, 25, 60])}") }
+    if rng.below(4) == 0 { words.push(pick(edit rng, setts).letters()) }
+  }
+
+  words.push("for")
+  for _ in 0..rng.between(1, 8) {
+    is_stray = works.orders.is_empty() or rng.below(60) == 0
+    words.push("{if is_stray { rng.below(30) } else { pick(edit rng, works.orders).number }}")
+  }
+
+  words.join(" ")
+}
+
+// Threads an order's warp from many small lots, so that they change along its length.
+pub fn streaky_warp(edit rng: Rng, works: Mill) -> List<Text> {
+  if works.orders.is_empty() { return [] }
+  wanted = pick(edit rng, works.orders)
+  var line = "dye"
+  for color in Color.all {
+    hanks = wanted.sample.warp.count(color) * 20
+    if hanks == 0 { continue }
+    first = rng.between(1, hanks - 1)
+    line.add(" {color.name} {first} {color.name} {hanks - first}")
+  }
+
+  [line, "warp {pick(edit rng, Side.all).name} 20 for {wanted.number} dregs"]
+}
+
+// These pay late and little, so that the bank may close the mill in the middle of a run.
+pub fn slow_orders(edit rng: Rng) -> Market {
+  arrivals: List<(calendar.Week, Order)> = List.filled_by(5, at => {
+    sample = Plaid { warp: setts[0], weft: pick(edit rng, setts) }
+    (yards, due) = (rng.between(3, 22), rng.between(3, 7))
+    (1, Order { number: at + 1, buyer: :quilter, sample, yards, due })
+  })
+
+  Market { fashions: [], arrivals }
+}
+
 fn restock(edit rng: Rng, works: Mill, hanks: Int) -> List<Text> {
   var lines = List<Text>()
   for color in [Color.green, :blue] {

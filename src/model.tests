@@ -67,6 +67,12 @@ pub fn Model.obey(edit self, command: Command) {
   if is_made { @earlier.push(replace(edit @now, after)) }
 }
 
+// Returns the lines that say which orders this run would leave out.
+pub fn Model.left_out(self, request: Request) -> List<Text> {
+  var trial = @now
+  trial.run(request).left_out
+}
+
 pub fn Model.compare(self, works: Mill) {
   expect (works.week, works.is_closed, works.cash) == (@now.week, @now.is_closed, @now.cash)
   expect works.orders == @now.orders
@@ -175,7 +181,7 @@ fn State.weave(edit self, plan: Plan, can_wait: Bool = false) -> Bool {
   true
 }
 
-pub data PlainRun { is_booked: Bool = false, left_out: List<Text> = [] }
+data PlainRun { is_booked: Bool = false, left_out: List<Text> = [] }
 
 fn State.run(edit self, request: Request) -> PlainRun {
   var named = List<Order>()

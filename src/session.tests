@@ -905,7 +905,9 @@ fn AuditedGame.new(season: Market) -> AuditedGame {
   }
 }
 
-fn AuditedGame.type_line(edit self, line: Str) {
+fn AuditedGame.type_line(edit self, line: Str) { _ = @answer(line) }
+
+fn AuditedGame.answer(edit self, line: Str) -> List<Text> {
   before = @game.mill
   moves = @game.earlier.size
   answer = @game.answer(line)
@@ -920,6 +922,7 @@ fn AuditedGame.type_line(edit self, line: Str) {
   } else if @game.earlier.size > moves {
     @earlier_books.push(@books)
     @books.record(before, typed)
+    if typed is :book(request) { @books.record_run(before, request.side, answer) }
     if typed is :weave(plan) and plan.design is :for_order(number, _, _) {
       hindsight.check_forecast(answer, @game.mill, @game.mill.order(number))
     }
@@ -928,6 +931,8 @@ fn AuditedGame.type_line(edit self, line: Str) {
   } else {
     expect @game.mill == before
   }
+
+  answer
 }
 
 test "a season of good and bad moves adds up, and goes as it does in a plain mill" (
@@ -1037,6 +1042,80 @@ fn patchwork_season(seed: Int) -> Mill {
 test "Friday gets the best price out of a heap of good and poor pieces" (seed: u32) {
   set_time_limit(120s)
   _ = patchwork_season(seed)
+}
+
+// Plans a run and then books it. Returns what plan said.
+fn AuditedGame.plan_and_book(edit self, words: Str) -> List<Text> {
+  :plan(request) = command.parse("plan {words}") else panic("it's a plan")
+  planned = @answer("plan {words}")
+  expect planned.filter(line => line.contains("is left out")) == @model.left_out(request)
+
+  moves = @game.earlier.size
+  booked = @answer("book {words}")
+  last = planned[planned.size - 1]
+  if @game.earlier.size > moves {
+    expect booked == planned + ["Booked. You have {wording.pounds(@game.mill.cash)}."]
+    hindsight.check_run(planned, @game.mill)
+  } else if last.starts_with("That would cost") {
+    expect booked == [last] and not planned.any(line => line.contains("the bank"))
+  } else {
+    expect booked == planned
+  }
+
+  planned
+}
+
+// Mixes runs with moves by hand, and returns all that plan said.
+fn season_of_runs(seed: Int) -> List<Text> {
+  var rng = random.new(seed), said = List<Text>()
+  var run = AuditedGame.new(if seed % 2 == 0 { market.deal(seed) } else { jumble.market(edit rng) })
+  while not run.game.is_over() {
+    for _ in 0..5 {
+      works = run.game.mill
+      match rng.below(12) {
+        0..5 => said.extend(run.plan_and_book(jumble.run_words(edit rng, works)))
+        5 if works.week < 4 => for line in jumble.streaky_warp(edit rng, works) {
+          run.type_line(line)
+        }
+        else => for line in jumble.next_move(edit rng, works) { run.type_line(line) }
+      }
+    }
+
+    check_forecasts(run.game.mill)
+    run.type_line("next")
+  }
+
+  said
+}
+
+test "runs go as they do in a plain mill, and fill their orders as plan said" (seed: u32) {
+  set_time_limit(120s)
+  _ = season_of_runs(seed)
+}
+
+// Nearly all the cash goes on yarn, and the mill may be in debt before the runs are booked.
+fn runs_on_the_brink(seed: Int) -> List<Text> {
+  var rng = random.new(seed)
+  var run = AuditedGame.new(jumble.slow_orders(edit rng))
+  run.type_line("dye" + " G 300 B 300".repeat(4) + " R 300 R {rng.between(1, 300)}")
+  for _ in 0..rng.between(0, 2) { run.type_line("next") }
+  List
+    .filled_by(2, _ => run.plan_and_book(jumble.run_words(edit rng, run.game.mill)))
+    .flat_map(lines => lines)
+}
+
+test "plan warns of the bank exactly when it would leave one of the run's orders open" (seed: u32) {
+  _ = runs_on_the_brink(seed)
+}
+
+test "those runs meet every reason, refusal and warning" {
+  set_time_limit(120s)
+  said = List
+    .filled_by(20, seed => season_of_runs(seed) + runs_on_the_brink(seed))
+    .flat_map(lines => lines)
+  for reason in planner.Reason.all { expect said.any(line => line.contains(reason.message)) }
+  others = ["Thread 60", "No dyeing", "the bank", "would cost", "isn't open", "still has"]
+  expect others.filter(words => not said.any(line => line.contains(words))) == []
 }
 
 table Word | text: Str {
