@@ -11,6 +11,46 @@ pub data Promise { order: Order, job: Job, score: Int, price: Int }
 
 pub data Booking { threading: Job?, promises: List<Promise>, batches: List<Batch>, warp_left: Size }
 
+// The thread counts times the lengths, for its warp and all its wefts.
+spec fn Run.hanks(self, color: Color) -> Int { @warp_hanks(color) + weft_hanks(@orders, color) }
+
+spec fn Run.warp_hanks(self, color: Color) -> Int {
+  if @new_warp is some(warp) { warp.stripes.count(color) * warp.yards } else { 0 }
+}
+
+spec fn weft_hanks(orders: [Order], color: Color) -> Int {
+  orders.sum(wanted => wanted.sample.weft.count(color) * wanted.yards)
+}
+
+spec fn batches_of(store: Store) -> [Batch] {
+  store.lots.map(lot => Batch { color: lot.color, hanks: lot.dyed })
+}
+
+// Each order has a whole piece of its own weft on the loom, in time and worth the promised price.
+spec fn is_booked(works: Mill, run: Run, booking: Booking) -> Bool {
+  booking.promises.size == run.orders.size and every at, each in booking.promises {
+    each.order == run.orders[at]
+      and works.looms[Int(run.side)].jobs.has(each.job)
+      and is_in_time(each.job, each.order.number, works.orders)
+      and is_woven_for(each.job, each.order)
+      and is_fairly_priced(each)
+  }
+}
+
+spec fn is_woven_for(job: Job, wanted: Order) -> Bool {
+  job.work is :weaving(cloth)
+    and cloth.yards.size == wanted.yards
+    and cloth.plaid.weft == wanted.sample.weft
+}
+
+spec fn is_fairly_priced(promised: Promise) -> Bool {
+  wanted = promised.order
+  promised.job.work is :weaving(cloth)
+    and promised.price == worth(wanted, cloth)
+    and promised.price == wanted.yards * wanted.buyer.rate * promised.score / 100
+    and promised.score >= wanted.buyer.needs
+}
+
 // Returns what booking this run would do, money aside.
 pub fn Mill.rehearse(self, run: Run) -> Booking {
   var trial = self
@@ -19,6 +59,28 @@ pub fn Mill.rehearse(self, run: Run) -> Booking {
 
 // Books all of the run, or none of it.
 pub fn Mill.book(edit self, run: Run) -> Booking {
+  claim if fails { identical(self, old self) }
+
+  // It does just what was rehearsed, unless there's dyeing that the cash won't cover.
+  claim if succeeds { result == (old self).rehearse(run) }
+  claim if (old self).rehearse(run) returns rehearsed {
+    succeeds == (rehearsed.batches.is_empty() or dyeing_cost(rehearsed.batches) <= old @cash)
+  }
+
+  claim if succeeds {
+    @cash == old @cash - dyeing_cost(result.batches)
+      and batches_of(@store) == batches_of(old @store) + result.batches
+  }
+
+  claim if succeeds {
+    every color: Color {
+      @store.stock(color)
+        == (old @store).stock(color) + dyeing.hanks_in(result.batches, color) - run.hanks(color)
+    }
+  }
+
+  claim if succeeds { is_booked(self, run, result) }
+
   var after = self
   booking = after.carry_out(run)
   cost = dyeing_cost(booking.batches)
@@ -30,6 +92,20 @@ pub fn Mill.book(edit self, run: Run) -> Booking {
 
 // This is for a copy of the mill, since it doesn't pay for the dyeing, and may fail halfway.
 fn Mill.carry_out(edit self, run: Run) -> Booking {
+  claim @cash == old @cash
+  claim if succeeds {
+    batches_of(@store) == batches_of(old @store) + result.batches
+  }
+
+  claim if succeeds {
+    every color: Color {
+      @store.stock(color)
+        == (old @store).stock(color) + dyeing.hanks_in(result.batches, color) - run.hanks(color)
+    }
+  }
+
+  claim if succeeds { is_booked(self, run, result) }
+
   wefts = run.orders.map(wanted => Need { stripes: wanted.sample.weft, yards: wanted.yards })
   var batches = List<Batch>(), threading: Job? = none, jobs = List<Job>()
   if run.new_warp is some(warp) {
@@ -38,7 +114,28 @@ fn Mill.carry_out(edit self, run: Run) -> Booking {
   }
 
   for at, wanted in run.orders {
+    invariant @cash == old @cash and batches_of(@store) == batches_of(old @store) + batches
+    invariant every color: Color {
+      @store.stock(color)
+        == (old @store).stock(color)
+          + dyeing.hanks_in(batches, color)
+          - run.warp_hanks(color)
+          - weft_hanks(run.orders[..at], color)
+    }
+
+    invariant jobs.size == at and every i, job in jobs {
+      @looms[Int(run.side)].jobs.has(job)
+        and is_in_time(job, run.orders[i].number, @orders)
+        and is_woven_for(job, run.orders[i])
+    }
+
     weft = wefts[at]
+    prove weft.stripes == wanted.sample.weft and weft.yards == wanted.yards
+    prove every color: Color {
+      weft_hanks(run.orders[..at + 1], color)
+        == weft_hanks(run.orders[..at], color) + weft.stripes.count(color) * weft.yards
+    }
+
     batches.extend(dye_for(edit @store, weft, wefts[at + 1..]))
     jobs.push(@weave_for(wanted.number, run.side, weft.stripes, weft.yards, :even, :when_free))
   }
@@ -50,12 +147,23 @@ fn Mill.carry_out(edit self, run: Run) -> Booking {
 
 // A job can't draw on the batches of later ones, so each is dyed only when its job comes up.
 fn dye_for(edit store: Store, job: Need, later: [Need]) -> List<Batch> {
+  claim batches_of(store) == batches_of(old store) + result
+  claim every color: Color {
+    store.stock(color) == (old store).stock(color) + dyeing.hanks_in(result, color)
+  }
+
+  claim every hank: Hank { store.issued(hank) == (old store).issued(hank) }
+
   batches = dyeing.batches_before(store, job, later)
   for batch in batches { _ = store.add_lot(batch.color, batch.hanks) }
   batches
 }
 
 fn promise(wanted: Order, job: Job) -> Promise {
+  claim if succeeds {
+    result.order == wanted and result.job == job and is_fairly_priced(result)
+  }
+
   :weaving(cloth) = job.work else panic("only a piece is promised")
   deal = wanted.consider([cloth]) catch objection { fail Refusal.declined(wanted, objection) }
   Promise { order: wanted, job, score: deal.verdict.score, price: deal.price }

@@ -8,20 +8,58 @@ pub data Need { stripes: Sett, yards: Yards }
 
 pub fn Need.hanks(self, color: Color) -> Int { @stripes.count(color) * @yards }
 
+pub spec fn hanks_in(batches: [Batch], color: Color) -> Int {
+  batches.sum(batch => if batch.color == color { batch.hanks } else { 0 })
+}
+
+pub spec fn hanks_for(jobs: [Need], color: Color) -> Int {
+  jobs.sum(job => job.stripes.count(color) * job.yards)
+}
+
 // Returns what to dye before this job. It dyes ahead for the later ones, which saves the vat's fee.
 pub fn batches_before(store: Store, job: Need, later: [Need]) -> List<Batch> {
-  var batches = List<Batch>()
-  for color in Color.all {
-    needed = job.hanks(color)
-    if needed == 0 or store.lots.any(lot => lot.color == color and lot.left >= needed) { continue }
+  // The job is never left short, and nothing is dyed beyond what the jobs take.
+  claim every color: Color {
+    store.stock(color) + hanks_in(result, color) >= job.stripes.count(color) * job.yards
+      and hanks_in(result, color) <= job.stripes.count(color) * job.yards + hanks_for(later, color)
+  }
 
-    total = needed + later.sum(each => each.hanks(color))
-    var dyed = 0
-    while dyed == 0 or store.stock(color) + dyed < needed {
-      hanks = min(total - dyed, vat_hanks)
-      batches.push(Batch { color, hanks })
-      dyed += hanks
+  var batches = List<Batch>()
+  for at, color in Color.all {
+    invariant every each: Color {
+      if Int(each) < at {
+        store.stock(each) + hanks_in(batches, each) >= job.stripes.count(each) * job.yards
+          and hanks_in(batches, each)
+            <= job.stripes.count(each) * job.yards + hanks_for(later, each)
+      } else {
+        hanks_in(batches, each) == 0
+      }
     }
+
+    batches.extend(batches_of(color, store, job.hanks(color), later.sum(each => each.hanks(color))))
+  }
+
+  batches
+}
+
+// `needed` is what this job takes of the color, and `ahead` is what the later ones take.
+fn batches_of(color: Color, store: Store, needed: Size, ahead: Size) -> List<Batch> {
+  claim needed - store.stock(color) <= hanks_in(result, color) <= needed + ahead
+  claim every other: Color {
+    if other != color { hanks_in(result, other) == 0 }
+  }
+
+  if needed == 0 or store.lots.any(lot => lot.color == color and lot.left >= needed) { return [] }
+  var batches = List<Batch>(), dyed = 0
+  while dyed == 0 or store.stock(color) + dyed < needed {
+    invariant dyed <= needed + ahead
+    invariant every each: Color {
+      hanks_in(batches, each) == if each == color { dyed } else { 0 }
+    }
+
+    hanks = min(needed + ahead - dyed, vat_hanks)
+    batches.push(Batch { color, hanks })
+    dyed += hanks
   }
 
   batches

@@ -143,6 +143,12 @@ pub fn Mill.weave_for(
   start: Start = :this_week,
 ) -> Job {
   claim if fails { identical(self, old self) }
+  claim if succeeds { is_in_time(result, number, old @orders) }
+  claim if succeeds {
+    every color: Color {
+      @store.stock(color) == (old @store).stock(color) - weft.count(color) * yards
+    }
+  }
 
   wanted = @order(number)
   if @loom(side).free_at(@week) + yards > calendar.end_of(wanted.due) {
@@ -153,6 +159,11 @@ pub fn Mill.weave_for(
   job = @weave(side, weft, yards, preference, start)
   @promises[label] = number
   job
+}
+
+// The order is open, and the job ends by the Friday that it's due.
+spec fn is_in_time(job: Job, number: Int, open: [Order]) -> Bool {
+  open.first_where(each => each.number == number) is some(wanted) and job.ends <= 15 * wanted.due
 }
 
 // Returns the open order that this piece is held for.

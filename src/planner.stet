@@ -25,6 +25,8 @@ pub data Proposal { run: Run, booking: Booking, left_out: List<LeftOut> }
 pub data NothingToWeave { left_out: List<LeftOut> }
 
 pub fn propose(works: Mill, request: Request) -> Proposal {
+  claim if succeeds { result.booking == works.rehearse(result.run) }
+
   named = Set.of(request.numbers).keys().map(number => works.order(number))
   if works.loom(request.side).warp is some(spare)
       and (request.yards is not none or request.stripes is not none) {
@@ -34,6 +36,10 @@ pub fn propose(works: Mill, request: Request) -> Proposal {
   stripes = works.loom(request.side).warp?.stripes else request.stripes else named[0].sample.warp
   var kept = List<Order>(), best: (Run, Booking)? = none, left_out = List<LeftOut>()
   for wanted in named {
+    invariant if best is some((run, booking)) {
+      works.rehearse(run) returns rehearsed and rehearsed == booking
+    }
+
     best = try_adding(works, request, stripes, kept, wanted) catch reason {
       left_out.push(LeftOut { number: wanted.number, reason })
       continue
