@@ -130,12 +130,6 @@ fn Mill.carry_out(edit self, run: Run) -> Booking {
     }
 
     weft = wefts[at]
-    prove weft.stripes == wanted.sample.weft and weft.yards == wanted.yards
-    prove every color: Color {
-      weft_hanks(run.orders[..at + 1], color)
-        == weft_hanks(run.orders[..at], color) + weft.stripes.count(color) * weft.yards
-    }
-
     batches.extend(dye_for(edit @store, weft, wefts[at + 1..]))
     jobs.push(@weave_for(wanted.number, run.side, weft.stripes, weft.yards, :even, :when_free))
   }

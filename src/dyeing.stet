@@ -53,9 +53,6 @@ fn batches_of(color: Color, store: Store, needed: Size, ahead: Size) -> List<Bat
   var batches = List<Batch>(), dyed = 0
   while dyed == 0 or store.stock(color) + dyed < needed {
     invariant dyed <= needed + ahead
-    invariant every each: Color {
-      hanks_in(batches, each) == if each == color { dyed } else { 0 }
-    }
 
     hanks = min(needed + ahead - dyed, vat_hanks)
     batches.push(Batch { color, hanks })

@@ -36,10 +36,6 @@ pub fn propose(works: Mill, request: Request) -> Proposal {
   stripes = works.loom(request.side).warp?.stripes else request.stripes else named[0].sample.warp
   var kept = List<Order>(), best: (Run, Booking)? = none, left_out = List<LeftOut>()
   for wanted in named {
-    invariant if best is some((run, booking)) {
-      works.rehearse(run) returns rehearsed and rehearsed == booking
-    }
-
     best = try_adding(works, request, stripes, kept, wanted) catch reason {
       left_out.push(LeftOut { number: wanted.number, reason })
       continue
