@@ -67,6 +67,7 @@ fn is_move(command: Command) -> Bool {
 
 fn Session.obey(edit self, command: Command) -> List<Text> {
   claim if fails { identical(self, old self) }
+  claim if command is :plan(_) { identical(self, old self) }
   claim if command is not :next | :undo {
     identical(@earlier, old @earlier) and (is_move(command) or identical(@mill, old @mill))
   }

@@ -56,6 +56,17 @@ expect_text 'piece AD, 1 yard'
 expect_text 'Piece A is refused for order 9. The theater scores it 44, and needs 74.'
 expect_text 'The theater takes 1 yard of B, 1 yard of C, 1 yard of D, 1 yard of E,'
 
+# A run on the longest warp, with every order named over and over, and then left alone.
+{
+  for verb in plan book; do
+    printf '%s left 60 for' "$verb"; yes ' 3 4 5 2 6 1 7' | head -n 200000 | tr -d '\n'; echo
+  done
+  yes next | head -n 3
+} | "$PROGRAM" --seed 7 > out
+expect_text 'The run pays £1,888, and leaves 25 yards of warp.'
+expect_text 'The innkeeper takes 9 yards of D for order 5, scores it 87 and pays £438.'
+[ "$(grep -c 'is left out' out)" -eq 6 ]
+
 # Very long lines, and a great many short ones.
 {
   printf 'dye'; yes ' R 300' | head -n 200000 | tr -d '\n'; echo
