@@ -23,6 +23,10 @@ Type `help` for the commands and the rules. Here's one way to begin season 7:
 That threads the laird's red tartan, weaves his five yards, and starts a yellow weft for the quilter
 on the same warp. The right loom is yours to fill. A profit of £4,500 is a good season.
 
+To work out several orders on one warp, try `plan right for 3 4 5 2`. It shows when each piece would
+be done, what it would pay and what has to be dyed, and says why it leaves any order out. `book`,
+with the same words, does it all as one move.
+
 On Friday, a buyer takes whichever selection of the finished pieces promised to them pays most. That
 goes for up to ten pieces for one order. With more, Friday makes the simple choice: the one piece that
 pays most, or all of them together if none would do by itself.
@@ -62,12 +66,23 @@ Buyers
 - A piece that's judged by itself is found poor exactly when its score is below the buyer's standard.
   That Friday lets go of just those pieces is only tested.
 
+Runs
+- Booking a run gives just the jobs, batches, scores and prices that were worked out for it. A run
+  that has been worked out is refused only if it needs dyeing that costs more than the cash.
+- It pays for just those batches, and takes from the store, in each color, exactly the thread counts
+  times the yards of its new warp, if any, and its wefts.
+- Each of its orders gets a piece on the loom, of its full length and its own weft, that ends by the
+  Friday it's due. The piece meets the buyer's standard, and is worth just the price that was given.
+  That it's then held for that order, and delivered, is only tested.
+- The dyeing before a job leaves enough for it, and is no more than it and the later jobs take. The
+  exact batches, and which orders are kept, are only tested.
+
 Commands
-- A command that the mill refuses changes nothing, and nor does a line that can't be read.
+- A command that the mill refuses changes nothing, and nor does `plan`, or a line that can't be read.
 - Any line but `next` or `undo` either leaves the mill as it was, or saves it exactly for `undo`.
 
 The proofs take each buyer's terms from the table in src/order.stet, which a test writes out again.
-They don't cover how a line's words become a job or an offer, or anything that's printed.
+They don't cover how a line's words become a job, a run or an offer, or anything that's printed.
 
 ## What's only tested
 
@@ -78,6 +93,8 @@ They don't cover how a line's words become a job or an offer, or anything that's
 - Each of those Fridays, and others with heaps of good and poor pieces for one order, against every
   selection that could have been sold, and for which pieces stay held.
 - The forecast, as it's printed, against what becomes of that piece when the mill is left to run.
+- Runs mixed with moves by hand, against the plain mill's own choice of orders, reasons and batches.
+  What `plan` prints, against what `book` prints, what each buyer then pays and when the bank steps in.
 - That a suggested sale pays what it says and spoils no other order, and which orders `share` counts
   as waiting.
 - The swatches of `swatch`, `order` and Friday, against a plain drawing, for generated setts.
