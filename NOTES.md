@@ -1,12 +1,19 @@
 # Notes
 
 ## Open questions
-SPEC.md is a short brief, so these were decided here.
+SPEC.md is a short brief, and the ticket for `cancel` leaves two cases open, so these were decided here.
 
+- What becomes of a canceled piece's warp, if the loom is to be threaded again after that piece? The
+  ticket says that its yards are spare again, but a new piece would come after that threading, when
+  the old warp is gone (rule 6). So the piece is canceled, its yards of warp are cut off as waste, and
+  a second line says so. That goes even for a new warp of the same sett. Would you rather be refused?
+- Do the later pieces slide along the warp when one is canceled? They don't, since that could put a
+  change of lot in a piece that's promised. They keep the yarn that they were booked with, and the
+  canceled piece's own yards go to the front of the spare warp, to be woven next.
 - Does "lettered swatches" mean drawn in letters, or labeled with them? Both: each crossing is
   its color's letter, and each piece of cloth is named by a letter.
 - Should a warp lose some yarn to tying on, as a real one does? It doesn't, because yarn has to
-  match the length woven exactly. Warp is only wasted when the player cuts it off.
+  match the length woven exactly. Warp is only wasted by `cut`, or by `cancel` as above.
 - Should a season be saved? It isn't. It takes one sitting, and its seed deals the same orders again.
 
 ## Rules that must always hold
@@ -23,6 +30,8 @@ SPEC.md is a short brief, so these were decided here.
 9. The forecast says what Friday then does, if I leave the mill to run.
 10. A run that I book and leave alone fills each of its orders for just the score and price that
     `plan` gave, unless it warned of the bank.
+11. Canceling a piece never makes another job end later.
+12. Work that's begun is never canceled or moved.
 
 ## Other rules
 The game's `help` gives the prices and the main rules. These are the finer points.
@@ -87,3 +96,12 @@ Runs
 - If the dyeing costs more than I have, `plan` ends with `dye`'s refusal for the whole cost, and
   `book` prints only that. A run that needs no dyeing can be booked in debt.
 - A run that I can pay for warns if the bank would close the mill with one of its orders open.
+
+Canceling
+- `cancel` takes one piece off its loom, for free, as one move for `undo`. Threading can't be canceled.
+- A piece is begun once any of its shifts has been worked, so one that's to start this Monday isn't.
+  A piece that's begun is refused, and so is a letter that's on neither loom.
+- Its weft goes back to the lots that it came from, and dyeing isn't refunded. Its yards of warp are
+  spare again, even if the rest of that warp was cut off. The answer gives all the loom's spare warp.
+- The loom's later jobs, threading too, move up by its shifts, and keep their letters and orders.
+- Its letter isn't used again. If it was promised, the order stays open without it.
