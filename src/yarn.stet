@@ -178,3 +178,16 @@ fn Store.draw_hank(edit self, color: Color, order: [Int]) -> Hank {
   @lots[at].left -= 1
   Hank { color, lot: at + 1 }
 }
+
+// Returns each hank of these yards, which were drawn from this store, to the lot that it names.
+pub fn Store.put_back(edit self, yards: [YardOfYarn]) {
+  for yard in yards {
+    for hank in yard { @put_back_hank(hank) }
+  }
+}
+
+fn Store.put_back_hank(edit self, hank: Hank) {
+  require @lots[hank.lot - 1].color == hank.color
+
+  @lots[hank.lot - 1].left += 1
+}

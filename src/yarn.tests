@@ -50,3 +50,12 @@ test "each hank drawn is one fewer in the lot that it names" (
       == lot.dyed - lot.left
   }
 }
+
+test "yarn goes back to the lots that it came from, even one that it emptied" {
+  var store = store_of([(:red, 200), (:red, 7), (:green, 30)])
+  first = store.draw(sett.parse("R10 G2"), 2, :dregs)
+  _ = store.draw(sett.parse("R6 G6"), 1, :dregs)
+  expect store.leftovers() == [181, 0, 20]
+  store.put_back(first)
+  expect store.leftovers() == [194, 7, 24]
+}
