@@ -24,6 +24,7 @@ pub type Refusal =
   | warp_too_short(yards_left: Int)
   | week_is_full
   | season_ends_first
+  | already_begun(label: Text)
 
 pub type Loom {
   pub readonly warp: Warp? = none,
@@ -72,10 +73,14 @@ pub fn Loom.pieces(self) -> List<Piece> {
   @jobs.filter_map(job => if job.work is :weaving(cloth) { cloth } else { none })
 }
 
+// Returns the position of the job that weaves this piece.
+pub fn Loom.find(self, label: Str) -> Size? {
+  @jobs.find_where(job => job.work is :weaving(cloth) and cloth.label == label)
+}
+
 pub fn Loom.free_at(self, week: Week) -> Time { max(@booked_until, calendar.start_of(week)) }
 
-// Returns when a new job would start and end. It follows the work that's booked, so none of that
-// ever needs to be canceled to make way for a later order.
+// Returns when a new job would start and end. It follows the work that's booked.
 fn Loom.next_slot(self, week: Week, shifts: Yards, start: Start) -> (Time, Time) {
   starts = @free_at(week)
   if start is :this_week and starts >= calendar.end_of(week) { fail Refusal.week_is_full }
@@ -194,6 +199,32 @@ pub fn Loom.weave(
   @jobs.push(job)
   @booked_until = ends
   job
+}
+
+// Takes off the piece at this position, and moves the later jobs up. Its yards of warp are the next
+// to be woven, unless one of those jobs threads another warp. Then they're returned as waste.
+pub fn Loom.cancel(edit self, edit store: Store, week: Week, at: Size) -> Warp? {
+  job = @jobs[at]
+  :weaving(cloth) = job.work else panic("only a piece is canceled")
+  if job.starts < calendar.start_of(week) { fail Refusal.already_begun(cloth.label) }
+
+  store.put_back(cloth.yards.map(yard => yard.weft))
+  shifts = cloth.yards.size
+  later = @jobs[at + 1..]
+  is_rethreaded = later.any(each => each.work is :threading(_, _))
+  @jobs = @jobs[..at]
+    + later.map(each => Job { ..each, starts: each.starts - shifts, ends: each.ends - shifts })
+  @booked_until -= shifts
+
+  freed = Warp { stripes: cloth.plaid.warp, yards: cloth.yards.map(yard => yard.warp) }
+  if is_rethreaded { return freed }
+  @warp = if @warp is some(spare) {
+    Warp { ..freed, yards: freed.yards + spare.yards }
+  } else {
+    freed
+  }
+
+  none
 }
 
 // Gives up the warp that no piece is booked on, and returns it as waste.

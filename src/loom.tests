@@ -70,3 +70,55 @@ test "a job that can wait starts when the loom is free, but still has to end wit
   job = loom.weave(edit store, 10, "B", green_and_blue, 7, :even, :when_free)
   expect (job.starts, job.ends) == (173, 180)
 }
+
+fn Loom.times(self) -> List<(Int, Int)> { @jobs.map(job => (job.starts, job.ends)) }
+
+test "canceling the last piece leaves the loom and the store as they were before it" {
+  var store = full_store()
+  var loom = threaded(edit store, 1, each(5, 20))
+  before = (loom, store)
+  _ = loom.weave(edit store, 1, "A", all_red, 5, :even)
+  expect loom.cancel(edit store, 1, 1) is none
+  expect (loom, store) == before
+}
+
+test "later pieces move up and keep their yarn, and the canceled one's warp is woven next" {
+  var store = full_store()
+  _ = store.add_lot(:green, 24)
+  var loom = Loom.new()
+  _ = loom.thread(edit store, 1, green_and_blue, 12, :dregs)
+  for label in ["A", "B", "C"] { _ = loom.weave(edit store, 1, label, all_red, 2, :even) }
+  before = loom.pieces()
+  expect loom.cancel(edit store, 1, 2) is none
+  expect loom.pieces() == [before[0], before[2]]
+  expect (loom.times(), loom.warp_left()) == ([(0, 9), (9, 11), (11, 13)], 8)
+  expect loom.weave(edit store, 1, "D", all_red, 2, :even)
+    == Job { work: :weaving(Piece { ..before[1], label: "D" }), starts: 13, ends: 15 }
+}
+
+test "a piece is begun once one of its shifts has been worked" {
+  var store = full_store()
+  var loom = threaded(edit store, 1, 20)
+  first = each(5, 6)
+  _ = loom.weave(edit store, 1, "A", all_red, first, :even)
+  _ = loom.weave(edit store, 1, "B", all_red, 4, :even, :when_free)
+  _ = loom.finish_week(1)
+  if first == 5 {
+    expect loom.cancel(edit store, 2, 0) fails Refusal.already_begun("B")
+  } else {
+    expect loom.cancel(edit store, 2, 0) is none
+    expect (loom.times(), loom.booked_until) == ([], 15)
+  }
+}
+
+test "a canceled piece's warp is waste if the loom is threaded after it, with any sett" {
+  var store = full_store()
+  var loom = threaded(edit store, 1, 5)
+  _ = loom.weave(edit store, 1, "A", all_red, 5, :even)
+  _ = loom.thread(edit store, 1, each(all_red, green_and_blue), 7, :even)
+  if each(false, true) { _ = loom.cut_off() }
+  spare = loom.warp
+  expect loom.cancel(edit store, 1, 1) is some(waste)
+    and (waste.stripes, waste.yards.size) == (green_and_blue, 5)
+  expect (loom.times(), loom.warp) == ([(0, 9), (9, 18)], spare)
+}

@@ -139,6 +139,7 @@ pub fn loom_refusal(refusal: loom.Refusal) -> Text {
     :warp_too_short(left) => "That loom has only {yards(left)} of warp to spare."
     :week_is_full => "That loom is booked for the rest of this week."
     :season_ends_first => "The season would be over before that was done."
+    :already_begun(label) => "Piece {label} is already begun."
   }
 }
 
