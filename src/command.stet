@@ -16,6 +16,7 @@ pub type Command =
   | weave(Plan)
   | plan(Request)
   | book(Request)
+  | cancel(label: Text)
   | cut(Side)
   | sell(order: Int, labels: List<Text>)
   | rag(List<Text>)
@@ -35,6 +36,7 @@ pub table Verb | usage: Str                               | purpose: Str {
   weave        | "weave LOOM [YARDS] [SETT] [for ORDER]"  | "weave a piece with this weft"
   plan         | "plan LOOM [YARDS] [SETT] for ORDER ..." | "work out a run of orders on one warp"
   book         | "book LOOM [YARDS] [SETT] for ORDER ..." | "dye, thread and weave that run"
+  cancel       | "cancel PIECE"                           | "drop a piece that isn't begun"
   cut          | "cut LOOM"                               | "throw away what's left of a warp"
   sell         | "sell ORDER PIECE ..."                   | "offer cloth from the shelf to a buyer"
   rag          | "rag PIECE ..."                          | "sell remnants to the ragman"
@@ -85,6 +87,7 @@ pub fn parse(line: Str) -> Command {
     (:weave, [side, ..]) => :weave(parse_plan(verb, side, rest[1..]))
     (:plan, [side, ..]) => :plan(parse_request(verb, side, rest[1..]))
     (:book, [side, ..]) => :book(parse_request(verb, side, rest[1..]))
+    (:cancel, [label]) => :cancel(label.upper_ascii())
     (:cut, [side]) => :cut(parse_side(side))
     (:sell, [number, _, ..]) => :sell(parse_order(number), parse_labels(rest[1..]))
     (:rag, [_, ..]) => :rag(parse_labels(rest))

@@ -51,6 +51,10 @@ expect parse("plan left 61 for 1") fails :bad_yards
 expect parse("plan left G6 for 1") fails :bad_sett(:wrong_total(6))
 expect parse("plan left for 1 dregs") fails :bad_order
 
+expect parse("Cancel aB") == :cancel("AB")
+expect parse("cancel") fails :usage(:cancel)
+expect parse("cancel C D") fails :usage(:cancel)
+
 expect parse("sell 3 a Bc") == :sell(3, ["A", "BC"])
 expect parse("sell A 3") fails :bad_order
 expect parse("rag") fails :usage(:rag)

@@ -48,6 +48,11 @@ pub fn rules() -> List<Text> {
               or the first order's warp, YARDS long or just long enough. It shows
               the dyeing and the pay, and leaves out an order that can't be filled
               along with those named before it. "book" does it all, as one move.
+      Cancel  "cancel D" is free until one of piece D's shifts has been worked. Its
+              weft goes back to its lots, its warp is spare again, and the loom's
+              later jobs move up. Its order stays open. Dyeing isn't refunded, and
+              threading can't be canceled. If the loom is to be threaded after the
+              piece, its yards of the old warp are cut off as waste.
       Money   Wages are {pounds(mill.weekly_wages)} a week, and the ragman pays {pounds(mill.rag_price)} a yard. Spare warp and
               yarn are worth nothing at the end. Owe over {pounds(mill.overdraft)}, and the mill closes.
       """.lines()

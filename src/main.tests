@@ -24,7 +24,7 @@ test "help and a long answer fit a terminal of 80 columns" with scenarios {
       .lines()
       .map(line => copy line)
     expect lines.any(line => line.starts_with("  weave LOOM"))
-    for start in ["  plan LOOM", "  book LOOM", "Runs "] {
+    for start in ["  plan LOOM", "  book LOOM", "Runs ", "  cancel PIECE  ", "Cancel "] {
       expect lines.any(line => line.starts_with(start))
     }
 

@@ -26,10 +26,14 @@ pub data Batch { color: Color, hanks: BatchSize }
 
 pub data Sale { order: Order, deal: Deal }
 
+// Both lengths are yards of warp: all that the loom has to spare, and what had to be cut off.
+pub data Cancellation { label: Text, side: Side, warp_left: Size, wasted: Size }
+
 pub type Refusal =
   | cannot_afford(cost: Int, cash: Int)
   | no_such_order(Int)
   | no_such_piece(Text)
+  | not_on_a_loom(Text)
   | too_late(Order)
   | declined(Order, Objection)
 
@@ -164,6 +168,18 @@ pub fn Mill.weave_for(
 // The order is open, and the job ends by the Friday that it's due.
 spec fn is_in_time(job: Job, number: Int, open: [Order]) -> Bool {
   open.first_where(each => each.number == number) is some(wanted) and job.ends <= 15 * wanted.due
+}
+
+// Takes a piece that isn't begun off its loom. Its letter is never given out again.
+pub fn Mill.cancel(edit self, label: Str) -> Cancellation {
+  claim if fails { identical(self, old self) }
+
+  side: Side = if @loom(:left).find(label) is none { :right } else { :left }
+  at = @loom(side).find(label) else fail Refusal.not_on_a_loom(label)
+  waste = @looms[Int(side)].cancel(edit @store, @week, at)
+  if waste is some(warp) { @wasted.push(warp) }
+  _ = @promises.swap_remove(label)
+  Cancellation { label, side, warp_left: @loom(side).warp_left(), wasted: waste?.yards.size else 0 }
 }
 
 // Returns the open order that this piece is held for.

@@ -11,8 +11,14 @@ import ./planner { Request }
 import ./sett { Color, Sett }
 import ./yarn { Hank }
 
-data PlainLoom { stripes: Sett? = none, warp: List<List<Hank>> = [], busy_until: Int = 0 }
-data Booked { side: Side, cloth: Piece, ends: Int }
+data PlainLoom {
+  stripes: Sett? = none,
+  warp: List<List<Hank>> = [],
+  warps_threaded: Int = 0,
+  busy_until: Int = 0,
+}
+
+data Booked { side: Side, cloth: Piece, warp_number: Int, ends: Int }
 data Sold { number: Int, taken: List<Piece>, score: Int, price: Int }
 data Reply { sold: Sold?, kept: List<Piece> = [], is_poor: Bool = false }
 
@@ -49,6 +55,7 @@ pub fn Model.obey(edit self, command: Command) {
     :warp(plan) => after.warp(plan)
     :weave(plan) => after.weave(plan)
     :book(request) => after.run(request).is_booked
+    :cancel(label) => after.cancel(label)
     :cut(side) => not replace(edit after.looms[Int(side)].warp, []).is_empty()
     :sell(number, labels) => after.has_all(labels) and after.sell(number, labels).sold is not none
     :rag(labels) => after.rag(labels)
@@ -160,6 +167,7 @@ fn State.warp(edit self, plan: Plan, can_wait: Bool = false) -> Bool {
   if not @looms[Int(plan.side)].warp.is_empty() { return false }
   @looms[Int(plan.side)].warp = @draw(stripes, yards, plan) else return false
   @looms[Int(plan.side)].stripes = stripes
+  @looms[Int(plan.side)].warps_threaded += 1
   @book(plan.side, 9, 12, can_wait)
 }
 
@@ -177,7 +185,33 @@ fn State.weave(edit self, plan: Plan, can_wait: Bool = false) -> Bool {
   @letters_used += 1
   if order is some(wanted) { @promises.push((label, wanted.number)) }
   cloth = Piece { label, plaid: Plaid { warp, weft }, yards }
-  @booked.push(Booked { side: plan.side, cloth, ends: loom.busy_until })
+  @booked.push(Booked {
+    side: plan.side,
+    cloth,
+    warp_number: loom.warps_threaded,
+    ends: loom.busy_until,
+  })
+
+  true
+}
+
+fn State.cancel(edit self, label: Str) -> Bool {
+  gone = @booked.remove(@booked.find_where(job => job.cloth.label == label) else return false)
+  length = gone.cloth.yards.size
+  first_shift = gone.ends - length + 1
+  if first_shift <= 15 * (@week - 1) { return false }
+
+  for hank in gone.cloth.yards.flat_map(yard => yard.weft) { @lots[hank.lot - 1].1 += 1 }
+  for edit job in @booked {
+    if job.side == gone.side and job.ends > gone.ends { job.ends -= length }
+  }
+
+  edit loom = @looms[Int(gone.side)]
+  loom.busy_until -= length
+  if gone.warp_number == loom.warps_threaded {
+    for _, yard in reverse gone.cloth.yards { loom.warp.insert(0, yard.warp) }
+  }
+
   true
 }
 
@@ -275,7 +309,7 @@ fn State.dye_ahead(edit self, jobs: [(Sett, Int)]) {
   }
 }
 
-// Two looms can't weave more than 360 pieces in a season, so two letters are enough.
+// No test books more than 702 pieces in a season, so two letters are enough.
 fn letters(number: Size) -> Text {
   alphabet = "ABCDEFGHIJKLMNOPQRSTUVWXYZ".char_list()
   if number < 26 {

@@ -59,7 +59,7 @@ pub fn Session.answer(edit self, line: Str) -> List<Text> {
 
 fn is_move(command: Command) -> Bool {
   match command {
-    :dye(_) | :warp(_) | :weave(_) | :book(_) | :cut(_) | :sell(_, _) | :rag(_) => true
+    :dye(_) | :warp(_) | :weave(_) | :book(_) | :cancel(_) | :cut(_) | :sell(_, _) | :rag(_) => true
     :look | :order(_) | :share(_) | :share_with(_) | :plan(_) | :swatch(_) => false
     :undo | :next | :help | :quit => false
   }
@@ -81,6 +81,7 @@ fn Session.obey(edit self, command: Command) -> List<Text> {
     :weave(plan) => @weave(plan)
     :plan(request) => advice.plan(@mill, planner.propose(@mill, request))
     :book(request) => @book(request)
+    :cancel(label) => wording.canceled(@mill.cancel(label))
     :cut(side) => ["You cut off {wording.yards(@mill.cut_off(side))} of warp as waste."]
     :sell(number, labels) => [wording.sale(@mill.sell(number, labels))]
     :rag(labels) => [wording.rags(@mill.sell_as_rags(labels))]

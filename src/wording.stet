@@ -2,7 +2,7 @@
 import printf
 import ./calendar
 import ./loom { Job }
-import ./mill { Batch, Mill, Sale, Side }
+import ./mill { Batch, Cancellation, Mill, Sale, Side }
 import ./order { Objection, Order, Verdict }
 import ./piece { Piece }
 import ./planner { LeftOut }
@@ -33,6 +33,13 @@ pub fn job(job: Job) -> Text {
 }
 
 pub fn booked(side: Side, work: Job) -> Text { "The {side.name} loom is {job(work)}." }
+
+pub fn canceled(done: Cancellation) -> List<Text> {
+  line = "Piece {done.label} is canceled. "
+    + "The {done.side.name} loom has {yards(done.warp_left)} of warp to spare."
+  if done.wasted == 0 { return [line] }
+  [line, "You cut off its {yards(done.wasted)} of warp as waste, since a new warp follows it."]
+}
 
 pub fn lots(cloth: Piece) -> Text {
   changes = piece.lot_changes(cloth.yards)
@@ -148,6 +155,7 @@ pub fn mill_refusal(refusal: mill.Refusal) -> Text {
     :cannot_afford(cost, cash) => "That would cost {pounds(cost)}, and you have {pounds(cash)}."
     :no_such_order(number) => "Order {number} isn't open."
     :no_such_piece(label) => "There's no piece {printf.replace_control_chars(label)} on the shelf."
+    :not_on_a_loom(label) => "There's no piece {printf.replace_control_chars(label)} on a loom."
     :too_late(wanted) => "That loom couldn't finish it by Friday of week {wanted.due}."
     :declined(wanted, reason) => objection(wanted, reason)
   }
