@@ -12,6 +12,8 @@ pub type Audit {
   warps: Map<Side, (Sett, Int)> = Map(),
   // Each piece's warp, weft and length, in the order that they were booked.
   pieces: List<(Sett, Sett, Int)> = [],
+  // The loom of each piece that's on its newest warp, by the piece's letter.
+  on_newest_warp: Map<Text, Side> = Map(),
 }
 
 pub fn Audit.new() -> Audit { Audit {} }
@@ -28,13 +30,25 @@ pub fn Audit.record(edit self, before: Mill, obeyed: Command) {
       @use_yarn(stripes, yards)
       expect @warp_left(plan.side) == 0
       @warps[plan.side] = (stripes, yards)
+      @on_newest_warp.retain((_, side) => side != plan.side)
     }
     :weave(plan) => {
       (weft, yards) = wanted(before, plan.design, false)
       @use_yarn(weft, yards)
       (warp, left) = @warps.get(plan.side) else panic("it wove with no warp")
       @warps[plan.side] = (warp, left - yards)
+      @on_newest_warp[piece.label(@pieces.size)] = plan.side
       @pieces.push((warp, weft, yards))
+    }
+    :cancel(label) => {
+      at = List.filled_by(@pieces.size, each => piece.label(each)).find(label)
+        else panic("it canceled a piece that wasn't booked")
+      (warp, weft, yards) = @pieces[at]
+      @pieces[at] = (warp, weft, 0)
+      @use_yarn(weft, -yards)
+      if @on_newest_warp.get(label) is some(side) {
+        @warps[side] = (warp, @warp_left(side) + yards)
+      }
     }
     :cut(side) => _ = @warps.swap_remove(side)
     :next => @spent += 200

@@ -84,6 +84,30 @@ pub fn check_run(answer: [Text], works: Mill) {
   expect answer.filter(line => line.contains("the bank")) == warnings
 }
 
+// A cancel takes off one piece that isn't begun. No other job is lost, put back or given to another
+// order, none that's begun is moved, and none is moved into the past.
+pub fn check_cancel(before: Mill, after: Mill, label: Str) {
+  monday = 15 * (before.week - 1)
+  expect (after.cash, after.orders, after.shelf) == (before.cash, before.orders, before.shelf)
+  for side in mill.Side.all {
+    var kept = copy before.loom(side).jobs
+    if kept.find_where(job => job.work is :weaving(cloth) and cloth.label == label) is some(at) {
+      expect kept.remove(at).starts >= monday
+    }
+
+    jobs = after.loom(side).jobs
+    expect jobs.map(job => job.work) == kept.map(job => job.work)
+    for at, was in kept {
+      expect jobs[at].ends <= was.ends
+      expect if was.starts < monday { jobs[at] == was } else { jobs[at].starts >= monday }
+    }
+
+    for cloth in after.loom(side).pieces() {
+      expect after.promised_to(cloth) == before.promised_to(cloth)
+    }
+  }
+}
+
 pub fn check_friday(before: Mill, after: Mill) {
   for wanted in before.orders {
     finished = before.promised_pieces(wanted).filter(cloth => not is_on_a_loom(after, cloth))

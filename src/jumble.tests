@@ -93,6 +93,13 @@ pub fn run_words(edit rng: Rng, works: Mill) -> Text {
   words.join(" ")
 }
 
+// Most often it names a piece that's on a loom, which may be begun.
+pub fn cancel(edit rng: Rng, works: Mill) -> Text {
+  pieces = works.looms.flat_map(loom => loom.pieces())
+  if pieces.is_empty() or rng.below(8) == 0 { return "cancel {labels(edit rng, works, 1)}" }
+  "cancel {pick(edit rng, pieces).label}"
+}
+
 // Threads an order's warp from many small lots, so that they change along its length.
 pub fn streaky_warp(edit rng: Rng, works: Mill) -> List<Text> {
   if works.orders.is_empty() { return [] }

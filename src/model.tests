@@ -99,7 +99,10 @@ pub fn Model.compare(self, works: Mill) {
     loom = works.loom(side)
     expect (loom.warp?.yards else []) == @now.looms[Int(side)].warp
     expect loom.booked_until == @now.looms[Int(side)].busy_until
-    expect loom.pieces() == @now.booked.filter(job => job.side == side).map(job => job.cloth)
+    booked = @now.booked.filter(job => job.side == side)
+    expect loom.pieces() == booked.map(job => job.cloth)
+    expect loom.jobs.filter(job => job.work is :weaving(_)).map(job => Int(job.ends))
+      == booked.map(job => job.ends)
   }
 }
 

@@ -1064,6 +1064,7 @@ fn AuditedGame.answer(edit self, line: Str) -> List<Text> {
     @earlier_books.push(@books)
     @books.record(before, typed)
     if typed is :book(request) { @books.record_run(before, request.side, answer) }
+    if typed is :cancel(label) { hindsight.check_cancel(before, @game.mill, label) }
     if typed is :weave(plan) and plan.design is :for_order(number, _, _) {
       hindsight.check_forecast(answer, @game.mill, @game.mill.order(number))
     }
@@ -1257,6 +1258,43 @@ test "those runs meet every reason, refusal and warning" {
   for reason in planner.Reason.all { expect said.any(line => line.contains(reason.message)) }
   others = ["Thread 60", "No dyeing", "the bank", "would cost", "isn't open", "still has"]
   expect others.filter(words => not said.any(line => line.contains(words))) == []
+}
+
+// Mixes cancels with runs and moves by hand, and returns all that cancel said.
+fn season_of_cancels(seed: Int) -> List<Text> {
+  var rng = random.new(seed), said = List<Text>()
+  var run = AuditedGame.new(if seed % 2 == 0 { market.deal(seed) } else { jumble.market(edit rng) })
+  while not run.game.is_over() {
+    for _ in 0..10 {
+      works = run.game.mill
+      match rng.below(12) {
+        0..3 => said.extend(run.answer(jumble.cancel(edit rng, works)))
+        3..6 => _ = run.plan_and_book(jumble.run_words(edit rng, works))
+        6 => run.type_line("cut {mill.Side.all[rng.below(2)].name}")
+        7 if works.week < 4 => for line in jumble.streaky_warp(edit rng, works) {
+          run.type_line(line)
+        }
+        else => for line in jumble.next_move(edit rng, works) { run.type_line(line) }
+      }
+    }
+
+    check_forecasts(run.game.mill)
+    run.type_line("next")
+  }
+
+  said
+}
+
+test "cancels go as they do in a plain mill, and hold up no other job" (seed: u32) {
+  set_time_limit(120s)
+  _ = season_of_cancels(seed)
+}
+
+test "those cancels meet every answer" {
+  set_time_limit(120s)
+  said = List.filled_by(10, seed => season_of_cancels(seed)).flat_map(lines => lines)
+  answers = ["The left loom", "The right loom", "has 0 yards", "as waste", "begun", "no piece"]
+  expect answers.filter(words => not said.any(line => line.contains(words))) == []
 }
 
 table Word | text: Str {
