@@ -41,6 +41,18 @@ pub type Loom {
   claim every job in @jobs {
     if job.work is :weaving(cloth) { piece.is_true_to_plaid(cloth) }
   }
+  // Only threading changes the stripes of the warp, from one job to the next or to what's spare.
+  claim every at in 1..@jobs.size {
+    @jobs[at].work is :threading(_, _) or warp_of(@jobs[at]) == warp_of(@jobs[at - 1])
+  }
+  claim if @warp is some(warp) and @jobs.last() is some(job) { warp_of(job) == warp.stripes }
+
+spec fn warp_of(job: Job) -> Sett {
+  match job.work {
+    :threading(stripes, _) => stripes
+    :weaving(cloth) => cloth.plaid.warp
+  }
+}
 
 spec fn takes_its_time(job: Job) -> Bool {
   job.ends - job.starts == match job.work {
@@ -204,6 +216,58 @@ pub fn Loom.weave(
 // Takes off the piece at this position, and moves the later jobs up. Its yards of warp are the next
 // to be woven, unless one of those jobs threads another warp. Then they're returned as waste.
 pub fn Loom.cancel(edit self, edit store: Store, week: Week, at: Size) -> Warp? {
+  spec booked = old @jobs
+  claim fails == (booked[at].starts < 15 * (week - 1))
+  claim if fails { self == old self and store == old store }
+
+  // The earlier jobs stay, and the later ones do the same work, sooner by the piece's shifts.
+  spec gained = booked[at].ends - booked[at].starts
+  claim if succeeds {
+    @jobs.size == booked.size - 1
+      and @booked_until == old @booked_until - gained
+      and (every i in 0..at { @jobs[i] == booked[i] })
+      and every i in at..@jobs.size {
+        @jobs[i].work == booked[i + 1].work
+          and @jobs[i].starts == booked[i + 1].starts - gained
+          and @jobs[i].ends == booked[i + 1].ends - gained
+      }
+  }
+
+  // No job that's begun is moved, and none is moved into a week that's over.
+  claim if succeeds {
+    every i in at..@jobs.size { @jobs[i].starts >= 15 * (week - 1) }
+  }
+
+  // Its weft goes back to its own lots, and its own yards of warp are spare, or else waste.
+  claim yarn.same_batches(store, old store)
+  claim if succeeds and booked[at].work is :weaving(gone) {
+    every hank: Hank {
+      store.issued(hank)
+        == (old store).issued(hank) - yarn.tally(gone.yards.map(yard => yard.weft), hank)
+    }
+  }
+
+  claim if succeeds and booked[at].work is :weaving(gone) {
+    if booked[at + 1..].any(each => each.work is :threading(_, _)) {
+      @warp == old @warp
+        and result is some(waste)
+        and waste.yards == gone.yards.map(yard => yard.warp)
+    } else {
+      result is none
+        and spare_yards(self) == gone.yards.map(yard => yard.warp) + spare_yards(old self)
+    }
+  }
+
+  // It loses just the hanks that go to the store or to waste.
+  claim if succeeds {
+    every hank: Hank {
+      @tally(hank)
+          - (old self).tally(hank)
+          + (if result is some(waste) { yarn.tally(waste.yards, hank) } else { 0 })
+        == store.issued(hank) - (old store).issued(hank)
+    }
+  }
+
   job = @jobs[at]
   :weaving(cloth) = job.work else panic("only a piece is canceled")
   if job.starts < calendar.start_of(week) { fail Refusal.already_begun(cloth.label) }
@@ -217,6 +281,15 @@ pub fn Loom.cancel(edit self, edit store: Store, week: Week, at: Size) -> Warp? 
   @booked_until -= shifts
 
   freed = Warp { stripes: cloth.plaid.warp, yards: cloth.yards.map(yard => yard.warp) }
+  prove every hank: Hank {
+    piece.woven_into(cloth.yards, hank)
+      == yarn.tally(freed.yards, hank) + yarn.tally(cloth.yards.map(yard => yard.weft), hank)
+  }
+
+  prove every hank: Hank {
+    tally_of_jobs(@jobs, hank) == tally_of_jobs(booked, hank) - piece.woven_into(cloth.yards, hank)
+  }
+
   if is_rethreaded { return freed }
   @warp = if @warp is some(spare) {
     Warp { ..freed, yards: freed.yards + spare.yards }
@@ -225,6 +298,10 @@ pub fn Loom.cancel(edit self, edit store: Store, week: Week, at: Size) -> Warp? 
   }
 
   none
+}
+
+spec fn spare_yards(loom: Loom) -> [YardOfYarn] {
+  if loom.warp is some(warp) { warp.yards } else { [] }
 }
 
 // Gives up the warp that no piece is booked on, and returns it as waste.

@@ -174,12 +174,39 @@ spec fn is_in_time(job: Job, number: Int, open: [Order]) -> Bool {
 pub fn Mill.cancel(edit self, label: Str) -> Cancellation {
   claim if fails { identical(self, old self) }
 
+  // It's free, closes no order, and frees no letter.
+  claim @cash == old @cash and @orders == old @orders and @pieces_booked == old @pieces_booked
+
+  // It's refused only if there's no such piece, or it's begun.
+  spec monday = 15 * (old @week - 1)
+  claim if fails {
+    (old @looms).all(each => not each.jobs.any(job => weaves(job, label)))
+      or (old @looms).any(each => each.jobs.any(job => weaves(job, label) and job.starts < monday))
+  }
+
+  claim if succeeds {
+    @looms[Int(result.side)].jobs.size == (old @looms)[Int(result.side)].jobs.size - 1
+  }
+
+  // No other job is lost or ends later, and work that's begun stays just as it was.
+  claim every on in 0..2 {
+    every was in (old @looms)[on].jobs {
+      (weaves(was, label)
+          or any job in @looms[on].jobs { job.work == was.work and job.ends <= was.ends })
+        and (was.starts >= monday or @looms[on].jobs.has(was))
+    }
+  }
+
   side: Side = if @loom(:left).find(label) is none { :right } else { :left }
   at = @loom(side).find(label) else fail Refusal.not_on_a_loom(label)
   waste = @looms[Int(side)].cancel(edit @store, @week, at)
   if waste is some(warp) { @wasted.push(warp) }
   _ = @promises.swap_remove(label)
   Cancellation { label, side, warp_left: @loom(side).warp_left(), wasted: waste?.yards.size else 0 }
+}
+
+spec fn weaves(job: Job, label: Str) -> Bool {
+  job.work is :weaving(cloth) and cloth.label == label
 }
 
 // Returns the open order that this piece is held for.

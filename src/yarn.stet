@@ -181,6 +181,11 @@ fn Store.draw_hank(edit self, color: Color, order: [Int]) -> Hank {
 
 // Returns each hank of these yards, which were drawn from this store, to the lot that it names.
 pub fn Store.put_back(edit self, yards: [YardOfYarn]) {
+  claim same_batches(self, old self)
+  claim every hank: Hank {
+    @issued(hank) == (old self).issued(hank) - tally(yards, hank)
+  }
+
   for yard in yards {
     for hank in yard { @put_back_hank(hank) }
   }
@@ -188,6 +193,10 @@ pub fn Store.put_back(edit self, yards: [YardOfYarn]) {
 
 fn Store.put_back_hank(edit self, hank: Hank) {
   require @lots[hank.lot - 1].color == hank.color
+  claim same_batches(self, old self)
+  claim every each: Hank {
+    @issued(each) == (old self).issued(each) - if each == hank { 1 } else { 0 }
+  }
 
   @lots[hank.lot - 1].left += 1
 }
