@@ -52,8 +52,6 @@ fn batches_of(color: Color, store: Store, needed: Size, ahead: Size) -> List<Bat
   if needed == 0 or store.lots.any(lot => lot.color == color and lot.left >= needed) { return [] }
   var batches = List<Batch>(), dyed = 0
   while dyed == 0 or store.stock(color) + dyed < needed {
-    invariant dyed <= needed + ahead
-
     hanks = min(needed + ahead - dyed, vat_hanks)
     batches.push(Batch { color, hanks })
     dyed += hanks

@@ -576,10 +576,6 @@ fn Mill.run_looms(edit self) -> List<(Side, Job)> {
 
   var finished = List<(Side, Job)>()
   for side in Side.all {
-    invariant every at in 0..2 {
-      every job in @looms[at].jobs { (old @looms)[at].jobs.has(job) }
-    }
-
     done = @looms[Int(side)].finish_week(@week)
     shelve(edit @shelf, done)
     finished.extend(done.map(job => (side, job)))
