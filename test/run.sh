@@ -67,14 +67,32 @@ expect_text 'The run pays £1,888, and leaves 25 yards of warp.'
 expect_text 'The innkeeper takes 9 yards of D for order 5, scores it 87 and pays £438.'
 [ "$(grep -c 'is left out' out)" -eq 6 ]
 
+# The longest piece, booked and canceled until its letters run to three, and then woven.
+{
+  echo 'dye G 300 G 300 G 300 G 300 G 240'
+  echo 'warp left 60 G12'
+  alphabet='a b c d e f g h i j k l m n o p q r s t u v w x y z'
+  for first in '' $alphabet; do
+    for second in $alphabet; do printf 'weave left 60 G12\ncancel %s\n' "$first$second"; done
+  done
+  echo 'weave left 60 G12'
+  yes next | head -n 5
+} | "$PROGRAM" > out
+[ "$(grep -c 'is canceled. The left loom has 60 yards of warp to spare.' out)" -eq 702 ]
+expect_text 'piece AAA, 60 yards, 4 changes of lot'
+
 # Very long lines, and a great many short ones.
 {
   printf 'dye'; yes ' R 300' | head -n 200000 | tr -d '\n'; echo
   printf 'swatch '; yes 'G12' | head -n 200000 | tr -d '\n'; echo
   printf 'rag'; yes ' A' | head -n 200000 | tr -d '\n'; echo
+  printf 'cancel'; yes ' A' | head -n 200000 | tr -d '\n'; echo
+  printf 'cancel '; yes 'A' | head -n 200000 | tr -d '\n'; echo
   yes 'dye R 1
 undo' | head -n 100000
 } | "$PROGRAM" > out
 expect_text 'That would cost £70,000,000, and you have £3,500.'
 expect_text 'that one has 2400000.'
 expect_text "There's no piece A on the shelf."
+expect_text 'Write it like this: cancel PIECE'
+expect_text 'on a loom.'
