@@ -27,6 +27,10 @@ To work out several orders on one warp, try `plan right for 3 4 5 2`. It shows w
 be done, what it would pay and what has to be dyed, and says why it leaves any order out. `book`,
 with the same words, does it all as one move.
 
+If a better order comes in, `cancel D` takes piece D off its loom, so long as it isn't begun. Its weft
+goes back to the store, its warp is spare again, and the later jobs move up. But if the loom is to be
+threaded after that piece, its yards of the old warp are cut off as waste.
+
 On Friday, a buyer takes whichever selection of the finished pieces promised to them pays most. That
 goes for up to ten pieces for one order. With more, Friday makes the simple choice: the one piece that
 pays most, or all of them together if none would do by itself.
@@ -41,11 +45,12 @@ Swatches
 Yarn and looms
 - Booking a warp or a weft on a loom takes from the store, in each color, exactly the thread count
   times the yards. Each hank comes out of the lot that it names. Choosing the lots is only tested.
-- After every command, each hank that has left a lot is in exactly one place: on a loom, on the
+- After every command, each hank that's out of its lot is in exactly one place: on a loom, on the
   shelf, with a buyer, with the ragman or cut off. Dyeing adds just the batches that were paid for.
 - A booked piece has the stripes and the next yards of its loom's warp. A loom does one job at a
   time, and takes nine shifts to thread and one for each yard. Friday takes off the looms just the
   jobs whose last shift is over.
+- On a loom, the stripes of the warp change only at a threading, from job to job or to what's spare.
 
 Buyers
 - Likeness is the share of colors that cloth and sample have in common, crossing by crossing, with
@@ -77,6 +82,15 @@ Runs
 - The dyeing before a job leaves enough for it, and is no more than it and the later jobs take. The
   exact batches, and which orders are kept, are only tested.
 
+Canceling
+- No other job is lost or ends later, and work that's begun stays just as it was. It costs no cash,
+  closes no order, and is refused only if the piece is begun or on neither loom.
+- As a loom gives up a piece, its later jobs keep their letters and yarn, and move up by just that
+  piece's shifts, never into a week that's over. The weft goes back to the lots that it names.
+- The piece's own yards of warp go to the front of the spare warp, or to waste exactly when a
+  threading follows it.
+- That later pieces stay promised to their orders, and that its letter isn't used again, are only tested.
+
 Commands
 - A command that the mill refuses changes nothing, and nor does `plan`, or a line that can't be read.
 - Any line but `next` or `undo` either leaves the mill as it was, or saves it exactly for `undo`.
@@ -95,6 +109,8 @@ They don't cover how a line's words become a job, a run or an offer, or anything
 - The forecast, as it's printed, against what becomes of that piece when the mill is left to run.
 - Runs mixed with moves by hand, against the plain mill's own choice of orders, reasons and batches.
   What `plan` prints, against what `book` prints, what each buyer then pays and when the bank steps in.
+- Cancels mixed with runs, cuts and moves by hand, against the plain mill and the books, with the
+  forecast and `plan` checked as before.
 - That a suggested sale pays what it says and spoils no other order, and which orders `share` counts
   as waiting.
 - The swatches of `swatch`, `order` and Friday, against a plain drawing, for generated setts.
@@ -102,5 +118,6 @@ They don't cover how a line's words become a job, a run or an offer, or anything
   wording of what's printed.
 - That a long, shared warp pays better than one for each order, with simple automatic players.
 
-Indexes and arithmetic that aren't proved safe are checked as the program runs, and so is the rule
-that a piece is at least a yard long. The proofs say nothing of a command that such a check stops.
+Indexes and arithmetic that aren't proved safe are checked as the program runs, and so are the rules
+that a piece is at least a yard long, and that a hank only goes back to a lot of its color that has
+room for it. The proofs say nothing of a command that such a check stops.
