@@ -1,0 +1,46 @@
+# Reviews
+
+## 2027-01-07, after `cancel`
+No bug was found.
+
+### What was tried
+- 4,000 random seasons through the built game, with about 19,000 each of runs, cancels and sales. No
+  panic. Each sale had the ordered yards, the buyer's standard and the right price. Friday's cash and
+  the closing account of yarn added up. Forecasts and runs that were left alone paid what they said.
+  A refusal changed nothing in `look`, `undo` put it back, and no piece ended later for a cancel.
+- About 4,000 runs, each booked, canceled piece by piece and planned again (see 2 below).
+- Odd lines: CRLF, tabs, bad UTF-8, control characters, huge numbers, repeated and misplaced words,
+  and a last line with no newline. The extreme seeds, a folder or nothing as input, a full disk as
+  output, and the game piped into itself.
+- The gaps that README.md and NOTES.md name.
+
+### For the owner to decide
+Each of these follows NOTES.md or `help`, but could hurt a player. The worst is first. Commands are
+separated by semicolons here.
+
+1. **A cancel can throw away warp, and says so only afterward.** Season 7: `book left for 2;
+   book left for 4; cancel A` cuts off A's 6 yards as waste, where the ticket says that they're spare
+   again. `undo` takes it back. This is the first open question in NOTES.md.
+2. **Canceling pieces from first to last shuffles the warp, and can spoil an order.** Season 77:
+   `book left for 1 3 5 6 7` fills all five, for £3,708. Cancel A, B, C, D and E, and then
+   `plan left for 1 3 5 6 7` leaves out order 7 for a change of dye lot, and pays £3,024. Cancel them
+   from E back to A, and it's all five for £3,708 again. Nothing was woven either way, and no screen
+   shows where the lots change in a spare warp. An order was lost like this in 18 of the 4,186 runs
+   tried. It follows from the second open question in NOTES.md. Should canceled yards keep their
+   order along the warp?
+3. **An eleventh piece can lose an order that ten would fill.** Season 7:
+   `dye R 300 K 100 G 300 W 100 B 12; warp left 20 for 2; next; weave left 1 B12 for 2`, then
+   `weave left 1 for 2` ten times, and `next`. The quilter wants 6 yards, and 10 perfect ones are
+   finished on the last Friday, but the order is lost. `help` doesn't mention the limit of ten.
+4. **A cancel can lower what another order pays, with no new forecast.** Season 7:
+   `dye R 300 K 100 G 300 W 100; warp left 7 for 2; warp right 7 for 2; weave left 1 G12;
+   weave left 6 R5 K G4 K W for 2; weave right 1 G12; weave right for 2` forecasts £264 for piece D,
+   and pays it. Add `cancel A`, which wasn't for any order, and the poorer piece B is done a week
+   sooner. The quilter takes it for £208, and D is left over.
+5. **The game suggests a sale that's worse than the piece on the loom.** Season 7:
+   `dye R 300 K 100 G 300 W 100; warp left 20 for 1; weave left 6 R5 K G4 K W; next; weave left for 2`
+   forecasts £264. `look` still suggests `sell 2 A`, for £208. Taking that advice makes piece B a
+   remnant, and nothing says that B could now be canceled. `rag` likewise takes a held piece with no
+   warning.
+6. **A promised piece's letter is always under L, even on the right loom.** Season 7:
+   `book right for 3 4 5 2; look`. The Looms section has it right.
