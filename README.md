@@ -50,53 +50,60 @@ Yarn and looms
 - A booked piece has the stripes and the next yards of its loom's warp. A loom does one job at a
   time, and takes nine shifts to thread and one for each yard. Friday takes off the looms just the
   jobs whose last shift is over.
-- On a loom, the stripes of the warp change only at a threading, from job to job or to what's spare.
+- Only threading changes the stripes of a loom's warp.
 
 Buyers
 - Likeness is the share of colors that cloth and sample have in common, crossing by crossing, with
   each sett taken whichever way round matches better.
 - Each extra lot of a color is one change, counted apart in the warp and the weft.
 - Every sale is for exactly the yards ordered. Its score is the worst likeness of the pieces handed
-  over, less the changes of lot in those very yards, and its price is that percentage of the order's.
-- An offer of any number of pieces is accepted exactly when there's enough, and the yards that would
-  be cut from them, shortest piece first, meet the buyer's standard. An order for one continuous
-  piece is filled from just one, and pieces are never joined.
+  over, less the buyer's Eye for each change of lot in those very yards. The buyer pays that
+  percentage of the order's full price.
+- A buyer who wants one continuous piece refuses an offer of several, even if one of them would do.
+  Pieces are never joined.
+- Any other offer is accepted exactly when there's enough cloth, and the yards that would be cut from
+  it, shortest piece first, meet the buyer's standard.
 - A sale takes just the ordered yards off the shelf, cut from the pieces that were named. It adds its
   price to the cash, and closes the order.
 - When up to ten finished pieces are held for an order and some of them would fill it, delivering
-  that order makes a sale, for no less than `sell` would get for any selection of them. Finding the
-  held pieces, Friday's round of the open orders, and which selection wins a tie are only tested.
+  that order makes a sale, for no less than `sell` would get for any selection of them. That Friday
+  tries every open order, finds its held pieces and settles a tie by the rules is only tested.
 - The simple choice is the piece that pays most, if any would do by itself, and otherwise all of them.
   That it's the one delivered above ten pieces is only tested.
 - A piece that's judged by itself is found poor exactly when its score is below the buyer's standard.
   That Friday lets go of just those pieces is only tested.
 
 Runs
-- Booking a run gives just the jobs, batches, scores and prices that were worked out for it. A run
-  that has been worked out is refused only if it needs dyeing that costs more than the cash.
+- Booking a run gives just the jobs, batches, scores and prices that were planned for it. Once it's
+  planned, it's refused only if it needs dyeing that costs more than the cash.
 - It pays for just those batches, and takes from the store, in each color, exactly the thread counts
   times the yards of its new warp, if any, and its wefts.
-- Each of its orders gets a piece on the loom, of its full length and its own weft, that ends by the
-  Friday it's due. The piece meets the buyer's standard, and is worth just the price that was given.
+- Each order that it keeps gets a piece on the loom, of its full length and its own weft, that ends by
+  the Friday it's due. The piece meets the buyer's standard, and is worth just the planned price.
   That it's then held for that order, and delivered, is only tested.
-- The dyeing before a job leaves enough for it, and is no more than it and the later jobs take. The
-  exact batches, and which orders are kept, are only tested.
+- The dyeing before a job leaves enough for it, and is no more than it and the later jobs take. That
+  limit ignores what's already in the store, so a run can leave yarn over. The exact batches, and
+  which orders are kept, are only tested.
 
 Canceling
-- No other job is lost or ends later, and work that's begun stays just as it was. It costs no cash,
-  closes no order, and is refused only if the piece is begun or on neither loom.
-- As a loom gives up a piece, its later jobs keep their letters and yarn, and move up by just that
-  piece's shifts, never into a week that's over. The weft goes back to the lots that it names.
-- The piece's own yards of warp go to the front of the spare warp, or to waste exactly when a
-  threading follows it.
-- That later pieces stay promised to their orders, and that its letter isn't used again, are only tested.
+- A cancel costs no cash, closes no order, and is refused only if the piece is begun or on neither
+  loom.
+- No other job is lost or ends later, and work that's begun stays just as it was. An order can still
+  pay less, if a poorer piece now reaches its buyer first.
+- The loom's later jobs keep their letters and yarn, and move up by just the canceled piece's shifts,
+  never into a week that's over. That their pieces stay promised is only tested.
+- The piece's weft goes back to the lots that it came from. Its yards of warp go to the front of the
+  spare warp, unless the loom is to be threaded after it. Then they're waste.
+- That its letter isn't used again is only tested.
 
 Commands
-- A command that the mill refuses changes nothing, and nor does `plan`, or a line that can't be read.
+- A refused command leaves the mill as it was, and so does `plan`, or a line that can't be read. That
+  a refusal or a `plan` doesn't count as a move for `undo` is only tested.
 - Any line but `next` or `undo` either leaves the mill as it was, or saves it exactly for `undo`.
 
-The proofs take each buyer's terms from the table in src/order.stet, which a test writes out again.
-They don't cover how a line's words become a job, a run or an offer, or anything that's printed.
+The proofs take each buyer's terms, and the cost of dyeing, as the code gives them. That those figures
+are right is only tested. So is how a line's words become a job, a run or an offer, and all that's
+printed.
 
 ## What's only tested
 
