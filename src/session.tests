@@ -999,6 +999,30 @@ test "a canceled piece's warp is cut off if a new one follows it, and the books 
   expect (green.dyed, green.on_looms, green.cut_off, green.in_store) == (60, 0, 30, 30)
 }
 
+test "a run that's canceled from first to last pays as much when it's planned again" {
+  var game = Session.new(77)
+  expect game.say("book left for 1 3 5 6 7").contains("The run pays £3,708,")
+  _ = game.say("cancel A\ncancel B\ncancel C\ncancel D\ncancel E")
+  expect game.say("plan left for 1 3 5 6 7") == """
+      7  innkeeper  13 yards  scores 91     £662  Wednesday of week 2
+      1  laird       8 yards  scores 100    £840  Friday of week 2
+      5  pipe band  14 yards  scores 95   £1,010  Friday of week 3
+      6  tailor      5 yards  scores 87     £304  Tuesday of week 4
+      3  draper     16 yards  scores 93     £892  Tuesday of week 5
+    No dyeing is needed.
+    The run pays £3,708, and leaves 0 yards of warp.
+    """
+}
+
+test "a piece that's booked between cancels takes the earliest spare yards, and gives them back" {
+  var game = Session.new(77)
+  _ = game.say("book left for 1 3 5 6 7\ncancel A\ncancel C\ncancel E")
+  expect game.say("plan left for 7 5 3").ends_with("pays £1,922, and leaves 13 yards of warp.")
+  expect game.say("book left for 5").contains("pays £1,010, and leaves 29 yards of warp.")
+  _ = game.say("cancel B\ncancel F\ncancel D\nundo\ncancel D")
+  expect game.say("plan left for 1 3 5 6 7").ends_with("pays £3,708, and leaves 0 yards of warp.")
+}
+
 fn Session.plan_week(edit self, style: Style) {
   for side in mill.Side.all {
     while players.next_job(@mill, side, style) is some(lines) {
