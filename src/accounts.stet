@@ -1,5 +1,6 @@
 // The books at the end of the season.
 import ./calendar { season_weeks }
+import ./loom { Warp }
 import ./mill { Mill }
 import ./piece { Piece }
 import ./screen
@@ -21,6 +22,10 @@ fn hanks_in(yarns: [YardOfYarn], color: Color) -> Int {
   yarns.sum(yard => yard.count(hank => hank.color == color))
 }
 
+fn hanks_in_warp(warp: Warp, color: Color) -> Int {
+  hanks_in(warp.yards.map(yard => yard.hanks), color)
+}
+
 fn hanks_in_cloth(pieces: [Piece], color: Color) -> Int {
   hanks_in(pieces.flat_map(cloth => cloth.yards.map(yard => yard.warp + yard.weft)), color)
 }
@@ -31,10 +36,10 @@ pub fn yarn_account(works: Mill, color: Color) -> YarnAccount {
     sold: works.sales.sum(sale => hanks_in_cloth(sale.deal.taken, color)),
     remnants: hanks_in_cloth(works.shelf + works.rags, color),
     on_looms: works.looms.sum(loom => {
-      spare = if loom.warp is some(warp) { hanks_in(warp.yards, color) } else { 0 }
+      spare = if loom.warp is some(warp) { hanks_in_warp(warp, color) } else { 0 }
       spare + hanks_in_cloth(loom.pieces(), color)
     }),
-    cut_off: works.wasted.sum(warp => hanks_in(warp.yards, color)),
+    cut_off: works.wasted.sum(warp => hanks_in_warp(warp, color)),
     in_store: works.store.stock(color),
   }
 }

@@ -8,8 +8,20 @@ import ./yarn { Hank, Preference, Store, YardOfYarn, Yards }
 
 pub const threading_days = 3
 
-// The part of a warp that no piece has been booked on yet.
-pub data Warp { stripes: Sett, yards: List<YardOfYarn> } where yards.size > 0
+// A warp's yards are given their places as it's threaded, counting from 0.
+pub data WarpYard { place: Size, hanks: YardOfYarn }
+
+// The part of a warp that no piece is booked on.
+pub data Warp { stripes: Sett, yards: List<WarpYard> } where yards.size > 0
+
+// How many hanks of this color and lot are in it.
+pub spec fn Warp.tally(self, hank: Hank) -> Int {
+  @yards.sum(yard => yard.hanks.count(each => each == hank))
+}
+
+fn warp_yards(cloth: Piece) -> List<WarpYard> {
+  cloth.yards.map(yard => WarpYard { place: yard.place, hanks: yard.warp })
+}
 
 pub type Work = threading(stripes: Sett, yards: Yards) | weaving(Piece)
 
@@ -36,7 +48,7 @@ pub type Loom {
   claim every job in @jobs { job.ends <= @booked_until and takes_its_time(job) }
   // Its warp and its pieces are made of the stripes that they're said to have.
   claim if @warp is some(warp) {
-    every yard in warp.yards { yarn.follows(yard, warp.stripes) }
+    every yard in warp.yards { yarn.follows(yard.hanks, warp.stripes) }
   }
   claim every job in @jobs {
     if job.work is :weaving(cloth) { piece.is_true_to_plaid(cloth) }
@@ -46,6 +58,10 @@ pub type Loom {
     @jobs[at].work is :threading(_, _) or warp_of(@jobs[at]) == warp_of(@jobs[at - 1])
   }
   claim if @warp is some(warp) and @jobs.last() is some(job) { warp_of(job) == warp.stripes }
+  // Its spare warp lies in the order that it was threaded.
+  claim if @warp is some(warp) {
+    every at in 1..warp.yards.size { warp.yards[at - 1].place <= warp.yards[at].place }
+  }
 
 spec fn warp_of(job: Job) -> Sett {
   match job.work {
@@ -70,7 +86,7 @@ spec fn has_time(loom: Loom, week: Week, shifts: Int, start: Start) -> Bool {
 
 // How many hanks of this color and lot are in its spare warp and its booked pieces.
 pub spec fn Loom.tally(self, hank: Hank) -> Int {
-  tally_of_jobs(@jobs, hank) + if @warp is some(warp) { yarn.tally(warp.yards, hank) } else { 0 }
+  tally_of_jobs(@jobs, hank) + if @warp is some(warp) { warp.tally(hank) } else { 0 }
 }
 
 pub spec fn tally_of_jobs(jobs: [Job], hank: Hank) -> Int {
@@ -119,6 +135,7 @@ pub fn Loom.thread(
       and @warp is some(warp)
       and warp.stripes == stripes
       and warp.yards.size == yards
+      and every at, yard in warp.yards { yard.place == at }
   }
 
   claim if succeeds {
@@ -139,7 +156,12 @@ pub fn Loom.thread(
 
   if @warp is some(warp) { fail Refusal.still_warped(warp.yards.size) }
   (starts, ends) = @next_slot(week, threading_days * calendar.shifts_a_day, start)
-  @warp = Warp { stripes, yards: store.draw(stripes, yards, preference) }
+  drawn = store.draw(stripes, yards, preference)
+  @warp = Warp {
+    stripes,
+    yards: List.filled_by(yards, place => WarpYard { place, hanks: drawn[place] }),
+  }
+
   job = Job { work: :threading(stripes, yards), starts, ends }
   @jobs.push(job)
   @booked_until = ends
@@ -178,7 +200,9 @@ pub fn Loom.weave(
       and cloth.plaid == Plaid { warp: before.stripes, weft }
       and cloth.yards.size == yards
       and (every at, yard in cloth.yards {
-        yard.warp == before.yards[at] and yarn.follows(yard.weft, weft)
+        yard.place == before.yards[at].place
+          and yard.warp == before.yards[at].hanks
+          and yarn.follows(yard.weft, weft)
       })
       and @warp_left() == before.yards.size - yards
       and if @warp is some(after) {
@@ -198,7 +222,9 @@ pub fn Loom.weave(
   cloth = Piece {
     label,
     plaid: Plaid { warp: warp.stripes, weft },
-    yards: List.filled_by(yards, at => Yard { warp: warp.yards[at], weft: picks[at] }),
+    yards: List.filled_by(yards, at => {
+      Yard { place: warp.yards[at].place, warp: warp.yards[at].hanks, weft: picks[at] }
+    }),
   }
 
   @warp = if warp.yards.size == yards {
@@ -249,12 +275,9 @@ pub fn Loom.cancel(edit self, edit store: Store, week: Week, at: Size) -> Warp? 
 
   claim if succeeds and booked[at].work is :weaving(gone) {
     if booked[at + 1..].any(each => each.work is :threading(_, _)) {
-      @warp == old @warp
-        and result is some(waste)
-        and waste.yards == gone.yards.map(yard => yard.warp)
+      @warp == old @warp and result is some(waste) and waste.yards == warp_yards(gone)
     } else {
-      result is none
-        and spare_yards(self) == gone.yards.map(yard => yard.warp) + spare_yards(old self)
+      result is none and is_permutation(spare_yards(self), warp_yards(gone) + spare_yards(old self))
     }
   }
 
@@ -263,7 +286,7 @@ pub fn Loom.cancel(edit self, edit store: Store, week: Week, at: Size) -> Warp? 
     every hank: Hank {
       @tally(hank)
           - (old self).tally(hank)
-          + (if result is some(waste) { yarn.tally(waste.yards, hank) } else { 0 })
+          + (if result is some(waste) { waste.tally(hank) } else { 0 })
         == store.issued(hank) - (old store).issued(hank)
     }
   }
@@ -280,10 +303,10 @@ pub fn Loom.cancel(edit self, edit store: Store, week: Week, at: Size) -> Warp? 
     + later.map(each => Job { ..each, starts: each.starts - shifts, ends: each.ends - shifts })
   @booked_until -= shifts
 
-  freed = Warp { stripes: cloth.plaid.warp, yards: cloth.yards.map(yard => yard.warp) }
+  freed = Warp { stripes: cloth.plaid.warp, yards: warp_yards(cloth) }
   prove every hank: Hank {
     piece.woven_into(cloth.yards, hank)
-      == yarn.tally(freed.yards, hank) + yarn.tally(cloth.yards.map(yard => yard.weft), hank)
+      == freed.tally(hank) + yarn.tally(cloth.yards.map(yard => yard.weft), hank)
   }
 
   prove every hank: Hank {
@@ -300,7 +323,7 @@ pub fn Loom.cancel(edit self, edit store: Store, week: Week, at: Size) -> Warp? 
   none
 }
 
-spec fn spare_yards(loom: Loom) -> [YardOfYarn] {
+spec fn spare_yards(loom: Loom) -> [WarpYard] {
   if loom.warp is some(warp) { warp.yards } else { [] }
 }
 

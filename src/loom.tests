@@ -96,6 +96,35 @@ test "later pieces move up and keep their yarn, and the canceled one's warp is w
     == Job { work: :weaving(Piece { ..before[1], label: "D" }), starts: 13, ends: 15 }
 }
 
+type Turn = weave(ShortLength) | cancel(which: u8)
+type ShortLength = Int where 1 <= it <= 4
+
+// Each yard of this warp is from its own lot, so the lots say where it was threaded.
+test "a new piece takes the earliest spare yards, whatever was booked and canceled before" (
+  turns: List<Turn>,
+) {
+  var store = Store.new(), loom = Loom.new()
+  lots = List.filled_by(20, _ => store.add_lot(:green, 12))
+  _ = store.add_lot(:red, 240)
+  _ = loom.thread(edit store, 1, sett.parse("G12"), 20, :even)
+  for turn in turns {
+    pieces = loom.pieces()
+    taken = pieces.flat_map(cloth => cloth.yards.map(yard => yard.warp[0].lot))
+    spare = lots.filter(lot => not taken.has(lot))
+    expect (loom.warp?.yards else []).map(yard => yard.hanks[0].lot) == spare
+    match turn {
+      :weave(yards) if yards <= spare.size => {
+        expect loom.weave(edit store, 1, "A", all_red, yards, :even, :when_free).work
+            is :weaving(cloth)
+          and cloth.yards.map(yard => yard.warp[0].lot) == spare[..yards]
+      }
+      :cancel(which) if not pieces.is_empty() =>
+        _ = loom.cancel(edit store, 1, 1 + which % pieces.size)
+      else => {}
+    }
+  }
+}
+
 test "a piece is begun once one of its shifts has been worked" {
   var store = full_store()
   var loom = threaded(edit store, 1, 20)

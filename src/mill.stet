@@ -66,7 +66,7 @@ pub type Mill {
         + @looms[1].tally(hank)
         + piece.tally(@shelf, hank)
         + piece.tally(@rags, hank)
-        + @wasted.sum(warp => yarn.tally(warp.yards, hank))
+        + @wasted.sum(warp => warp.tally(hank))
         + @sales.sum(sale => piece.tally(sale.deal.taken, hank))
   }
 

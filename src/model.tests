@@ -2,6 +2,7 @@
 // obeyed, which lots are drawn, and what each buyer takes and pays. It borrows the game's records,
 // the buyers' table, the dealt orders and `likeness`, which has a proof and a model of its own.
 import ./command { Command, Plan }
+import ./loom { WarpYard }
 import ./market { Market }
 import ./mill { Mill, Side }
 import ./order { Order }
@@ -13,9 +14,19 @@ import ./yarn { Hank }
 
 data PlainLoom {
   stripes: Sett? = none,
+  // All of the newest warp, as it was threaded. No yard is ever moved or taken out.
   warp: List<List<Hank>> = [],
+  is_spare: List<Bool> = [],
   warps_threaded: Int = 0,
   busy_until: Int = 0,
+}
+
+fn PlainLoom.spare_places(self) -> List<Int> {
+  List.filled_by(@warp.size, place => place).filter(place => @is_spare[place])
+}
+
+fn PlainLoom.cut(edit self) -> Bool {
+  replace(edit @is_spare, List.filled(@warp.size, false)).has(true)
 }
 
 data Booked { side: Side, cloth: Piece, warp_number: Int, ends: Int }
@@ -56,7 +67,7 @@ pub fn Model.obey(edit self, command: Command) {
     :weave(plan) => after.weave(plan)
     :book(request) => after.run(request).is_booked
     :cancel(label) => after.cancel(label)
-    :cut(side) => not replace(edit after.looms[Int(side)].warp, []).is_empty()
+    :cut(side) => after.looms[Int(side)].cut()
     :sell(number, labels) => after.has_all(labels) and after.sell(number, labels).sold is not none
     :rag(labels) => after.rag(labels)
     :undo => {
@@ -97,8 +108,10 @@ pub fn Model.compare(self, works: Mill) {
 
   for side in Side.all {
     loom = works.loom(side)
-    expect (loom.warp?.yards else []) == @now.looms[Int(side)].warp
-    expect loom.booked_until == @now.looms[Int(side)].busy_until
+    plain = @now.looms[Int(side)]
+    expect (loom.warp?.yards else [])
+      == plain.spare_places().map(place => WarpYard { place, hanks: plain.warp[place] })
+    expect loom.booked_until == plain.busy_until
     booked = @now.booked.filter(job => job.side == side)
     expect loom.pieces() == booked.map(job => job.cloth)
     expect loom.jobs.filter(job => job.work is :weaving(_)).map(job => Int(job.ends))
@@ -167,8 +180,9 @@ fn State.draw(edit self, stripes: Sett, yards: Int, plan: Plan) -> List<List<Han
 
 fn State.warp(edit self, plan: Plan, can_wait: Bool = false) -> Bool {
   (stripes, yards, _) = @details(plan, true) else return false
-  if not @looms[Int(plan.side)].warp.is_empty() { return false }
+  if @looms[Int(plan.side)].is_spare.has(true) { return false }
   @looms[Int(plan.side)].warp = @draw(stripes, yards, plan) else return false
+  @looms[Int(plan.side)].is_spare = List.filled(yards, true)
   @looms[Int(plan.side)].stripes = stripes
   @looms[Int(plan.side)].warps_threaded += 1
   @book(plan.side, 9, 12, can_wait)
@@ -180,10 +194,14 @@ fn State.weave(edit self, plan: Plan, can_wait: Bool = false) -> Bool {
   if not @book(plan.side, length, order?.due else 12, can_wait) { return false }
   edit loom = @looms[Int(plan.side)]
   warp = loom.stripes else return false
-  if loom.warp.size < length { return false }
 
   var yards = List<Yard>()
-  for pick in picks { yards.push(Yard { warp: loom.warp.remove(0), weft: pick }) }
+  for pick in picks {
+    place = loom.is_spare.find(true) else return false
+    loom.is_spare[place] = false
+    yards.push(Yard { place, warp: loom.warp[place], weft: pick })
+  }
+
   label = letters(@letters_used)
   @letters_used += 1
   if order is some(wanted) { @promises.push((label, wanted.number)) }
@@ -212,7 +230,7 @@ fn State.cancel(edit self, label: Str) -> Bool {
   edit loom = @looms[Int(gone.side)]
   loom.busy_until -= length
   if gone.warp_number == loom.warps_threaded {
-    for _, yard in reverse gone.cloth.yards { loom.warp.insert(0, yard.warp) }
+    for yard in gone.cloth.yards { loom.is_spare[yard.place] = true }
   }
 
   true
@@ -228,7 +246,7 @@ fn State.run(edit self, request: Request) -> PlainRun {
 
   loom = @looms[Int(request.side)]
   var stripes = request.stripes else named[0].sample.warp
-  if not loom.warp.is_empty() {
+  if loom.is_spare.has(true) {
     if request.yards is not none or request.stripes is not none { return PlainRun {} }
     stripes = loom.stripes else panic("a warp has stripes")
   }
@@ -272,7 +290,7 @@ fn State.add_to_run(
   }
 
   length = orders.sum(order => order.yards)
-  spare = @looms[Int(request.side)].warp.size
+  spare = @looms[Int(request.side)].spare_places().size
   warp_yards = if spare > 0 { spare } else { request.yards else min(length, 60) }
   if warp_yards < length { return "there's too little warp" }
 

@@ -4,7 +4,8 @@ part proofs/piece
 import ./plaid { Plaid }
 import ./yarn { Hank, YardOfYarn }
 
-pub data Yard { warp: YardOfYarn, weft: YardOfYarn }
+// Its `place` is how far along the warp it was woven.
+pub data Yard { place: Size, warp: YardOfYarn, weft: YardOfYarn }
 
 // One continuous length. Pieces are cut shorter, but never joined.
 pub data Piece { label: Text, plaid: Plaid, yards: List<Yard> } where yards.size > 0

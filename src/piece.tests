@@ -2,7 +2,11 @@ import ./sett { Color }
 
 // A yard with one hank each way.
 fn yard_of(warp: (Color, Int), weft: (Color, Int)) -> Yard {
-  Yard { warp: [Hank { color: warp.0, lot: warp.1 }], weft: [Hank { color: weft.0, lot: weft.1 }] }
+  Yard {
+    place: 0,
+    warp: [Hank { color: warp.0, lot: warp.1 }],
+    weft: [Hank { color: weft.0, lot: weft.1 }],
+  }
 }
 
 test "a warp and a weft from different lots aren't a change" {
