@@ -1,20 +1,7 @@
 # Notes
 
 ## Open questions
-SPEC.md is a short brief, and the ticket for `cancel` leaves two cases open, so these were decided here.
-
-- What becomes of a canceled piece's warp, if the loom is to be threaded again after that piece? The
-  ticket says that its yards are spare again, but a new piece would come after that threading, when
-  the old warp is gone (rule 6). So the piece is canceled, its yards of warp are cut off as waste, and
-  a second line says so. That goes even for a new warp of the same sett. Would you rather be refused?
-- Do the later pieces slide along the warp when one is canceled? They don't, since that could put a
-  change of lot in a piece that's promised. They keep the yarn that they were booked with, and the
-  canceled piece's own yards go to the front of the spare warp, to be woven next.
-- Does "lettered swatches" mean drawn in letters, or labeled with them? Both: each crossing is
-  its color's letter, and each piece of cloth is named by a letter.
-- Should a warp lose some yarn to tying on, as a real one does? It doesn't, because yarn has to
-  match the length woven exactly. Warp is only wasted by `cut`, or by `cancel` as above.
-- Should a season be saved? It isn't. It takes one sitting, and its seed deals the same orders again.
+None.
 
 ## Rules that must always hold
 1. A swatch shows what my warp and my weft really make where they cross.
@@ -32,11 +19,14 @@ SPEC.md is a short brief, and the ticket for `cancel` leaves two cases open, so 
     `plan` gave, unless it warned of the bank.
 11. Canceling a piece never makes another job end later.
 12. Work that's begun is never canceled or moved.
+13. Canceling never changes the order of the yards along my warp.
 
 ## Other rules
 The game's `help` gives the prices and the main rules. These are the finer points.
 
 - Cloth is a 2/2 twill, a yard wide, with 480 threads a yard each way. So a hank is 40 yards of yarn.
+- A swatch shows each crossing as its color's letter, and each piece of cloth is named by a letter.
+- A warp loses no yarn to tying on. It's only wasted by `cut`, or by `cancel` as below.
 - Likeness is the share of colors that the cloth and the sample have in common, crossing by crossing,
   whichever thread is on top. It's rounded down, and so is a price.
 - A sett and its reverse count as the same stripes.
@@ -76,6 +66,7 @@ The game's `help` gives the prices and the main rules. These are the finer point
 - Orders needn't be accepted, and letting one lapse costs nothing. None arrive in the last week.
 - Three tartans are in fashion at a time, and the next is announced two weeks ahead.
 - Wages can put the mill in debt, and dyeing can't. When it closes, the ragman buys the shelf.
+- A season isn't saved. It takes one sitting, and its seed deals the same orders again.
 
 Runs
 - `plan` works out a run, and `book` carries it out as one move for `undo`. Neither takes `dregs`.
@@ -103,5 +94,9 @@ Canceling
   A piece that's begun is refused, and so is a letter that's on neither loom.
 - Its weft goes back to the lots that it came from, and dyeing isn't refunded. Its yards of warp are
   spare again, even if the rest of that warp was cut off. The answer gives all the loom's spare warp.
+- Spare warp lies in the order that it was threaded, and a new piece takes the earliest spare yards,
+  even from both sides of another piece. Pieces that stay keep their yarn.
+- If the loom is to be threaded after the piece, even with the same sett, its yards of warp are cut off
+  as waste, and a second line says so.
 - The loom's later jobs, threading too, move up by its shifts, and keep their letters and orders.
 - Its letter isn't used again. If it was promised, the order stays open without it.

@@ -47,9 +47,10 @@ Yarn and looms
   times the yards. Each hank comes out of the lot that it names. Choosing the lots is only tested.
 - After every command, each hank that's out of its lot is in exactly one place: on a loom, on the
   shelf, with a buyer, with the ragman or cut off. Dyeing adds just the batches that were paid for.
-- A booked piece has the stripes and the next yards of its loom's warp. A loom does one job at a
-  time, and takes nine shifts to thread and one for each yard. Friday takes off the looms just the
-  jobs whose last shift is over.
+- A loom's spare warp always lies in the order that it was threaded, whatever is booked or canceled.
+  A new piece has its stripes, and takes the earliest spare yards.
+- A loom does one job at a time, and takes nine shifts to thread and one for each yard. Friday takes
+  off the looms just the jobs whose last shift is over.
 - Only threading changes the stripes of a loom's warp.
 
 Buyers
@@ -92,8 +93,8 @@ Canceling
   pay less, if a poorer piece now reaches its buyer first.
 - The loom's later jobs keep their letters and yarn, and move up by just the canceled piece's shifts,
   never into a week that's over. That their pieces stay promised is only tested.
-- The piece's weft goes back to the lots that it came from. Its yards of warp go to the front of the
-  spare warp, unless the loom is to be threaded after it. Then they're waste.
+- The piece's weft goes back to the lots that it came from. Its yards of warp go back to their places
+  in the spare warp, unless the loom is to be threaded after it. Then they're waste.
 - That its letter isn't used again is only tested.
 
 Commands

@@ -193,7 +193,7 @@ pub fn Loom.weave(
     }
   }
 
-  // The piece is made of the next yards of the warp, and the rest of it stays as it was.
+  // The piece is made of the earliest spare yards, and the rest stay as they were.
   claim if succeeds {
     old @warp is some(before)
       and result.work is :weaving(cloth)
@@ -239,8 +239,8 @@ pub fn Loom.weave(
   job
 }
 
-// Takes off the piece at this position, and moves the later jobs up. Its yards of warp are the next
-// to be woven, unless one of those jobs threads another warp. Then they're returned as waste.
+// Takes off the piece at this position, and moves the later jobs up. Its yards of warp go back to
+// their places, unless one of those jobs threads another warp. Then they're returned as waste.
 pub fn Loom.cancel(edit self, edit store: Store, week: Week, at: Size) -> Warp? {
   spec booked = old @jobs
   claim fails == (booked[at].starts < 15 * (week - 1))
@@ -314,12 +314,8 @@ pub fn Loom.cancel(edit self, edit store: Store, week: Week, at: Size) -> Warp? 
   }
 
   if is_rethreaded { return freed }
-  @warp = if @warp is some(spare) {
-    Warp { ..freed, yards: freed.yards + spare.yards }
-  } else {
-    freed
-  }
-
+  spare = freed.yards + (@warp?.yards else [])
+  @warp = Warp { ..freed, yards: spare.sorted_by(yard => yard.place) }
   none
 }
 

@@ -82,7 +82,7 @@ test "canceling the last piece leaves the loom and the store as they were before
   expect (loom, store) == before
 }
 
-test "later pieces move up and keep their yarn, and the canceled one's warp is woven next" {
+test "later pieces move up and keep their yarn, and the canceled one's warp is spare again" {
   var store = full_store()
   _ = store.add_lot(:green, 24)
   var loom = Loom.new()
