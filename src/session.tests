@@ -817,6 +817,34 @@ test "a run that outgrows the vat is dyed a job at a time" {
   expect game.say("look").contains("Yarn, in hanks\n  B blue  60 in lot 2\nShelf")
 }
 
+test "a run that outgrows the vat uses my own two lots, and doesn't dye that color again" {
+  var game = Session.new(7)
+  expect game.say("dye G 300 G 100 B 300 B 100\nbook left 60 B6 G6 for 2 4") == """
+    Thread 60 yards of BBBBBBGGGGGG, until Wednesday of week 1.
+      2  quilter   6 yards  scores 66  £174  Friday of week 1
+      4  theater  12 yards  scores 83  £498  Thursday of week 2
+    Dye 36 black, 54 green, 18 white, 96 blue, 12 yellow for £466.
+    The run pays £672, and leaves 42 yards of warp.
+    Booked. You have £2,034.
+    """
+  expect game.looms_and_yarn().ends_with("hanks\n  B blue   40 in lot 4\n  G green  40 in lot 2")
+}
+
+test "two lots have to cover the whole job, and a third counts only above 600 hanks" {
+  (lots, run, dyeing) = each(
+    (
+      "G 300 G 59 B 200 B 160",
+      "60 B6 G6 for 2 4",
+      "Dye 300 green, 36 black, 18 white, 96 blue, 12 yellow for £712.",
+    ),
+    ("G 300 G 220 G 200", "60 G12 for 2", "Dye 12 black, 54 green, 6 white for £222."),
+    ("G 300 G 220 G 200", "50 G12 for 2", "Dye 300 green, 12 black, 6 white for £468."),
+    ("G 300 G 220 G 200", "43 G12 for 2", "Dye 12 black, 6 white for £118."),
+  )
+  var game = Session.new(7)
+  expect game.say("dye {lots}\nplan left {run}").lines().has(dyeing)
+}
+
 test "a refused run says why, and leaves nothing to undo" {
   nothing = """
     Order 1 is left out: there's too little warp.
