@@ -1,3 +1,4 @@
+import random
 import ./sett
 
 fn need(yards: Yards, stripes: Str) -> Need { Need { stripes: sett.parse(stripes), yards } }
@@ -26,4 +27,37 @@ test "further batches follow only while the store is short for this job" {
   expect dyed([60], need(30, "G12"), [need(5, "G12")]) == "G 300"
   expect dyed([59], need(30, "G12"), [need(30, "G12")]) == "G 300 G 300"
   expect dyed([], need(60, "G12")) == "G 300 G 300 G 120"
+}
+
+// Returns how many lots of this color the job would draw on, or none if the store is short.
+fn lots_drawn(take store: Store, job: Need, color: Color) -> Int? {
+  yards = store.draw(job.stripes, job.yards, :even) catch _ { return none }
+  Set.of(yards.flat_map(yard => yard)).count(hank => hank.color == color)
+}
+
+test "a color is dyed unless the store would give the job as few lots as fresh yarn would" (
+  seed: u32,
+) {
+  var rng = random.new(seed)
+  job = need(rng.between(1, 60), each("G12", "G11 R", "G10 R2", "G6 R6", "G5 R7"))
+  var fresh = Store.new(), store = Store.new()
+  for batch in batches_before(Store.new(), job, []) {
+    _ = fresh.add_lot(batch.color, batch.hanks)
+    if batch.color is :red { _ = store.add_lot(:red, batch.hanks) }
+  }
+
+  // The green is one hank short, just enough or plenty, in lots that may have been partly used.
+  var to_add = job.hanks(:green) + each(-1, 0, 200)
+  while to_add > 0 {
+    hanks = min(to_add, rng.between(100, 300))
+    _ = store.add_lot(:green, hanks)
+    to_add -= hanks
+  }
+
+  if rng.below(4) == 0 and store.stock(:green) >= 12 {
+    _ = store.draw(sett.parse("G12"), 1, :dregs)
+  }
+
+  is_dyed = batches_before(store, job, [job]).any(batch => batch.color is :green)
+  expect is_dyed == (lots_drawn(store, job, :green) != lots_drawn(fresh, job, :green))
 }

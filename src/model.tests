@@ -318,8 +318,9 @@ fn State.add_to_run(
 fn State.dye_ahead(edit self, jobs: [(Sett, Int)]) {
   for color in [Color.black, :blue, :green, :red, :yellow, :white] {
     takes = jobs.map(((stripes, yards)) => stripes.threads.count(each => each == color) * yards)
-    largest = @lots.filter(lot => lot.0 == color).map(lot => lot.1).max() else 0
-    if largest >= takes[0] { continue }
+    sizes = @lots.filter(lot => lot.0 == color).map(lot => lot.1).sorted_by(size => -size)
+    allowed = if takes[0] > 600 { 3 } else if takes[0] > 300 { 2 } else { 1 }
+    if sizes.first_items(allowed).sum() >= takes[0] { continue }
 
     var rest = takes.sum()
     loop {
