@@ -75,7 +75,8 @@ Runs
   long enough, and 60 yards at most.
 - Each order gets one promised piece, of its full length and its own weft. They follow the loom's
   booked work, earliest due first, and then in the order named.
-- Before each job, each of its colors that no one lot covers is dyed, in the order K, B, G, R, Y, W.
+- Before each job, its colors are dyed in the order K, B, G, R, Y, W. A color needs no batch if one lot
+  covers it, or two if the job takes over 300 hanks of it, or three if it takes over 600.
   The batch is what this job and the later ones take, up to 300 hanks. While the store is still short
   for this job, the rest of that sum follows in further batches. It's all paid for on booking.
 - Orders are tried once each, in the order named. One is kept if it and those kept before would all

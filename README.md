@@ -83,8 +83,8 @@ Runs
   the Friday it's due. The piece meets the buyer's standard, and is worth just the planned price.
   That it's then held for that order, and delivered, is only tested.
 - The dyeing before a job leaves enough for it, and is no more than it and the later jobs take. That
-  limit ignores what's already in the store, so a run can leave yarn over. The exact batches, and
-  which orders are kept, are only tested.
+  limit ignores what's already in the store, so a run can leave yarn over. That it dyes no color that
+  the store's lots cover, the exact batches, and which orders are kept, are only tested.
 
 Canceling
 - A cancel costs no cash, closes no order, and is refused only if the piece is begun or on neither

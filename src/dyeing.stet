@@ -49,7 +49,7 @@ fn batches_of(color: Color, store: Store, needed: Size, ahead: Size) -> List<Bat
     if other != color { hanks_in(result, other) == 0 }
   }
 
-  if needed == 0 or store.lots.any(lot => lot.color == color and lot.left >= needed) { return [] }
+  if is_covered(color, store, needed) { return [] }
   var batches = List<Batch>(), dyed = 0
   while dyed == 0 or store.stock(color) + dyed < needed {
     hanks = min(needed + ahead - dyed, vat_hanks)
@@ -58,4 +58,12 @@ fn batches_of(color: Color, store: Store, needed: Size, ahead: Size) -> List<Bat
   }
 
   batches
+}
+
+// Says whether the store has this many hanks in as few lots as the vat could dye them in.
+fn is_covered(color: Color, store: Store, needed: Size) -> Bool {
+  claim if result { store.stock(color) >= needed }
+
+  sizes = store.lots.filter(lot => lot.color == color).map(lot => lot.left).sorted()
+  sizes.last_items(needed.ceil_div(vat_hanks)).sum() >= needed
 }

@@ -18,7 +18,16 @@ test "a job's colors are dyed in order, for the later jobs too, and no others ye
 test "a color is dyed unless one lot covers it, whatever the lots come to together" {
   expect dyed([60], need(5, "G12"), [need(5, "G12")]) == ""
   expect dyed([59, 59], need(5, "G12"), [need(5, "G12")]) == "G 120"
-  expect dyed([300, 300], need(30, "G12")) == "G 300"
+}
+
+test "two lots will do above 300 hanks, and three above 600" {
+  expect dyed([200, 200], need(25, "G12")) == "G 300"
+  expect dyed([300, 300], need(30, "G12")) == ""
+  expect dyed([160, 5, 200], need(30, "G12")) == ""
+  expect dyed([159, 5, 200], need(30, "G12")) == "G 300"
+  expect dyed([250, 250, 250], need(50, "G12")) == "G 300"
+  expect dyed([250, 250, 250], need(51, "G12")) == ""
+  expect dyed([200, 200, 200, 200], need(51, "G12")) == "G 300"
 }
 
 test "further batches follow only while the store is short for this job" {
