@@ -639,6 +639,36 @@ test "a piece that's held for one order isn't pointed out as a remnant for anoth
   expect game.say("sell 3 A").ends_with("pays £210.")
 }
 
+test "a sale is suggested unless the promised pieces will fill the order for more" {
+  hint = "The quilter would pay £208 now: sell 2 A"
+  var game = Session.new(7)
+  _ = game.say("dye R 300 K 100 G 300 W 100\nwarp left 20 for 1\nweave left 6 R5 K G4 K W\nnext")
+  expect game.say("weave left for 2").ends_with("and pay £264.")
+  expect game.answer("look").filter(line => line.contains("would pay"))
+    == ["The laird would pay £525 now: sell 1 A", "The quilter would pay £95 now: sell 6 A"]
+  expect game.say("sell 2 A").ends_with("pays £208.")
+  expect game.say("undo\ncancel B\nweave left 6 R5 K G4 K W for 2").ends_with("and pay £208.")
+  expect game.answer("look").has(hint)
+  expect game.say("undo\nweave left 3 for 2").ends_with("Weave them the rest.")
+  expect game.answer("look").has(hint)
+}
+
+test "a sale is still suggested if the bank would close the mill before a better one" {
+  hint = "The theater would pay £415 now: sell 9 A"
+  var game = Session.new(7)
+  _ = game.say("""
+    dye R 300 K 300 G 300 W 300 B 300 Y 300 R 300 K 300 G 300 W 300
+    warp left 40 for 1
+    weave left 10 R5 K G4 K W
+    next
+    next
+    """)
+
+  // Buyers pay before the bank steps in, so a piece for this Friday is in time.
+  expect not game.say("weave left for 9\nlook").contains(hint)
+  expect game.say("undo\nweave left 14 B12\nweave left for 9\nlook").contains(hint)
+}
+
 test "the season ends after twelve weeks, with the remnants sold and the yarn accounted for" {
   var game = busy_game()
   _ = game.say("cut left")
