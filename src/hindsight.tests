@@ -149,10 +149,31 @@ fn is_on_a_loom(works: Mill, cloth: Piece) -> Bool {
   works.looms.any(loom => loom.pieces().has(cloth))
 }
 
-// Each sale that these lines suggest pays what they say, and costs no other order its own.
+// A sale of one remnant that `sell` would make, and what its order pays if the mill is left to run.
+pub data Chance { line: Text, wanted: Order, now: Int, later: Int }
+
+pub fn chances(works: Mill) -> List<Chance> {
+  var future = works, found = List<Chance>()
+  while not future.is_closed { _ = future.run_week() }
+  for wanted in works.orders {
+    later = future.sales.filter(sale => sale.order == wanted).sum(sale => sale.deal.price)
+    for cloth in works.remnants() {
+      now = best_price(wanted, [cloth])
+      line = "sell {wanted.number} {cloth.label}"
+      if now > 0 { found.push(Chance { line, wanted, now, later }) }
+    }
+  }
+
+  found
+}
+
+// These lines suggest just the sales that waiting wouldn't better. Each pays what they say, and
+// costs no other order its own.
 pub fn check_hints(lines: [Text], works: Mill) {
+  var hints = List<Text>()
   for line in lines {
     (promise, some(hint)) = line.cut_text(" now: ") else continue
+    hints.push(hint)
     :sell(number, labels) = command.parse(hint) else panic("a hint is a line to type")
     var after = works
     expect promise.ends_with(" would pay {pounds(after.sell(number, labels).deal.price)}")
@@ -160,6 +181,8 @@ pub fn check_hints(lines: [Text], works: Mill) {
       expect price_to_come(after, wanted) == price_to_come(works, wanted)
     }
   }
+
+  expect hints == chances(works).filter(each => each.now >= each.later).map(each => each.line)
 }
 
 // `answer` is share's, for this order's own warp. It lists the order unless that's going to sell.

@@ -176,6 +176,13 @@ pub fn racing_piece(edit rng: Rng) -> Text {
   "weave {pick(edit rng, Side.all).name} {rng.between(1, 9)} {weft} for {rng.between(1, 2)}"
 }
 
+// It's long enough for an order and nearly right, and may be promised or left as a remnant.
+pub fn rival_piece(edit rng: Rng) -> Text {
+  weft = pick(edit rng, ["G6 B6", "G7 B5", "G8 B4"])
+  design = pick(edit rng, ["14 {weft}", "{weft} for {rng.between(1, 2)}"])
+  "weave {pick(edit rng, Side.all).name} {design}"
+}
+
 // One order, for a buyer who takes separate pieces.
 pub fn one_patchwork_order(edit rng: Rng) -> Market {
   wanted = Order {

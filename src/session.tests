@@ -1142,6 +1142,7 @@ fn AuditedGame.answer(edit self, line: Str) -> List<Text> {
     @earlier_books.clear()
     @books.compare(@game.mill)
     hindsight.check_friday(before, @game.mill)
+    hindsight.check_hints(answer, @game.mill)
   } else if @game.earlier.size > moves {
     @earlier_books.push(@books)
     @books.record(before, typed)
@@ -1243,6 +1244,50 @@ test "the forecast holds, however the pieces for an order overtake each other" (
     for _ in 0..rng.between(2, 8) { run.type_line(jumble.racing_piece(edit rng)) }
     run.type_line("next")
   }
+}
+
+// Remnants and promised pieces vie for two orders, as the cash runs out. Returns the mill after
+// each move.
+fn season_of_rivals(seed: Int) -> List<Mill> {
+  var rng = random.new(seed), seen = List<Mill>()
+  var run = AuditedGame.new(jumble.two_orders(edit rng))
+  for line in jumble.two_long_warps(edit rng) { run.type_line(line) }
+  run.type_line("dye W {rng.between(150, 300)}")
+  while not run.game.is_over() and not run.game.mill.orders.is_empty() {
+    for _ in 0..rng.between(1, 4) {
+      run.type_line(jumble.rival_piece(edit rng))
+      hindsight.check_hints(run.answer("look"), run.game.mill)
+      seen.push(run.game.mill)
+    }
+
+    run.type_line("next")
+  }
+
+  seen
+}
+
+test "a sale is suggested exactly when leaving the mill to run would pay no more" (seed: u32) {
+  set_time_limit(120s)
+  _ = season_of_rivals(seed)
+}
+
+test "those sales meet a better one to come, an equal one, a worse one and the bank" {
+  set_time_limit(120s)
+  var chances = List<hindsight.Chance>(), meets_bank = false
+  for seed in 0..200 {
+    for works in season_of_rivals(seed) {
+      for chance in hindsight.chances(works) {
+        chances.push(chance)
+        forecast = works.forecast(chance.wanted) catch _ { continue }
+        if chance.later < chance.now < forecast.price { meets_bank = true }
+      }
+    }
+  }
+
+  expect chances.any(each => each.later > each.now)
+  expect chances.any(each => each.later == each.now)
+  expect chances.any(each => 0 < each.later < each.now)
+  expect meets_bank
 }
 
 fn patchwork_season(seed: Int) -> Mill {
