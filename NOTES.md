@@ -20,6 +20,7 @@ None.
 11. Canceling a piece never makes another job end later.
 12. Work that's begun is never canceled or moved.
 13. Canceling never changes the order of the yards along my warp.
+14. A suggested sale never pays less than that order would if I left the mill to run.
 
 ## Other rules
 The game's `help` gives the prices and the main rules. These are the finer points.
@@ -62,7 +63,8 @@ The game's `help` gives the prices and the main rules. These are the finer point
 - `share` lists an order, at its full length, until the pieces promised to it would fill it. It
   doesn't ask whether a loom has the time.
 - The game suggests selling only remnants, though a held piece can be sold or ragged too, with no
-  warning. It may suggest one for an order that's being woven, whose piece then becomes a remnant.
+  warning. It leaves one out only if that order would pay more with the mill left to run. So it stays
+  if the pay is equal, or the promised pieces won't fill the order, or the bank would come first.
 - Orders needn't be accepted, and letting one lapse costs nothing. None arrive in the last week.
 - Three tartans are in fashion at a time, and the next is announced two weeks ahead.
 - Wages can put the mill in debt, and dyeing can't. When it closes, the ragman buys the shelf.

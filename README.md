@@ -119,8 +119,9 @@ printed.
   What `plan` prints, against what `book` prints, what each buyer then pays and when the bank steps in.
 - Cancels mixed with runs, cuts and moves by hand, against the plain mill and the books, with the
   forecast and `plan` checked as before.
-- That a suggested sale pays what it says and spoils no other order, and which orders `share` counts
-  as waiting.
+- That a remnant's sale is suggested exactly when its order would pay no more with the mill left to
+  run, and that it pays what it says and spoils no other order.
+- Which orders `share` counts as waiting.
 - The swatches of `swatch`, `order` and Friday, against a plain drawing, for generated setts.
 - That no two pieces have the same letters, the dealing of orders, the reading of commands, and the
   wording of what's printed.

@@ -102,18 +102,31 @@ pub fn comparison(works: Mill, wanted: Order, ink: Ink) -> List<Text> {
   ]
 }
 
-// Points out each remnant that would fill an order by itself.
+// Points out each remnant that would fill an order by itself, unless waiting would pay more.
 pub fn remnant_sales(works: Mill) -> List<Text> {
   remnants = works.remnants()
   var lines = List<Text>()
   for wanted in works.orders {
-    for cloth in remnants {
-      deal = wanted.consider([cloth]) catch _ { continue }
+    offers = remnants.filter_map(cloth => {
+      deal = wanted.consider([cloth]) catch _ { return none }
+      (cloth.label, deal.price)
+    })
+
+    if offers.is_empty() { continue }
+    coming = pay_to_come(works, wanted)
+    for (label, price) in offers {
+      if price < coming { continue }
       lines.push(
-        "The {wanted.buyer.title()} would pay {pounds(deal.price)} now: sell {wanted.number} {cloth.label}"
+        "The {wanted.buyer.title()} would pay {pounds(price)} now: sell {wanted.number} {label}"
       )
     }
   }
 
   lines
+}
+
+// Returns what this order will pay if the mill is left to run, which may be nothing.
+fn pay_to_come(works: Mill, wanted: Order) -> Int {
+  deal = works.forecast(wanted) catch _ { return 0 }
+  if works.closure_before(wanted) is none { deal.price } else { 0 }
 }

@@ -176,11 +176,16 @@ pub fn racing_piece(edit rng: Rng) -> Text {
   "weave {pick(edit rng, Side.all).name} {rng.between(1, 9)} {weft} for {rng.between(1, 2)}"
 }
 
-// It's long enough for an order and nearly right, and may be promised or left as a remnant.
-pub fn rival_piece(edit rng: Rng) -> Text {
+// It's long enough for an order and nearly right, and is likelier to be promised as the weeks pass.
+// Now and then it has to wait behind a week of other work.
+pub fn rival_piece(edit rng: Rng, works: Mill) -> List<Text> {
+  side = pick(edit rng, Side.all)
+  wanted = pick(edit rng, works.orders)
   weft = pick(edit rng, ["G6 B6", "G7 B5", "G8 B4"])
-  design = pick(edit rng, ["14 {weft}", "{weft} for {rng.between(1, 2)}"])
-  "weave {pick(edit rng, Side.all).name} {design}"
+  promise = if rng.below(works.week) > 0 { "for {wanted.number}" } else { "" }
+  weave = "weave {side.name} {wanted.yards} {weft} {promise}"
+  if works.week < 3 or rng.below(2) == 0 { return [weave] }
+  ["weave {side.name} 14 R6 W6", weave]
 }
 
 // One order, for a buyer who takes separate pieces.

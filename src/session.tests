@@ -1255,7 +1255,7 @@ fn season_of_rivals(seed: Int) -> List<Mill> {
   run.type_line("dye W {rng.between(150, 300)}")
   while not run.game.is_over() and not run.game.mill.orders.is_empty() {
     for _ in 0..rng.between(1, 4) {
-      run.type_line(jumble.rival_piece(edit rng))
+      for line in jumble.rival_piece(edit rng, run.game.mill) { run.type_line(line) }
       hindsight.check_hints(run.answer("look"), run.game.mill)
       seen.push(run.game.mill)
     }
