@@ -157,6 +157,21 @@ test "the forecast warns that the bank will close the mill before a piece is pai
   expect game.say("next").contains("The bank closes the mill")
 }
 
+test "a warp for an order that couldn't be woven in time is booked, with a warning" {
+  var game = Session.new(7)
+  expect game.say("dye R 100 K 100 B 100 G 100 W 100\nnext\nwarp left for 7") == """
+    The left loom is threading 15 yards of WWWKKRGGGBBW, until Wednesday of week 2.
+    Hanks used: 30 black (lot 2), 30 blue (lot 3), 45 green (lot 4), 15 red (lot 1), 60 white (lot 5).
+    That loom couldn't then weave order 7 by Friday of week 2.
+    """
+  expect game.say("weave left for 7") == "That loom couldn't finish it by Friday of week 2."
+
+  // Six shifts are left, which is enough for a warp or an order of six yards.
+  expect game.say("undo\nwarp left 7 for 7").ends_with("weave order 7 by Friday of week 2.")
+  expect game.say("undo\nwarp left 6 for 7").ends_with("24 white (lot 5).")
+  expect game.say("warp right 10 for 2").ends_with("10 white (lot 5).")
+}
+
 // Order 2 is the quilter's, for 6 yards by week 2, and both looms have its warp.
 fn season_seven() -> Session {
   var game = Session.new(7)
