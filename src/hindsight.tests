@@ -55,6 +55,23 @@ fn check_unfilled(said: Str, wanted: Order, held: [Piece]) {
   expect said.ends_with("It won't sell.")
 }
 
+// `answer` followed the threading of this loom for the order. It ends with a warning exactly when
+// as much of the order as the warp holds would then be refused as too late.
+pub fn check_threading(answer: [Text], works: Mill, side: mill.Side, wanted: Order) {
+  var trial = works, warnings = List<Text>()
+  yards = min(wanted.yards, works.loom(side).warp_left())
+  _ = trial.weave_for(wanted.number, side, wanted.sample.weft, yards, :even, :when_free) catch e {
+    if e is mill.Refusal(:too_late(_)) {
+      warnings.push(
+        "That loom couldn't then weave order {wanted.number} by Friday of week {wanted.due}."
+      )
+    }
+  }
+
+  expect answer.filter(line => line.contains("couldn't")) == warnings
+  expect answer.last_items(warnings.size) == warnings
+}
+
 // `answer` is plan's, for the run that was then booked. Each of its orders is filled in the week
 // and for the score and price that it gave, unless it warned that the bank would come first.
 pub fn check_run(answer: [Text], works: Mill) {

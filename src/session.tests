@@ -1163,6 +1163,10 @@ fn AuditedGame.answer(edit self, line: Str) -> List<Text> {
     @books.record(before, typed)
     if typed is :book(request) { @books.record_run(before, request.side, answer) }
     if typed is :cancel(label) { hindsight.check_cancel(before, @game.mill, label) }
+    if typed is :warp(plan) and plan.design is :for_order(number, _, _) {
+      hindsight.check_threading(answer, @game.mill, plan.side, @game.mill.order(number))
+    }
+
     if typed is :weave(plan) and plan.design is :for_order(number, _, _) {
       hindsight.check_forecast(answer, @game.mill, @game.mill.order(number))
     }
