@@ -42,6 +42,8 @@ The game's `help` gives the prices and the main rules. These are the finer point
 - A job of `warp` or `weave` has to start in the week that it's booked. A run's may start later. Every
   job has to end within the season, and a piece for an order by the Friday that it's due. A job can
   only be undone in the week that it was booked.
+- `warp ... for` still books the warp, but ends with a warning, if the order's length, or the warp's if
+  that's less, woven straight after the threading, would end after the order is due.
 - Friday shows no swatch of a piece that isn't begun.
 - Only pieces that were woven `for` an order are offered on Friday. Others wait for `sell`, which can
   come no sooner than the next Monday.

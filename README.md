@@ -115,6 +115,7 @@ printed.
 - Each of those Fridays, and others with heaps of good and poor pieces for one order, against every
   selection that could have been sold, and for which pieces stay held.
 - The forecast, as it's printed, against what becomes of that piece when the mill is left to run.
+- The warning that `warp` gives for an order, against whether its piece would then be too late.
 - Runs mixed with moves by hand, against the plain mill's own choice of orders, reasons and batches.
   What `plan` prints, against what `book` prints, what each buyer then pays and when the bank steps in.
 - Cancels mixed with runs, cuts and moves by hand, against the plain mill and the books, with the

@@ -102,20 +102,23 @@ fn Session.obey(edit self, command: Command) -> List<Text> {
 
 fn Session.warp(edit self, plan: Plan) -> List<Text> {
   before = @mill.store
+  var warning = List<Text>()
   job = match plan.design {
     :own(yards, stripes) => @mill.thread(plan.side, stripes, yards, plan.preference)
     :for_order(number, yards, stripes) => {
       wanted = @mill.order(number)
-      @mill.thread(
+      threading = @mill.thread(
         plan.side,
         stripes else wanted.sample.warp,
         yards else wanted.yards,
         plan.preference,
       )
+      warning = wording.late_warning(wanted, threading)
+      threading
     }
   }
 
-  [wording.booked(plan.side, job)] + wording.yarn_used(before, @mill.store)
+  [wording.booked(plan.side, job)] + wording.yarn_used(before, @mill.store) + warning
 }
 
 fn Session.weave(edit self, plan: Plan) -> List<Text> {

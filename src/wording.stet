@@ -68,6 +68,13 @@ pub fn objection(wanted: Order, reason: Objection) -> Text {
   }
 }
 
+// Warns if the order, or as much of it as this warp holds, would be late though it was woven next.
+pub fn late_warning(wanted: Order, threading: Job) -> List<Text> {
+  :threading(_, length) = threading.work else panic("only a new warp is warned of")
+  if threading.ends + min(wanted.yards, length) <= calendar.end_of(wanted.due) { return [] }
+  ["That loom couldn't then weave order {wanted.number} by Friday of week {wanted.due}."]
+}
+
 // Follows the booking of this job for the order.
 pub fn forecast(works: Mill, wanted: Order, booking: Job) -> List<Text> {
   [buyers_answer(works, wanted, booking)] + bank_warning(works, wanted)
