@@ -492,7 +492,7 @@ test "look shows the orders, and how well each warp would suit them" {
     In fashion: none
     Orders
     #  Buyer    Yd   Warp          Weft      Need  Eye  Pays  Due    L  R
-    2  quilter   5+  GGGGGGBBBBBB  the same    62    1  £220    2    C
+    2  quilter   5+  GGGGGGBBBBBB  the same    62    1  £220    2       C
     3  laird     2   GGGGGGBBBBBB  the same   100    6  £210    3  100  -
     Looms
       left   4 yards of GGGGGGBBBBBB to spare, 15 shifts free this week
@@ -504,6 +504,52 @@ test "look shows the orders, and how well each warp would suit them" {
     Shelf
       B  1 yard  GGGGGGBBBBBB / RRRRRRRRRRRR  evenly dyed
     """
+}
+
+// Reads what stands under the headings L and R, for each order in this screen's table.
+fn loom_columns(lines: [Text]) -> List<(Text, Text)> {
+  top = lines.find("Orders") else return []
+  end = lines.find("Looms") else panic("they follow the orders")
+  left = lines[top + 1].cut_text("Due").0.size + "Due".size
+  right = lines[top + 1].cut('L').0.size + "L".size
+  lines[top + 2..end].map(line => {
+    // Each row is read by its bytes, and the pound sign has two.
+    row = line.replace("£", " ").pad_end(right)
+    (copy row[left..right].trim(), copy row[right..].trim())
+  })
+}
+
+test "a promised piece is shown under the loom that weaves it" {
+  var game = Session.new(7)
+  _ = game.say("book right for 3 4 5 2")
+  expect loom_columns(game.answer("look"))[..5]
+    == [("-", "-"), ("", "B"), ("", "A"), ("", "C"), ("", "D")]
+  _ = game.say("undo\nbook right 20 for 1 2 6")
+  expect loom_columns(game.answer("look"))[..3] == [("", "C"), ("", "A"), ("-", "-")]
+  _ = game.say("undo\nbook right for 7 6\ncancel A")
+  expect loom_columns(game.answer("look"))[5..] == [("", "B"), ("-", "100")]
+}
+
+test "each loom shows its last piece for an order, and a held piece keeps its column" {
+  var game = Session.new(7)
+  _ = game.say("""
+    dye R 300 K 100 G 300 W 100 Y 20
+    warp left 10 for 1
+    warp right 20 for 1
+    weave right 1 for 2
+    weave left 2 for 2
+    weave right 1 for 2
+    weave right for 1
+    """)
+  expect loom_columns(game.answer("next"))[..6]
+    == [("", "D"), ("B", "C"), ("-", "-"), ("-", "-"), ("-", "-"), ("95", "95")]
+}
+
+test "the last piece is the last that was booked, though an earlier one has been cut since" {
+  var game = small_game()
+  _ = game.say("dye G 300 B 300\nwarp right 20 for 2\nweave right 3 for 2\nweave right 1 for 2")
+  expect game.say("next\nsell 3 A").ends_with("pays £210.")
+  expect loom_columns(game.answer("look"))[1] == ("", "B")
 }
 
 test "share lists the waiting orders that a warp would suit" {
