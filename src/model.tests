@@ -41,7 +41,8 @@ data State {
   lots: List<(Color, Int)> = [],
   looms: List<PlainLoom> = [PlainLoom {}, PlainLoom {}],
   booked: List<Booked> = [],
-  letters_used: Size = 0,
+  // Each piece's letter and loom, in the order that they were booked.
+  ever_booked: List<(Text, Side)> = [],
   shelf: List<Piece> = [],
   // Each is a piece's letter and an order's number.
   promises: List<(Text, Int)> = [],
@@ -89,6 +90,28 @@ pub fn Model.obey(edit self, command: Command) {
 pub fn Model.left_out(self, request: Request) -> List<Text> {
   var trial = @now
   trial.run(request).left_out
+}
+
+// Returns what belongs under L and R, for each open order.
+pub fn Model.loom_columns(self) -> List<(Text, Text)> {
+  @now.orders.map(order => (@now.column(order, :left), @now.column(order, :right)))
+}
+
+fn State.column(self, order: Order, side: Side) -> Text {
+  promised = @promised_letters(order)
+  if not promised.is_empty() {
+    return @ever_booked.last_where(((label, on)) => on == side and promised.has(label))?.0 else ""
+  }
+
+  loom = @looms[Int(side)]
+  warp = loom.stripes else return "-"
+  score = Plaid { warp, weft: order.sample.weft }.likeness(order.sample)
+  if loom.is_spare.has(true) and score >= order.buyer.needs { "{score}" } else { "-" }
+}
+
+fn State.promised_letters(self, order: Order) -> List<Text> {
+  cloth_in_hand = @shelf + @booked.map(job => job.cloth)
+  cloth_in_hand.map(cloth => cloth.label).filter(label => @promises.has((label, order.number)))
 }
 
 pub fn Model.compare(self, works: Mill) {
@@ -202,8 +225,8 @@ fn State.weave(edit self, plan: Plan, can_wait: Bool = false) -> Bool {
     yards.push(Yard { place, warp: loom.warp[place], weft: pick })
   }
 
-  label = letters(@letters_used)
-  @letters_used += 1
+  label = letters(@ever_booked.size)
+  @ever_booked.push((label, plan.side))
   if order is some(wanted) { @promises.push((label, wanted.number)) }
   cloth = Piece { label, plaid: Plaid { warp, weft }, yards }
   @booked.push(Booked {
@@ -275,10 +298,7 @@ fn State.add_to_run(
   kept: [Order],
   new: Order,
 ) -> Text? {
-  cloth_in_hand = @shelf + @booked.map(job => job.cloth)
-  if cloth_in_hand.any(cloth => @promises.has((cloth.label, new.number))) {
-    return "it has a piece promised"
-  }
+  if not @promised_letters(new).is_empty() { return "it has a piece promised" }
 
   if Plaid { warp: stripes, weft: new.sample.weft }.likeness(new.sample) < new.buyer.needs {
     return "it doesn't suit the warp"

@@ -1198,12 +1198,16 @@ fn AuditedGame.answer(edit self, line: Str) -> List<Text> {
   typed = command.parse(line)
   @model.obey(typed)
   @model.compare(@game.mill)
+  if typed is :next | :look and not @game.is_over() {
+    hindsight.check_hints(answer, @game.mill)
+    expect loom_columns(answer) == @model.loom_columns()
+  }
+
   if typed is :next {
     @books.record(before, typed)
     @earlier_books.clear()
     @books.compare(@game.mill)
     hindsight.check_friday(before, @game.mill)
-    hindsight.check_hints(answer, @game.mill)
   } else if @game.earlier.size > moves {
     @earlier_books.push(@books)
     @books.record(before, typed)
@@ -1255,7 +1259,7 @@ fn jumbled_season(seed: Int) -> Mill {
     }
 
     check_forecasts(run.game.mill)
-    hindsight.check_hints(run.game.answer("look"), run.game.mill)
+    run.type_line("look")
     for wanted in copy run.game.mill.orders {
       hindsight.check_sharing(run.game.answer("share {wanted.number}"), run.game.mill, wanted)
     }
@@ -1321,7 +1325,7 @@ fn season_of_rivals(seed: Int) -> List<Mill> {
   while not run.game.is_over() and not run.game.mill.orders.is_empty() {
     for _ in 0..rng.between(1, 4) {
       for line in jumble.rival_piece(edit rng, run.game.mill) { run.type_line(line) }
-      hindsight.check_hints(run.answer("look"), run.game.mill)
+      run.type_line("look")
       seen.push(run.game.mill)
     }
 
