@@ -62,6 +62,8 @@ The game's `help` gives the prices and the main rules. These are the finer point
   a new piece that's poor by itself gets its own score. Any other gets the buyer's answer to all the
   pieces that will stay held, offered together.
 - The forecast also warns if the mill, left to run, would be closed by the bank with that order open.
+- For an order with promised pieces, L and R each show the last booked of those that this loom weaves
+  or wove, so a held piece keeps its column. A loom with none of them has a blank.
 - `share` lists an order, at its full length, until the pieces promised to it would fill it. It
   doesn't ask whether a loom has the time.
 - The game suggests selling only remnants, though a held piece can be sold or ragged too, with no

@@ -122,7 +122,7 @@ printed.
   forecast and `plan` checked as before.
 - That a remnant's sale is suggested exactly when its order would pay no more with the mill left to
   run, and that it pays what it says and spoils no other order.
-- Which orders `share` counts as waiting.
+- Which orders `share` counts as waiting, and the L and R columns on Monday and in `look`.
 - The swatches of `swatch`, `order` and Friday, against a plain drawing, for generated setts.
 - That no two pieces have the same letters, the dealing of orders, the reading of commands, and the
   wording of what's printed.

@@ -26,6 +26,9 @@ pub data Batch { color: Color, hanks: BatchSize }
 
 pub data Sale { order: Order, deal: Deal }
 
+// The number of the order that a piece was woven for, and the loom that weaves or wove it.
+pub data Earmark { number: Int, side: Side }
+
 // Both lengths are yards of warp: all that the loom has to spare, and what had to be cut off.
 pub data Cancellation { label: Text, side: Side, warp_left: Size, wasted: Size }
 
@@ -46,8 +49,8 @@ pub type Mill {
   pub readonly store: Store = Store.new(),
   pub readonly looms: [Loom; 2] = [Loom.new(), Loom.new()],
   pub readonly shelf: List<Piece> = [],
-  // The order that a piece was woven for, by the piece's letter.
-  pub readonly promises: Map<Text, Int> = Map(),
+  // These go by the piece's letter.
+  pub readonly promises: Map<Text, Earmark> = Map(),
   pub readonly pieces_booked: Size = 0,
   pub readonly wasted: List<Warp> = [],
   pub readonly rags: List<Piece> = [],
@@ -161,7 +164,7 @@ pub fn Mill.weave_for(
 
   label = piece.label(@pieces_booked)
   job = @weave(side, weft, yards, preference, start)
-  @promises[label] = number
+  @promises[label] = Earmark { number, side }
   job
 }
 
@@ -211,7 +214,7 @@ spec fn weaves(job: Job, label: Str) -> Bool {
 
 // Returns the open order that this piece is held for.
 pub fn Mill.promised_to(self, cloth: Piece) -> Int? {
-  number = try @promises.get(cloth.label)
+  number = try @promises.get(cloth.label)?.number
   if @orders.any(each => each.number == number) { number } else { none }
 }
 
@@ -222,6 +225,14 @@ pub fn Mill.remnants(self) -> List<Piece> { @shelf.filter(cloth => @promised_to(
 pub fn Mill.promised_pieces(self, wanted: Order) -> List<Piece> {
   pieces = @shelf + @loom(:left).pieces() + @loom(:right).pieces()
   pieces.filter(cloth => @promised_to(cloth) == wanted.number)
+}
+
+// Returns the letter of the last booked of the pieces that this loom weaves or wove for the order.
+pub fn Mill.last_promised(self, wanted: Order, side: Side) -> Text? {
+  @promised_pieces(wanted)
+    .map(cloth => cloth.label)
+    .filter(label => @promises.get(label)?.side == side)
+    .max_by(label => piece.label_order(label))
 }
 
 // For each promised piece, by its letter, what the buyer says as they refuse it, or else what they

@@ -93,9 +93,11 @@ fn orders(works: Mill) -> List<Text> {
 }
 
 fn order_row(works: Mill, wanted: Order) -> List<Text> {
-  promised = works.promised_pieces(wanted)
-  fits: List<Text> = Side.all.map(side => {
-    if works.loom(side).warp is some(warp) and wanted.fit(warp.stripes) is some(score) {
+  is_promised = not works.promised_pieces(wanted).is_empty()
+  by_loom: List<Text> = Side.all.map(side => {
+    if is_promised {
+      works.last_promised(wanted, side) else ""
+    } else if works.loom(side).warp is some(warp) and wanted.fit(warp.stripes) is some(score) {
       "{score}"
     } else {
       "-"
@@ -116,7 +118,7 @@ fn order_row(works: Mill, wanted: Order) -> List<Text> {
     "{wanted.buyer.eye}",
     pounds(wanted.full_price()),
     "{wanted.due}",
-  ] + if promised.last() is some(cloth) { [cloth.label] } else { fits }
+  ] + by_loom
 }
 
 fn loom(works: Mill, side: Side) -> List<Text> {
