@@ -199,6 +199,7 @@ pub fn Loom.weave(
       and result.work is :weaving(cloth)
       and cloth.plaid == Plaid { warp: before.stripes, weft }
       and cloth.yards.size == yards
+      and warp_yards(cloth) == before.yards[..yards]
       and (every at, yard in cloth.yards {
         yard.place == before.yards[at].place
           and yard.warp == before.yards[at].hanks
