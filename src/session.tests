@@ -974,7 +974,8 @@ test "a run that needs no dyeing can be booked in debt, with a warning of the ba
     As things stand, the bank will close the mill on Friday of week 3.
     Booked. You have -£200.
     """
-  expect game.say("next\nnext").contains("The bank closes the mill")
+  expect loom_columns(game.answer("next"))[4] == ("", "C")
+  expect game.say("next").contains("The bank closes the mill")
 }
 
 // Piece A is begun, and B, C and D wait behind it on the left loom.
