@@ -1,5 +1,8 @@
 # Reviews
 
+The owner has decided the points in both reviews. Points 2, 5 and 6 of the first, and 3 of the second,
+are mended, though `rag` still takes a held piece with no warning. The others stay as they are.
+
 ## 2027-01-07, after `cancel`
 No bug was found.
 
