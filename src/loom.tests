@@ -1,7 +1,5 @@
+import ./fixtures { all_red, green_and_blue }
 import ./sett
-
-const green_and_blue = sett.parse("G6 B6")
-const all_red = sett.parse("R12")
 
 fn full_store() -> Store {
   var store = Store.new()

@@ -1,23 +1,5 @@
-import ./calendar { Week }
-import ./fixtures { green_and_blue }
-import ./market { Market }
+import ./fixtures { all_red, green_and_blue, market_of }
 import ./mill { Batch }
-import ./order { Buyer }
-import ./plaid { Plaid }
-import ./sett
-
-const all_red = sett.parse("R12")
-
-// Each order is a buyer, a length and a week. They're numbered from 1, and all green and blue.
-fn mill_with(orders: [(Buyer, Yards, Week)]) -> Mill {
-  sample = Plaid { warp: green_and_blue, weft: green_and_blue }
-  arrivals: List<(Week, Order)> = List.filled_by(orders.size, at => {
-    (buyer, yards, due) = orders[at]
-    (1, Order { number: at + 1, buyer, sample, yards, due })
-  })
-
-  Mill.new(Market { fashions: [], arrivals })
-}
 
 fn asking(numbers: [Int], yards: Yards? = none, stripes: Sett? = none) -> Request {
   Request { side: :left, yards, stripes, numbers }
@@ -31,24 +13,25 @@ fn outcome(works: Mill, request: Request) -> Text {
 }
 
 test "orders are tried once each, and woven by their dates and then as they were named" {
-  works = mill_with([(:tailor, 5, 3), (:tailor, 5, 3), (:tailor, 5, 2), (:tailor, 7, 1)])
+  works = Mill.new(market_of([(:tailor, 5, 3), (:tailor, 5, 3), (:tailor, 5, 2), (:tailor, 7, 1)]))
   expect outcome(works, asking([2, 4, 1, 2, 3, 4])) == "3 2 1 (4 short_of_time)"
 }
 
 test "an order that's in time itself is left out if it would make an earlier choice late" {
-  works = mill_with([(:draper, 16, 2), (:tailor, 6, 1), (:tailor, 5, 1)])
+  works = Mill.new(market_of([(:draper, 16, 2), (:tailor, 6, 1), (:tailor, 5, 1)]))
   expect outcome(works, asking([1, 2, 3])) == "3 1 (2 short_of_time)"
 }
 
 test "a new warp is just long enough, and 60 yards at most" {
-  works = mill_with([(:draper, 40, 9), (:draper, 21, 9), (:draper, 20, 9)])
+  works = Mill.new(market_of([(:draper, 40, 9), (:draper, 21, 9), (:draper, 20, 9)]))
   expect propose(works, asking([2, 3])).run.new_warp?.yards == 41
   expect outcome(works, asking([1, 2, 3])) == "1 3 (2 short_of_warp)"
   expect outcome(works, asking([1, 2, 3], 41)) == "1 (2 short_of_warp) (3 short_of_warp)"
 }
 
 test "an order gets the first reason that fits" {
-  var works = mill_with([(:laird, 30, 1), (:laird, 30, 1), (:laird, 7, 1), (:laird, 6, 1)])
+  var works =
+    Mill.new(market_of([(:laird, 30, 1), (:laird, 30, 1), (:laird, 7, 1), (:laird, 6, 1)]))
   _ = works.dye([Batch { color: :red, hanks: 24 }])
   _ = works.thread(:right, all_red, 1, :even)
   _ = works.weave_for(1, :right, all_red, 1, :even)
@@ -70,7 +53,7 @@ test "an order gets the first reason that fits" {
 }
 
 test "there isn't the time if the season would end during the threading" {
-  var works = mill_with([(:quilter, 1, 12)])
+  var works = Mill.new(market_of([(:quilter, 1, 12)]))
   for _ in 1..12 { _ = works.run_week() }
   _ = works.dye([Batch { color: :red, hanks: 24 }])
   _ = works.thread(:left, all_red, 1, :even)
@@ -81,7 +64,7 @@ test "there isn't the time if the season would end during the threading" {
 }
 
 test "an order that isn't open is refused before a new warp for a loom that has one" {
-  var works = mill_with([(:tailor, 5, 3)])
+  var works = Mill.new(market_of([(:tailor, 5, 3)]))
   _ = works.dye([Batch { color: :red, hanks: 24 }])
   _ = works.thread(:left, all_red, 2, :even)
   expect propose(works, asking([1, 9, 8], 5)) fails mill.Refusal.no_such_order(9)

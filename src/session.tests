@@ -3,7 +3,7 @@ import ./audit { Audit }
 import ./calendar { Week }
 import ./command { Verb }
 import ./drawing
-import ./fixtures { green_and_blue, small_market }
+import ./fixtures { green_and_blue, market_of, small_market }
 import ./hindsight
 import ./jumble
 import ./market { Market }
@@ -13,9 +13,10 @@ import ./piece
 import ./plaid { Plaid }
 import ./players { Style, Whim }
 import ./sett { Sett }
-import ./yarn { Yards }
 
-fn small_game() -> Session { Session { mill: Mill.new(small_market()) } }
+fn game_in(season: Market) -> Session { Session { mill: Mill.new(season) } }
+
+fn small_game() -> Session { game_in(small_market()) }
 
 // Types these lines, and returns the answer to the last one.
 fn Session.say(edit self, lines: Str) -> Text {
@@ -392,18 +393,8 @@ test "Friday shows swatches, finished lengths, sales and remnants" {
 }
 
 test "a crowded Friday leaves out no swatch, length, sale or remnant" {
-  sample = Plaid { warp: green_and_blue, weft: green_and_blue }
-  terms: List<(Buyer, Yards, Week)> = [
-    (:innkeeper, 3, 1),
-    (:quilter, 4, 2),
-    (:laird, 1, 1),
-    (:draper, 9, 1),
-  ]
-  arrivals: List<(Week, Order)> = List.filled_by(4, at => {
-    (1, Order { number: at + 1, buyer: terms[at].0, sample, yards: terms[at].1, due: terms[at].2 })
-  })
-
-  var game = Session { mill: Mill.new(Market { fashions: [], arrivals }) }
+  var game =
+    game_in(market_of([(:innkeeper, 3, 1), (:quilter, 4, 2), (:laird, 1, 1), (:draper, 9, 1)]))
   _ = game.say("""
     dye G 300 B 300 G 2 R 12
     warp left 6 for 1
@@ -591,8 +582,7 @@ test "order sets the sample beside each loom" {
 
 // There's one order, for two yards of this sample, and plenty of every color.
 fn game_for(sample: Plaid, buyer: Buyer = :quilter) -> Session {
-  wanted = Order { number: 1, buyer, sample, yards: 2, due: 2 }
-  var game = Session { mill: Mill.new(Market { fashions: [], arrivals: [(1, wanted)] }) }
+  var game = game_in(market_of([(buyer, 2, 2)], sample))
   _ = game.say("dye K 300 B 300 G 300 R 300 Y 300 W 300")
   game
 }
@@ -1183,11 +1173,7 @@ test "the order book never has to be wrapped" (seed: u16) {
 type AuditedGame { game: Session, model: Model, books: Audit, earlier_books: List<Audit> = [] }
 
 fn AuditedGame.new(season: Market) -> AuditedGame {
-  AuditedGame {
-    game: Session { mill: Mill.new(season) },
-    model: Model.new(season),
-    books: Audit.new(),
-  }
+  AuditedGame { game: game_in(season), model: Model.new(season), books: Audit.new() }
 }
 
 fn AuditedGame.type_line(edit self, line: Str) { _ = @answer(line) }
