@@ -1178,6 +1178,10 @@ fn AuditedGame.new(season: Market) -> AuditedGame {
 
 fn AuditedGame.type_line(edit self, line: Str) { _ = @answer(line) }
 
+fn AuditedGame.type_lines(edit self, lines: [Text]) {
+  for line in lines { @type_line(line) }
+}
+
 fn AuditedGame.answer(edit self, line: Str) -> List<Text> {
   before = @game.mill
   moves = @game.earlier.size
@@ -1226,11 +1230,11 @@ test "a season of good and bad moves adds up, and goes as it does in a plain mil
   while not run.game.is_over() {
     for (week, whim) in whims {
       if week != run.game.mill.week { continue }
-      for line in whim.lines(run.game.mill) { run.type_line(line) }
+      run.type_lines(whim.lines(run.game.mill))
     }
 
     for side in [mill.Side.left, :right, :left, :right] {
-      for line in players.next_job(run.game.mill, side, style) else [] { run.type_line(line) }
+      run.type_lines(players.next_job(run.game.mill, side, style) else [])
     }
 
     run.type_line("next")
@@ -1241,9 +1245,7 @@ fn jumbled_season(seed: Int) -> Mill {
   var rng = random.new(seed)
   var run = AuditedGame.new(jumble.market(edit rng))
   while not run.game.is_over() {
-    for _ in 0..14 {
-      for line in jumble.next_move(edit rng, run.game.mill) { run.type_line(line) }
-    }
+    for _ in 0..14 { run.type_lines(jumble.next_move(edit rng, run.game.mill)) }
 
     check_forecasts(run.game.mill)
     run.type_line("look")
@@ -1295,7 +1297,7 @@ test "those seasons reach the sales that are hardest to judge" {
 test "the forecast holds, however the pieces for an order overtake each other" (seed: u32) {
   var rng = random.new(seed)
   var run = AuditedGame.new(jumble.two_orders(edit rng))
-  for line in jumble.two_long_warps(edit rng) { run.type_line(line) }
+  run.type_lines(jumble.two_long_warps(edit rng))
   while not run.game.is_over() and not run.game.mill.orders.is_empty() {
     for _ in 0..rng.between(2, 8) { run.type_line(jumble.racing_piece(edit rng)) }
     run.type_line("next")
@@ -1307,11 +1309,11 @@ test "the forecast holds, however the pieces for an order overtake each other" (
 fn season_of_rivals(seed: Int) -> List<Mill> {
   var rng = random.new(seed), seen = List<Mill>()
   var run = AuditedGame.new(jumble.two_orders(edit rng))
-  for line in jumble.two_long_warps(edit rng) { run.type_line(line) }
+  run.type_lines(jumble.two_long_warps(edit rng))
   run.type_line("dye W {rng.between(150, 300)}")
   while not run.game.is_over() and not run.game.mill.orders.is_empty() {
     for _ in 0..rng.between(1, 4) {
-      for line in jumble.rival_piece(edit rng, run.game.mill) { run.type_line(line) }
+      run.type_lines(jumble.rival_piece(edit rng, run.game.mill))
       run.type_line("look")
       seen.push(run.game.mill)
     }
@@ -1353,9 +1355,7 @@ fn patchwork_season(seed: Int) -> Mill {
   for side in mill.Side.all { run.type_line("warp {side.name} 22 for 1") }
   run.type_line("next")
   while not run.game.is_over() and not run.game.mill.orders.is_empty() {
-    for _ in 0..rng.between(2, 13) {
-      for line in jumble.patch(edit rng) { run.type_line(line) }
-    }
+    for _ in 0..rng.between(2, 13) { run.type_lines(jumble.patch(edit rng)) }
 
     check_forecasts(run.game.mill)
     run.type_line("next")
@@ -1390,19 +1390,25 @@ fn AuditedGame.plan_and_book(edit self, words: Str) -> List<Text> {
   planned
 }
 
-// Mixes runs with moves by hand, and returns all that plan said.
-fn season_of_runs(seed: Int) -> List<Text> {
-  var rng = random.new(seed), said = List<Text>()
+type Move = run | cancel | cut | streaky_warp | by_hand
+
+// All that these two commands said in a season.
+data Answers { plan: List<Text> = [], cancel: List<Text> = [] }
+
+// Each kind of move is as likely as the number beside it.
+fn mixed_season(seed: Int, moves_a_week: Int, odds: [(Move, Size)]) -> Answers {
+  moves = odds.flat_map(((move, times)) => List.filled(times, move))
+  var rng = random.new(seed), said = Answers {}
   var run = AuditedGame.new(if seed % 2 == 0 { market.deal(seed) } else { jumble.market(edit rng) })
   while not run.game.is_over() {
-    for _ in 0..5 {
+    for _ in 0..moves_a_week {
       works = run.game.mill
-      match rng.below(12) {
-        0..5 => said.extend(run.plan_and_book(jumble.run_words(edit rng, works)))
-        5 if works.week < 4 => for line in jumble.streaky_warp(edit rng, works) {
-          run.type_line(line)
-        }
-        else => for line in jumble.next_move(edit rng, works) { run.type_line(line) }
+      match moves[rng.below(moves.size)] {
+        :run => said.plan.extend(run.plan_and_book(jumble.run_words(edit rng, works)))
+        :cancel => said.cancel.extend(run.answer(jumble.cancel(edit rng, works)))
+        :cut => run.type_line("cut {mill.Side.all[rng.below(2)].name}")
+        :streaky_warp if works.week < 4 => run.type_lines(jumble.streaky_warp(edit rng, works))
+        :streaky_warp | :by_hand => run.type_lines(jumble.next_move(edit rng, works))
       }
     }
 
@@ -1411,6 +1417,17 @@ fn season_of_runs(seed: Int) -> List<Text> {
   }
 
   said
+}
+
+// Returns all that plan said.
+fn season_of_runs(seed: Int) -> List<Text> {
+  mixed_season(seed, 5, [(:run, 5), (:streaky_warp, 1), (:by_hand, 6)]).plan
+}
+
+// Returns all that cancel said.
+fn season_of_cancels(seed: Int) -> List<Text> {
+  odds: List<(Move, Size)> = [(:cancel, 3), (:run, 3), (:cut, 1), (:streaky_warp, 1), (:by_hand, 4)]
+  mixed_season(seed, 10, odds).cancel
 }
 
 test "runs go as they do in a plain mill, and fill their orders as plan said" (seed: u32) {
@@ -1441,31 +1458,6 @@ test "those runs meet every reason, refusal and warning" {
   for reason in planner.Reason.all { expect said.any(line => line.contains(reason.message)) }
   others = ["Thread 60", "No dyeing", "the bank", "would cost", "isn't open", "still has"]
   expect others.filter(words => not said.any(line => line.contains(words))) == []
-}
-
-// Mixes cancels with runs and moves by hand, and returns all that cancel said.
-fn season_of_cancels(seed: Int) -> List<Text> {
-  var rng = random.new(seed), said = List<Text>()
-  var run = AuditedGame.new(if seed % 2 == 0 { market.deal(seed) } else { jumble.market(edit rng) })
-  while not run.game.is_over() {
-    for _ in 0..10 {
-      works = run.game.mill
-      match rng.below(12) {
-        0..3 => said.extend(run.answer(jumble.cancel(edit rng, works)))
-        3..6 => _ = run.plan_and_book(jumble.run_words(edit rng, works))
-        6 => run.type_line("cut {mill.Side.all[rng.below(2)].name}")
-        7 if works.week < 4 => for line in jumble.streaky_warp(edit rng, works) {
-          run.type_line(line)
-        }
-        else => for line in jumble.next_move(edit rng, works) { run.type_line(line) }
-      }
-    }
-
-    check_forecasts(run.game.mill)
-    run.type_line("next")
-  }
-
-  said
 }
 
 test "cancels go as they do in a plain mill, and hold up no other job" (seed: u32) {
