@@ -14,15 +14,73 @@ import ./plaid { Plaid }
 import ./players { Style, Whim }
 import ./sett { Sett }
 
-fn game_in(season: Market) -> Session { Session { mill: Mill.new(season) } }
+// A session as the tests play it. It's declared here, where it can look inside one.
+pub type Game { session: Session }
 
-fn small_game() -> Session { game_in(small_market()) }
+pub fn Game.new(seed: Int) -> Game { Game { session: Session.new(seed) } }
+
+pub fn Game.with_market(season: Market) -> Game { Game.with_mill(Mill.new(season)) }
+
+pub fn Game.with_mill(works: Mill, ink: Ink = :plain) -> Game {
+  Game { session: Session { mill: works, ink } }
+}
+
+pub fn Game.mill(self) -> read Mill { @session.mill }
+
+pub fn Game.moves_to_undo(self) -> Int { @session.earlier.size }
+
+pub fn Game.is_over(self) -> Bool { @session.is_over() }
+
+pub fn Game.answer(edit self, line: Str) -> List<Text> { @session.answer(line) }
 
 // Types these lines, and returns the answer to the last one.
-fn Session.say(edit self, lines: Str) -> Text {
+pub fn Game.say(edit self, lines: Str) -> Text {
   var answer = List<Text>()
   for line in lines.lines() { answer = @answer(line) }
   answer.join("\n")
+}
+
+// Ends the week, and returns Friday's report from the buyers to the remnants, a line at a time.
+pub fn Game.friday(edit self) -> List<Text> {
+  lines = @answer("next")
+  start = lines.find_where(line => line.starts_with("Buyers")) else panic("it's always printed")
+  end = lines.find_where(line => line.starts_with("Wages")) else panic("it's always printed")
+  lines[start..end]
+}
+
+// Returns those two sections of `look`.
+pub fn Game.looms_and_yarn(edit self) -> Text {
+  (_, some(rest)) = @say("look").cut_text("\nLooms\n") else panic("it's always printed")
+  rest.cut_text("\nShelf").0
+}
+
+// Reads what stands under the headings L and R, for each order in this screen's table.
+pub fn loom_columns(lines: [Text]) -> List<(Text, Text)> {
+  top = lines.find("Orders") else return []
+  end = lines.find("Looms") else panic("they follow the orders")
+  left = lines[top + 1].cut_text("Due").0.size + "Due".size
+  right = lines[top + 1].cut('L').0.size + "L".size
+  lines[top + 2..end].map(line => {
+    // Each row is read by its bytes, and the pound sign has two.
+    row = line.replace("£", " ").pad_end(right)
+    (copy row[left..right].trim(), copy row[right..].trim())
+  })
+}
+
+pub fn small_game() -> Game { Game.with_market(small_market()) }
+
+// The left loom finishes A for order 1 and a stray B, and the right loom starts C for order 2.
+pub fn busy_game() -> Game {
+  var game = small_game()
+  _ = game.say("""
+    dye G 300 B 250 R 12
+    warp left 10 for 1
+    weave left for 1
+    weave left 1 R12
+    warp right 10 G7 B5
+    weave right 8 for 2
+    """)
+  game
 }
 
 test "dyeing, threading, weaving and cutting off" {
@@ -149,7 +207,7 @@ test "the forecast doesn't blame a piece for what's wrong with a later one" {
 }
 
 test "the forecast warns that the bank will close the mill before a piece is paid for" {
-  var game = Session.new(7)
+  var game = Game.new(7)
   _ = game.say("dye R 300 K 300 G 300 W 300" + " Y 300".repeat(6) + "\nwarp left 30 for 2")
   expect game.say("next\nnext\nweave left 12 Y12\nweave left for 9").ends_with("""
     The theater will score it 91 and pay £455.
@@ -159,7 +217,7 @@ test "the forecast warns that the bank will close the mill before a piece is pai
 }
 
 test "a warp for an order that couldn't be woven in time is booked, with a warning" {
-  var game = Session.new(7)
+  var game = Game.new(7)
   expect game.say("dye R 100 K 100 B 100 G 100 W 100\nnext\nwarp left for 7") == """
     The left loom is threading 15 yards of WWWKKRGGGBBW, until Wednesday of week 2.
     Hanks used: 30 black (lot 2), 30 blue (lot 3), 45 green (lot 4), 15 red (lot 1), 60 white (lot 5).
@@ -174,18 +232,10 @@ test "a warp for an order that couldn't be woven in time is booked, with a warni
 }
 
 // Order 2 is the quilter's, for 6 yards by week 2, and both looms have its warp.
-fn season_seven() -> Session {
-  var game = Session.new(7)
+fn season_seven() -> Game {
+  var game = Game.new(7)
   _ = game.say("dye R 300 K 100 G 300 W 100 B 100\nwarp left 20 for 1\nwarp right 8 for 1")
   game
-}
-
-// Ends the week, and returns Friday's report from the buyers to the remnants, a line at a time.
-fn Session.friday(edit self) -> List<Text> {
-  lines = @answer("next")
-  start = lines.find_where(line => line.starts_with("Buyers")) else panic("it's always printed")
-  end = lines.find_where(line => line.starts_with("Wages")) else panic("it's always printed")
-  lines[start..end]
 }
 
 test "a poor piece is left out of an order that the good ones fill, even on its last Friday" {
@@ -235,7 +285,7 @@ test "a poor piece is refused by itself, and a good one waits for the rest" {
 }
 
 test "pieces whose dye lots clash stay held, since a later piece may go with one of them" {
-  var game = Session.new(7)
+  var game = Game.new(7)
   _ = game.say("dye R 300 K 100 G 300 W 100 B 27 B 27\nwarp left 20 for 1")
   expect game.say("weave left 3 B5 K B4 K W for 2")
     .ends_with("The quilter wants 6 yards, and that's only 3. Weave them the rest.")
@@ -300,7 +350,7 @@ test "the forecast promises no sale that an eleventh piece would spoil on the la
 }
 
 test "a piece from another dye lot is left out, if the others are enough" {
-  var game = Session.new(7)
+  var game = Game.new(7)
   _ = game.say("dye R 300 K 100 G 300 W 100 G 9\nwarp left 20 for 1\nwarp right 8 for 1")
   expect game.say("weave left 1 for 2\nweave left 3 for 2")
     .ends_with("The quilter wants 6 yards, and that's only 4. Weave them the rest.")
@@ -344,20 +394,6 @@ test "a buyer who wants one piece refuses good short ones all together" {
   ]
 }
 
-// The left loom finishes A for order 1 and a stray B, and the right loom starts C for order 2.
-fn busy_game() -> Session {
-  var game = small_game()
-  _ = game.say("""
-    dye G 300 B 250 R 12
-    warp left 10 for 1
-    weave left for 1
-    weave left 1 R12
-    warp right 10 G7 B5
-    weave right 8 for 2
-    """)
-  game
-}
-
 test "Friday shows swatches, finished lengths, sales and remnants" {
   var game = busy_game()
   expect game.say("next").cut_text("\n\n== Week 2").0 == """
@@ -393,8 +429,12 @@ test "Friday shows swatches, finished lengths, sales and remnants" {
 }
 
 test "a crowded Friday leaves out no swatch, length, sale or remnant" {
-  var game =
-    game_in(market_of([(:innkeeper, 3, 1), (:quilter, 4, 2), (:laird, 1, 1), (:draper, 9, 1)]))
+  var game = Game.with_market(market_of([
+    (:innkeeper, 3, 1),
+    (:quilter, 4, 2),
+    (:laird, 1, 1),
+    (:draper, 9, 1),
+  ]))
   _ = game.say("""
     dye G 300 B 300 G 2 R 12
     warp left 6 for 1
@@ -436,8 +476,7 @@ test "a crowded Friday leaves out no swatch, length, sale or remnant" {
 }
 
 test "Friday's swatches and an order's are colored too" {
-  var game = busy_game()
-  game.ink = :colored
+  var game = Game.with_mill(busy_game().mill(), :colored)
   expect game.answer(each("order 1", "next")).count(line => line.starts_with("\u{1b}[48;5;28;")) > 0
 }
 
@@ -471,7 +510,7 @@ test "look lists every lot that has yarn left" {
 }
 
 test "the next fashion is announced two weeks ahead" {
-  var game = Session.new(7)
+  var game = Game.new(7)
   expect not game.say("look").contains("coming")
   expect game.say("next").contains("coming in week 4")
 }
@@ -497,21 +536,8 @@ test "look shows the orders, and how well each warp would suit them" {
     """
 }
 
-// Reads what stands under the headings L and R, for each order in this screen's table.
-fn loom_columns(lines: [Text]) -> List<(Text, Text)> {
-  top = lines.find("Orders") else return []
-  end = lines.find("Looms") else panic("they follow the orders")
-  left = lines[top + 1].cut_text("Due").0.size + "Due".size
-  right = lines[top + 1].cut('L').0.size + "L".size
-  lines[top + 2..end].map(line => {
-    // Each row is read by its bytes, and the pound sign has two.
-    row = line.replace("£", " ").pad_end(right)
-    (copy row[left..right].trim(), copy row[right..].trim())
-  })
-}
-
 test "a promised piece is shown under the loom that weaves it" {
-  var game = Session.new(7)
+  var game = Game.new(7)
   _ = game.say("book right for 3 4 5 2")
   expect loom_columns(game.answer("look"))[..5]
     == [("-", "-"), ("", "B"), ("", "A"), ("", "C"), ("", "D")]
@@ -522,7 +548,7 @@ test "a promised piece is shown under the loom that weaves it" {
 }
 
 test "each loom shows its last piece for an order, and a held piece keeps its column" {
-  var game = Session.new(7)
+  var game = Game.new(7)
   _ = game.say("""
     dye R 300 K 100 G 300 W 100 Y 20
     warp left 10 for 1
@@ -581,8 +607,8 @@ test "order sets the sample beside each loom" {
 }
 
 // There's one order, for two yards of this sample, and plenty of every color.
-fn game_for(sample: Plaid, buyer: Buyer = :quilter) -> Session {
-  var game = game_in(market_of([(buyer, 2, 2)], sample))
+fn game_for(sample: Plaid, buyer: Buyer = :quilter) -> Game {
+  var game = Game.with_market(market_of([(buyer, 2, 2)], sample))
   _ = game.say("dye K 300 B 300 G 300 R 300 Y 300 W 300")
   game
 }
@@ -639,9 +665,12 @@ test "Friday draws each piece from its loom's warp and its own weft" (
 test "Friday shows no swatch of a piece that isn't begun, even if it's next on the loom" {
   var game = small_game()
   _ = game.say("dye G 300 B 300\nwarp left 25 G6 B6\nweave left 6 G6 B6")
+  var works = copy game.mill()
   for yards in [14, 2, 1] {
-    _ = game.mill.weave(:left, green_and_blue, yards, :even, :when_free)
+    _ = works.weave(:left, green_and_blue, yards, :even, :when_free)
   }
+
+  game = Game.with_mill(works)
 
   for begun in ["A", "BC", "CD"] {
     report = game.say("next")
@@ -692,7 +721,7 @@ test "a piece that's held for one order isn't pointed out as a remnant for anoth
 
 test "a sale is suggested unless the promised pieces will fill the order for more" {
   hint = "The quilter would pay £208 now: sell 2 A"
-  var game = Session.new(7)
+  var game = Game.new(7)
   _ = game.say("dye R 300 K 100 G 300 W 100\nwarp left 20 for 1\nweave left 6 R5 K G4 K W\nnext")
   expect game.say("weave left for 2").ends_with("and pay £264.")
   expect game.answer("look").filter(line => line.contains("would pay"))
@@ -706,7 +735,7 @@ test "a sale is suggested unless the promised pieces will fill the order for mor
 
 test "a sale is still suggested if the bank would close the mill before a better one" {
   hint = "The theater would pay £415 now: sell 9 A"
-  var game = Session.new(7)
+  var game = Game.new(7)
   _ = game.say("""
     dye R 300 K 300 G 300 W 300 B 300 Y 300 R 300 K 300 G 300 W 300
     warp left 40 for 1
@@ -749,15 +778,15 @@ test "the bank lends for wages, up to its limit, and not for dye" {
 
 test "undo takes back moves one at a time, but not past Monday" {
   var game = busy_game()
-  before = game.mill
+  before = copy game.mill()
   expect game.say("cut left\ndye R 10\nlook\nweave left 1 R12\nundo") == "Undone. You have £2,788."
   _ = game.say("undo")
-  expect game.mill == before
+  expect game.mill() == before
   expect game.say("next\nundo") == "There's nothing to undo this week."
 }
 
 test "plan sets out a run, and changes nothing" {
-  var game = Session.new(7)
+  var game = Game.new(7)
   expect game.say("plan left for 3 4 5 2 6 1") == """
     Thread 35 yards of BBBBBKGGGGGY, until Wednesday of week 1.
       3  kiltmaker   8 yards  scores 100  £720  Monday of week 2
@@ -787,12 +816,12 @@ test "plan sets out a run, and changes nothing" {
     Dye 67 black, 176 blue, 112 green, 50 yellow, 15 white for £670.
     The run pays £657, and leaves 5 yards of warp.
     """
-  expect game == Session.new(7)
+  expect game == Game.new(7)
 }
 
 // The red of the left loom's warp changes lot after twelve yards.
-fn streaked_warp() -> Session {
-  var game = Session.new(7)
+fn streaked_warp() -> Game {
+  var game = Game.new(7)
   _ = game.say("dye R 60 R 40 K 100 G 200 W 50\nwarp left 20 for 1")
   game
 }
@@ -816,7 +845,7 @@ test "plan leaves out an order that would put a change of lot in anyone's piece"
 }
 
 test "plan still sets out a run that I can't afford, and doesn't warn of the bank" {
-  var game = Session.new(7)
+  var game = Game.new(7)
   expect game.say("dye" + " Y 300".repeat(9) + "\nplan left for 7") == """
     Thread 15 yards of WWWKKRGGGBBW, until Wednesday of week 1.
       7  draper  15 yards  scores 100  £900  Wednesday of week 2
@@ -827,7 +856,7 @@ test "plan still sets out a run that I can't afford, and doesn't warn of the ban
 }
 
 test "book does what plan says, and the buyers pay it" {
-  var game = Session.new(7)
+  var game = Game.new(7)
   planned = game.say("plan left for 3 4 5 2 6 1")
   expect game.say("book left for 3 4 5 2 6 1") == "{planned}\nBooked. You have £2,360."
   expect game.say("share 3")
@@ -845,18 +874,18 @@ test "book does what plan says, and the buyers pay it" {
 }
 
 test "a booked run is one move to undo" {
-  var game = Session.new(7)
+  var game = Game.new(7)
   expect game.say("book right 20 for 1 2 6").ends_with("""
     Dye 65 black, 166 green, 125 red, 34 white, 18 yellow for £658.
     The run pays £914, and leaves 6 yards of warp.
     Booked. You have £2,842.
     """)
   expect game.say("undo") == "Undone. You have £3,500."
-  expect game == Session.new(7)
+  expect game == Game.new(7)
 }
 
 test "a run follows a full week on the spare warp, where a job by hand can't" {
-  var game = Session.new(7)
+  var game = Game.new(7)
   _ = game.say("dye R 250 K 100 G 250 W 50 Y 20\nwarp left 30 for 1\nweave left for 1")
   expect game.say("weave left for 6\nweave left for 2")
     == "That loom is booked for the rest of this week."
@@ -886,7 +915,7 @@ test "a second run can take the order that the first left out, and its change of
 }
 
 test "a run that outgrows the vat is dyed a job at a time" {
-  var game = Session.new(7)
+  var game = Game.new(7)
   expect game.say("book left 60 B4 K G6 Y for 4 5") == """
     Thread 60 yards of BBBBKGGGGGGY, until Wednesday of week 1.
       4  theater    12 yards  scores 91  £546  Tuesday of week 2
@@ -899,7 +928,7 @@ test "a run that outgrows the vat is dyed a job at a time" {
 }
 
 test "a run that outgrows the vat uses my own two lots, and doesn't dye that color again" {
-  var game = Session.new(7)
+  var game = Game.new(7)
   expect game.say("dye G 300 G 100 B 300 B 100\nbook left 60 B6 G6 for 2 4") == """
     Thread 60 yards of BBBBBBGGGGGG, until Wednesday of week 1.
       2  quilter   6 yards  scores 66  £174  Friday of week 1
@@ -922,7 +951,7 @@ test "two lots have to cover the whole job, and a third counts only above 600 ha
     ("G 300 G 220 G 200", "50 G12 for 2", "Dye 300 green, 12 black, 6 white for £468."),
     ("G 300 G 220 G 200", "43 G12 for 2", "Dye 12 black, 6 white for £118."),
   )
-  var game = Session.new(7)
+  var game = Game.new(7)
   expect game.say("dye {lots}\nplan left {run}").lines().has(dyeing)
 }
 
@@ -939,7 +968,7 @@ test "a refused run says why, and leaves nothing to undo" {
     ("plan left 20", "Write it like this: plan LOOM [YARDS] [SETT] for ORDER ..."),
     ("book middle for 1", "The looms are called left and right."),
   )
-  var game = Session.new(7)
+  var game = Game.new(7)
   _ = game.say("dye" + " Y 300".repeat(9))
   before = game
   expect game.say(line) == answer
@@ -947,7 +976,7 @@ test "a refused run says why, and leaves nothing to undo" {
 }
 
 test "a run that needs no dyeing can be booked in debt, with a warning of the bank" {
-  var game = Session.new(7)
+  var game = Game.new(7)
   _ = game.say("""
     dye R 300 K 300 G 300 W 300 B 300 Y 300 R 300 K 300 G 300 W 300
     warp left 9 for 1
@@ -969,21 +998,16 @@ test "a run that needs no dyeing can be booked in debt, with a warning of the ba
 }
 
 // Piece A is begun, and B, C and D wait behind it on the left loom.
-fn second_monday() -> Session {
-  var game = Session.new(7)
+fn second_monday() -> Game {
+  var game = Game.new(7)
   _ = game.say("book left for 3 4 5 2\nnext")
   game
-}
-
-fn Session.looms_and_yarn(edit self) -> Text {
-  (_, some(rest)) = @say("look").cut_text("\nLooms\n") else panic("it's always printed")
-  rest.cut_text("\nShelf").0
 }
 
 test "cancel is free, gives back the weft and the warp, and leaves the order open" {
   var game = second_monday()
   expect game.say("cancel D") == "Piece D is canceled. The left loom has 9 yards of warp to spare."
-  expect game.mill.cash == 2160
+  expect game.mill().cash == 2160
   expect game.answer("look")
     .has(" 5  innkeeper   9+  BBBKKKGGGGYY  BBBKKKKKKKYY    80    3  £504    3  87  -")
   expect game.looms_and_yarn() == """
@@ -1045,7 +1069,7 @@ test "a refused cancel says why, and leaves nothing to undo" {
 }
 
 test "a cancel is one move to undo" {
-  var game = Session.new(7)
+  var game = Game.new(7)
   _ = game.say("book right for 7 6")
   before = game
   expect game.say("cancel A")
@@ -1057,7 +1081,7 @@ test "a cancel is one move to undo" {
 }
 
 test "a piece that's to start this Monday morning can be canceled, and woven again" {
-  var game = Session.new(7)
+  var game = Game.new(7)
   expect game.say("book left for 2 1\nnext\ncancel B")
     == "Piece B is canceled. The left loom has 5 yards of warp to spare."
   expect game.say("weave left for 1") == """
@@ -1070,7 +1094,7 @@ test "a piece that's to start this Monday morning can be canceled, and woven aga
 }
 
 test "a weft from two lots goes back to both" {
-  var game = Session.new(7)
+  var game = Game.new(7)
   _ = game.say("dye R 130 R 20 K 60 G 160 W 40\nwarp left 20 for 1\nweave left 8 R5 K G4 K W")
   _ = game.say("cancel A")
   expect game.looms_and_yarn() == """
@@ -1105,12 +1129,12 @@ test "a canceled piece's warp is cut off if a new one follows it, and the books 
              threading 5 yards of GGGGGGBBBBBB, until Wednesday of week 1
              threading 4 yards of RRRRRRRRRRRR, until Monday of week 2
     """)
-  green = accounts.yarn_account(game.mill, :green)
+  green = accounts.yarn_account(game.mill(), :green)
   expect (green.dyed, green.on_looms, green.cut_off, green.in_store) == (60, 0, 30, 30)
 }
 
 test "a run that's canceled from first to last pays as much when it's planned again" {
-  var game = Session.new(77)
+  var game = Game.new(77)
   expect game.say("book left for 1 3 5 6 7").contains("The run pays £3,708,")
   _ = game.say("cancel A\ncancel B\ncancel C\ncancel D\ncancel E")
   expect game.say("plan left for 1 3 5 6 7") == """
@@ -1125,7 +1149,7 @@ test "a run that's canceled from first to last pays as much when it's planned ag
 }
 
 test "a piece that's booked between cancels takes the earliest spare yards, and gives them back" {
-  var game = Session.new(77)
+  var game = Game.new(77)
   _ = game.say("book left for 1 3 5 6 7\ncancel A\ncancel C\ncancel E")
   expect game.say("plan left for 7 5 3").ends_with("pays £1,922, and leaves 13 yards of warp.")
   expect game.say("book left for 5").contains("pays £1,010, and leaves 29 yards of warp.")
@@ -1133,24 +1157,24 @@ test "a piece that's booked between cancels takes the earliest spare yards, and 
   expect game.say("plan left for 1 3 5 6 7").ends_with("pays £3,708, and leaves 0 yards of warp.")
 }
 
-fn Session.plan_week(edit self, style: Style) {
+fn Game.plan_week(edit self, style: Style) {
   for side in mill.Side.all {
-    while players.next_job(@mill, side, style) is some(lines) {
-      booked = @mill.loom(side).booked_until
+    while players.next_job(@mill(), side, style) is some(lines) {
+      booked = @mill().loom(side).booked_until
       _ = @say(lines.join("\n"))
-      if @mill.loom(side).booked_until == booked { break }
+      if @mill().loom(side).booked_until == booked { break }
     }
   }
 }
 
 fn profit(seed: Int, style: Style) -> Int {
-  var game = Session.new(seed)
+  var game = Game.new(seed)
   while not game.is_over() {
     game.plan_week(style)
     _ = game.say("next")
   }
 
-  game.mill.cash - mill.starting_cash
+  game.mill().cash - mill.starting_cash
 }
 
 test "committing to a shared warp pays better than threading one for each order" {
@@ -1161,7 +1185,7 @@ test "committing to a shared warp pays better than threading one for each order"
 }
 
 test "the order book never has to be wrapped" (seed: u16) {
-  var game = Session.new(seed)
+  var game = Game.new(seed)
   while not game.is_over() {
     game.plan_week(:patient)
     book = game.say("look").cut_text("\nLooms").0
@@ -1170,10 +1194,10 @@ test "the order book never has to be wrapped" (seed: u16) {
   }
 }
 
-type AuditedGame { game: Session, model: Model, books: Audit, earlier_books: List<Audit> = [] }
+type AuditedGame { game: Game, model: Model, books: Audit, earlier_books: List<Audit> = [] }
 
 fn AuditedGame.new(season: Market) -> AuditedGame {
-  AuditedGame { game: game_in(season), model: Model.new(season), books: Audit.new() }
+  AuditedGame { game: Game.with_market(season), model: Model.new(season), books: Audit.new() }
 }
 
 fn AuditedGame.type_line(edit self, line: Str) { _ = @answer(line) }
@@ -1183,38 +1207,38 @@ fn AuditedGame.type_lines(edit self, lines: [Text]) {
 }
 
 fn AuditedGame.answer(edit self, line: Str) -> List<Text> {
-  before = @game.mill
-  moves = @game.earlier.size
+  before = copy @game.mill()
+  moves = @game.moves_to_undo()
   answer = @game.answer(line)
   typed = command.parse(line)
   @model.obey(typed)
-  @model.compare(@game.mill)
+  @model.compare(@game.mill())
   if typed is :next | :look and not @game.is_over() {
-    hindsight.check_hints(answer, @game.mill)
+    hindsight.check_hints(answer, @game.mill())
     expect loom_columns(answer) == @model.loom_columns()
   }
 
   if typed is :next {
     @books.record(before, typed)
     @earlier_books.clear()
-    @books.compare(@game.mill)
-    hindsight.check_friday(before, @game.mill)
-  } else if @game.earlier.size > moves {
+    @books.compare(@game.mill())
+    hindsight.check_friday(before, @game.mill())
+  } else if @game.moves_to_undo() > moves {
     @earlier_books.push(@books)
     @books.record(before, typed)
     if typed is :book(request) { @books.record_run(before, request.side, answer) }
-    if typed is :cancel(label) { hindsight.check_cancel(before, @game.mill, label) }
+    if typed is :cancel(label) { hindsight.check_cancel(before, @game.mill(), label) }
     if typed is :warp(plan) and plan.design is :for_order(number, _, _) {
-      hindsight.check_threading(answer, @game.mill, plan.side, @game.mill.order(number))
+      hindsight.check_threading(answer, @game.mill(), plan.side, @game.mill().order(number))
     }
 
     if typed is :weave(plan) and plan.design is :for_order(number, _, _) {
-      hindsight.check_forecast(answer, @game.mill, @game.mill.order(number))
+      hindsight.check_forecast(answer, @game.mill(), @game.mill().order(number))
     }
-  } else if @game.earlier.size < moves {
+  } else if @game.moves_to_undo() < moves {
     @books = @earlier_books.pop() else panic("it undid a move that wasn't made")
   } else {
-    expect @game.mill == before
+    expect @game.mill() == before
   }
 
   answer
@@ -1229,12 +1253,12 @@ test "a season of good and bad moves adds up, and goes as it does in a plain mil
   var run = AuditedGame.new(market.deal(seed))
   while not run.game.is_over() {
     for (week, whim) in whims {
-      if week != run.game.mill.week { continue }
-      run.type_lines(whim.lines(run.game.mill))
+      if week != run.game.mill().week { continue }
+      run.type_lines(whim.lines(run.game.mill()))
     }
 
     for side in [mill.Side.left, :right, :left, :right] {
-      run.type_lines(players.next_job(run.game.mill, side, style) else [])
+      run.type_lines(players.next_job(run.game.mill(), side, style) else [])
     }
 
     run.type_line("next")
@@ -1245,18 +1269,18 @@ fn jumbled_season(seed: Int) -> Mill {
   var rng = random.new(seed)
   var run = AuditedGame.new(jumble.market(edit rng))
   while not run.game.is_over() {
-    for _ in 0..14 { run.type_lines(jumble.next_move(edit rng, run.game.mill)) }
+    for _ in 0..14 { run.type_lines(jumble.next_move(edit rng, run.game.mill())) }
 
-    check_forecasts(run.game.mill)
+    check_forecasts(run.game.mill())
     run.type_line("look")
-    for wanted in copy run.game.mill.orders {
-      hindsight.check_sharing(run.game.answer("share {wanted.number}"), run.game.mill, wanted)
+    for wanted in copy run.game.mill().orders {
+      hindsight.check_sharing(run.game.answer("share {wanted.number}"), run.game.mill(), wanted)
     }
 
     run.type_line("next")
   }
 
-  run.game.mill
+  run.game.mill()
 }
 
 // Leaves a copy of the mill to run by itself, and compares what each buyer does with the forecast.
@@ -1298,7 +1322,7 @@ test "the forecast holds, however the pieces for an order overtake each other" (
   var rng = random.new(seed)
   var run = AuditedGame.new(jumble.two_orders(edit rng))
   run.type_lines(jumble.two_long_warps(edit rng))
-  while not run.game.is_over() and not run.game.mill.orders.is_empty() {
+  while not run.game.is_over() and not run.game.mill().orders.is_empty() {
     for _ in 0..rng.between(2, 8) { run.type_line(jumble.racing_piece(edit rng)) }
     run.type_line("next")
   }
@@ -1311,11 +1335,11 @@ fn season_of_rivals(seed: Int) -> List<Mill> {
   var run = AuditedGame.new(jumble.two_orders(edit rng))
   run.type_lines(jumble.two_long_warps(edit rng))
   run.type_line("dye W {rng.between(150, 300)}")
-  while not run.game.is_over() and not run.game.mill.orders.is_empty() {
+  while not run.game.is_over() and not run.game.mill().orders.is_empty() {
     for _ in 0..rng.between(1, 4) {
-      run.type_lines(jumble.rival_piece(edit rng, run.game.mill))
+      run.type_lines(jumble.rival_piece(edit rng, run.game.mill()))
       run.type_line("look")
-      seen.push(run.game.mill)
+      seen.push(run.game.mill())
     }
 
     run.type_line("next")
@@ -1354,14 +1378,14 @@ fn patchwork_season(seed: Int) -> Mill {
   run.type_line("dye G 300 G 300 B 300 B 300 R 200")
   for side in mill.Side.all { run.type_line("warp {side.name} 22 for 1") }
   run.type_line("next")
-  while not run.game.is_over() and not run.game.mill.orders.is_empty() {
+  while not run.game.is_over() and not run.game.mill().orders.is_empty() {
     for _ in 0..rng.between(2, 13) { run.type_lines(jumble.patch(edit rng)) }
 
-    check_forecasts(run.game.mill)
+    check_forecasts(run.game.mill())
     run.type_line("next")
   }
 
-  run.game.mill
+  run.game.mill()
 }
 
 test "Friday gets the best price out of a heap of good and poor pieces" (seed: u32) {
@@ -1375,12 +1399,12 @@ fn AuditedGame.plan_and_book(edit self, words: Str) -> List<Text> {
   planned = @answer("plan {words}")
   expect planned.filter(line => line.contains("is left out")) == @model.left_out(request)
 
-  moves = @game.earlier.size
+  moves = @game.moves_to_undo()
   booked = @answer("book {words}")
   last = planned[planned.size - 1]
-  if @game.earlier.size > moves {
-    expect booked == planned + ["Booked. You have {wording.pounds(@game.mill.cash)}."]
-    hindsight.check_run(planned, @game.mill)
+  if @game.moves_to_undo() > moves {
+    expect booked == planned + ["Booked. You have {wording.pounds(@game.mill().cash)}."]
+    hindsight.check_run(planned, @game.mill())
   } else if last.starts_with("That would cost") {
     expect booked == [last] and not planned.any(line => line.contains("the bank"))
   } else {
@@ -1402,7 +1426,7 @@ fn mixed_season(seed: Int, moves_a_week: Int, odds: [(Move, Size)]) -> Answers {
   var run = AuditedGame.new(if seed % 2 == 0 { market.deal(seed) } else { jumble.market(edit rng) })
   while not run.game.is_over() {
     for _ in 0..moves_a_week {
-      works = run.game.mill
+      works = copy run.game.mill()
       match moves[rng.below(moves.size)] {
         :run => said.plan.extend(run.plan_and_book(jumble.run_words(edit rng, works)))
         :cancel => said.cancel.extend(run.answer(jumble.cancel(edit rng, works)))
@@ -1412,7 +1436,7 @@ fn mixed_season(seed: Int, moves_a_week: Int, odds: [(Move, Size)]) -> Answers {
       }
     }
 
-    check_forecasts(run.game.mill)
+    check_forecasts(run.game.mill())
     run.type_line("next")
   }
 
@@ -1442,7 +1466,7 @@ fn runs_on_the_brink(seed: Int) -> List<Text> {
   run.type_line("dye" + " G 300 B 300".repeat(4) + " R 300 R {rng.between(1, 300)}")
   for _ in 0..rng.between(0, 2) { run.type_line("next") }
   List
-    .filled_by(2, _ => run.plan_and_book(jumble.run_words(edit rng, run.game.mill)))
+    .filled_by(2, _ => run.plan_and_book(jumble.run_words(edit rng, run.game.mill())))
     .flat_map(lines => lines)
 }
 
