@@ -55,6 +55,20 @@ fn check_unfilled(said: Str, wanted: Order, held: [Piece]) {
   expect said.ends_with("It won't sell.")
 }
 
+// Leaves a copy of the mill to run by itself, and compares what each buyer does with the forecast.
+pub fn check_forecasts(works: Mill) {
+  var future = works
+  while not future.is_closed { _ = future.run_week() }
+  for wanted in works.orders.filter(each => each.due <= future.week) {
+    if future.sales.first_where(sale => sale.order == wanted) is some(sale) {
+      expect works.forecast(wanted).price == sale.deal.price
+      expect works.forecast(wanted).taken == sale.deal.taken
+    } else {
+      expect works.forecast(wanted) fails _
+    }
+  }
+}
+
 // `answer` followed the threading of this loom for the order. It ends with a warning exactly when
 // as much of the order as the warp holds would then be refused as too late.
 pub fn check_threading(answer: [Text], works: Mill, side: mill.Side, wanted: Order) {

@@ -1,5 +1,5 @@
 import random
-import ./audit { Audit }
+import ./audited_game { AuditedGame }
 import ./calendar { Week }
 import ./command { Verb }
 import ./drawing
@@ -7,7 +7,6 @@ import ./fixtures { green_and_blue, market_of, small_market }
 import ./hindsight
 import ./jumble
 import ./market { Market }
-import ./model { Model }
 import ./order { Buyer, Order }
 import ./piece
 import ./plaid { Plaid }
@@ -1194,107 +1193,43 @@ test "the order book never has to be wrapped" (seed: u16) {
   }
 }
 
-type AuditedGame { game: Game, model: Model, books: Audit, earlier_books: List<Audit> = [] }
-
-fn AuditedGame.new(season: Market) -> AuditedGame {
-  AuditedGame { game: Game.with_market(season), model: Model.new(season), books: Audit.new() }
-}
-
-fn AuditedGame.type_line(edit self, line: Str) { _ = @answer(line) }
-
-fn AuditedGame.type_lines(edit self, lines: [Text]) {
-  for line in lines { @type_line(line) }
-}
-
-fn AuditedGame.answer(edit self, line: Str) -> List<Text> {
-  before = copy @game.mill()
-  moves = @game.moves_to_undo()
-  answer = @game.answer(line)
-  typed = command.parse(line)
-  @model.obey(typed)
-  @model.compare(@game.mill())
-  if typed is :next | :look and not @game.is_over() {
-    hindsight.check_hints(answer, @game.mill())
-    expect loom_columns(answer) == @model.loom_columns()
-  }
-
-  if typed is :next {
-    @books.record(before, typed)
-    @earlier_books.clear()
-    @books.compare(@game.mill())
-    hindsight.check_friday(before, @game.mill())
-  } else if @game.moves_to_undo() > moves {
-    @earlier_books.push(@books)
-    @books.record(before, typed)
-    if typed is :book(request) { @books.record_run(before, request.side, answer) }
-    if typed is :cancel(label) { hindsight.check_cancel(before, @game.mill(), label) }
-    if typed is :warp(plan) and plan.design is :for_order(number, _, _) {
-      hindsight.check_threading(answer, @game.mill(), plan.side, @game.mill().order(number))
-    }
-
-    if typed is :weave(plan) and plan.design is :for_order(number, _, _) {
-      hindsight.check_forecast(answer, @game.mill(), @game.mill().order(number))
-    }
-  } else if @game.moves_to_undo() < moves {
-    @books = @earlier_books.pop() else panic("it undid a move that wasn't made")
-  } else {
-    expect @game.mill() == before
-  }
-
-  answer
-}
-
 test "a season of good and bad moves adds up, and goes as it does in a plain mill" (
   seed: u16,
   style: Style,
   whims: List<(Week, Whim)>,
 ) {
   set_time_limit(120s)
-  var run = AuditedGame.new(market.deal(seed))
-  while not run.game.is_over() {
+  var game = AuditedGame.new(market.deal(seed))
+  while not game.is_over() {
     for (week, whim) in whims {
-      if week != run.game.mill().week { continue }
-      run.type_lines(whim.lines(run.game.mill()))
+      if week != game.mill().week { continue }
+      game.type_lines(whim.lines(game.mill()))
     }
 
     for side in [mill.Side.left, :right, :left, :right] {
-      run.type_lines(players.next_job(run.game.mill(), side, style) else [])
+      game.type_lines(players.next_job(game.mill(), side, style) else [])
     }
 
-    run.type_line("next")
+    game.type_line("next")
   }
 }
 
 fn jumbled_season(seed: Int) -> Mill {
   var rng = random.new(seed)
-  var run = AuditedGame.new(jumble.market(edit rng))
-  while not run.game.is_over() {
-    for _ in 0..14 { run.type_lines(jumble.next_move(edit rng, run.game.mill())) }
+  var game = AuditedGame.new(jumble.market(edit rng))
+  while not game.is_over() {
+    for _ in 0..14 { game.type_lines(jumble.next_move(edit rng, game.mill())) }
 
-    check_forecasts(run.game.mill())
-    run.type_line("look")
-    for wanted in copy run.game.mill().orders {
-      hindsight.check_sharing(run.game.answer("share {wanted.number}"), run.game.mill(), wanted)
+    hindsight.check_forecasts(game.mill())
+    game.type_line("look")
+    for wanted in copy game.mill().orders {
+      hindsight.check_sharing(game.answer("share {wanted.number}"), game.mill(), wanted)
     }
 
-    run.type_line("next")
+    game.type_line("next")
   }
 
-  run.game.mill()
-}
-
-// Leaves a copy of the mill to run by itself, and compares what each buyer does with the forecast.
-fn check_forecasts(works: Mill) {
-  var future = works
-  while not future.is_closed { _ = future.run_week() }
-  for wanted in works.orders.filter(each => each.due <= future.week) {
-    if future.sales.first_where(sale => sale.order == wanted) is some(sale) {
-      expect works.forecast(wanted).price == sale.deal.price
-      expect works.forecast(wanted).taken == sale.deal.taken
-    } else {
-      expect works.forecast(wanted) fails _
-    }
-  }
+  game.mill()
 }
 
 test "a season of small pieces and mixed lots goes as it does in a plain mill" (seed: u32) {
@@ -1320,11 +1255,11 @@ test "those seasons reach the sales that are hardest to judge" {
 // Both looms race to weave for the same two orders, so their pieces come off in any order.
 test "the forecast holds, however the pieces for an order overtake each other" (seed: u32) {
   var rng = random.new(seed)
-  var run = AuditedGame.new(jumble.two_orders(edit rng))
-  run.type_lines(jumble.two_long_warps(edit rng))
-  while not run.game.is_over() and not run.game.mill().orders.is_empty() {
-    for _ in 0..rng.between(2, 8) { run.type_line(jumble.racing_piece(edit rng)) }
-    run.type_line("next")
+  var game = AuditedGame.new(jumble.two_orders(edit rng))
+  game.type_lines(jumble.two_long_warps(edit rng))
+  while not game.is_over() and not game.mill().orders.is_empty() {
+    for _ in 0..rng.between(2, 8) { game.type_line(jumble.racing_piece(edit rng)) }
+    game.type_line("next")
   }
 }
 
@@ -1332,17 +1267,17 @@ test "the forecast holds, however the pieces for an order overtake each other" (
 // each move.
 fn season_of_rivals(seed: Int) -> List<Mill> {
   var rng = random.new(seed), seen = List<Mill>()
-  var run = AuditedGame.new(jumble.two_orders(edit rng))
-  run.type_lines(jumble.two_long_warps(edit rng))
-  run.type_line("dye W {rng.between(150, 300)}")
-  while not run.game.is_over() and not run.game.mill().orders.is_empty() {
+  var game = AuditedGame.new(jumble.two_orders(edit rng))
+  game.type_lines(jumble.two_long_warps(edit rng))
+  game.type_line("dye W {rng.between(150, 300)}")
+  while not game.is_over() and not game.mill().orders.is_empty() {
     for _ in 0..rng.between(1, 4) {
-      run.type_lines(jumble.rival_piece(edit rng, run.game.mill()))
-      run.type_line("look")
-      seen.push(run.game.mill())
+      game.type_lines(jumble.rival_piece(edit rng, game.mill()))
+      game.type_line("look")
+      seen.push(game.mill())
     }
 
-    run.type_line("next")
+    game.type_line("next")
   }
 
   seen
@@ -1374,44 +1309,23 @@ test "those sales meet a better one to come, an equal one, a worse one and the b
 
 fn patchwork_season(seed: Int) -> Mill {
   var rng = random.new(seed)
-  var run = AuditedGame.new(jumble.one_patchwork_order(edit rng))
-  run.type_line("dye G 300 G 300 B 300 B 300 R 200")
-  for side in mill.Side.all { run.type_line("warp {side.name} 22 for 1") }
-  run.type_line("next")
-  while not run.game.is_over() and not run.game.mill().orders.is_empty() {
-    for _ in 0..rng.between(2, 13) { run.type_lines(jumble.patch(edit rng)) }
+  var game = AuditedGame.new(jumble.one_patchwork_order(edit rng))
+  game.type_line("dye G 300 G 300 B 300 B 300 R 200")
+  for side in mill.Side.all { game.type_line("warp {side.name} 22 for 1") }
+  game.type_line("next")
+  while not game.is_over() and not game.mill().orders.is_empty() {
+    for _ in 0..rng.between(2, 13) { game.type_lines(jumble.patch(edit rng)) }
 
-    check_forecasts(run.game.mill())
-    run.type_line("next")
+    hindsight.check_forecasts(game.mill())
+    game.type_line("next")
   }
 
-  run.game.mill()
+  game.mill()
 }
 
 test "Friday gets the best price out of a heap of good and poor pieces" (seed: u32) {
   set_time_limit(120s)
   _ = patchwork_season(seed)
-}
-
-// Plans a run and then books it. Returns what plan said.
-fn AuditedGame.plan_and_book(edit self, words: Str) -> List<Text> {
-  :plan(request) = command.parse("plan {words}") else panic("it's a plan")
-  planned = @answer("plan {words}")
-  expect planned.filter(line => line.contains("is left out")) == @model.left_out(request)
-
-  moves = @game.moves_to_undo()
-  booked = @answer("book {words}")
-  last = planned[planned.size - 1]
-  if @game.moves_to_undo() > moves {
-    expect booked == planned + ["Booked. You have {wording.pounds(@game.mill().cash)}."]
-    hindsight.check_run(planned, @game.mill())
-  } else if last.starts_with("That would cost") {
-    expect booked == [last] and not planned.any(line => line.contains("the bank"))
-  } else {
-    expect booked == planned
-  }
-
-  planned
 }
 
 type Move = run | cancel | cut | streaky_warp | by_hand
@@ -1423,21 +1337,22 @@ data Answers { plan: List<Text> = [], cancel: List<Text> = [] }
 fn mixed_season(seed: Int, moves_a_week: Int, odds: [(Move, Size)]) -> Answers {
   moves = odds.flat_map(((move, times)) => List.filled(times, move))
   var rng = random.new(seed), said = Answers {}
-  var run = AuditedGame.new(if seed % 2 == 0 { market.deal(seed) } else { jumble.market(edit rng) })
-  while not run.game.is_over() {
+  var game =
+    AuditedGame.new(if seed % 2 == 0 { market.deal(seed) } else { jumble.market(edit rng) })
+  while not game.is_over() {
     for _ in 0..moves_a_week {
-      works = copy run.game.mill()
+      works = copy game.mill()
       match moves[rng.below(moves.size)] {
-        :run => said.plan.extend(run.plan_and_book(jumble.run_words(edit rng, works)))
-        :cancel => said.cancel.extend(run.answer(jumble.cancel(edit rng, works)))
-        :cut => run.type_line("cut {mill.Side.all[rng.below(2)].name}")
-        :streaky_warp if works.week < 4 => run.type_lines(jumble.streaky_warp(edit rng, works))
-        :streaky_warp | :by_hand => run.type_lines(jumble.next_move(edit rng, works))
+        :run => said.plan.extend(game.plan_and_book(jumble.run_words(edit rng, works)))
+        :cancel => said.cancel.extend(game.answer(jumble.cancel(edit rng, works)))
+        :cut => game.type_line("cut {mill.Side.all[rng.below(2)].name}")
+        :streaky_warp if works.week < 4 => game.type_lines(jumble.streaky_warp(edit rng, works))
+        :streaky_warp | :by_hand => game.type_lines(jumble.next_move(edit rng, works))
       }
     }
 
-    check_forecasts(run.game.mill())
-    run.type_line("next")
+    hindsight.check_forecasts(game.mill())
+    game.type_line("next")
   }
 
   said
@@ -1462,11 +1377,11 @@ test "runs go as they do in a plain mill, and fill their orders as plan said" (s
 // Nearly all the cash goes on yarn, and the mill may be in debt before the runs are booked.
 fn runs_on_the_brink(seed: Int) -> List<Text> {
   var rng = random.new(seed)
-  var run = AuditedGame.new(jumble.slow_orders(edit rng))
-  run.type_line("dye" + " G 300 B 300".repeat(4) + " R 300 R {rng.between(1, 300)}")
-  for _ in 0..rng.between(0, 2) { run.type_line("next") }
+  var game = AuditedGame.new(jumble.slow_orders(edit rng))
+  game.type_line("dye" + " G 300 B 300".repeat(4) + " R 300 R {rng.between(1, 300)}")
+  for _ in 0..rng.between(0, 2) { game.type_line("next") }
   List
-    .filled_by(2, _ => run.plan_and_book(jumble.run_words(edit rng, run.game.mill())))
+    .filled_by(2, _ => game.plan_and_book(jumble.run_words(edit rng, game.mill())))
     .flat_map(lines => lines)
 }
 
