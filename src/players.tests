@@ -2,6 +2,7 @@
 import ./calendar
 import ./mill { Mill, Side }
 import ./order { Order }
+import ./session { Game }
 import ./sett { Color, Sett }
 
 // `bespoke` threads a warp for each order, and `sharing` one for all the orders that it suits.
@@ -150,4 +151,41 @@ fn some_order(works: Mill, choice: u8) -> Order? {
 
 fn some_label(works: Mill, choice: u8) -> Text {
   if works.shelf.is_empty() { "A" } else { works.shelf[choice % works.shelf.size].label }
+}
+
+fn play_week(edit game: Game, style: Style) {
+  for side in Side.all {
+    while next_job(game.mill(), side, style) is some(lines) {
+      booked = game.mill().loom(side).booked_until
+      _ = game.say(lines.join("\n"))
+      if game.mill().loom(side).booked_until == booked { break }
+    }
+  }
+}
+
+fn profit(seed: Int, style: Style) -> Int {
+  var game = Game.new(seed)
+  while not game.is_over() {
+    play_week(edit game, style)
+    _ = game.say("next")
+  }
+
+  game.mill().cash - mill.starting_cash
+}
+
+test "committing to a shared warp pays better than threading one for each order" {
+  set_time_limit(120s)
+  seeds = List.filled_by(12, seed => seed)
+  totals = Style.all.map(style => seeds.sum(seed => profit(seed, style)))
+  expect 0 < totals[0] < totals[1] < totals[2]
+}
+
+test "the order book never has to be wrapped" (seed: u16) {
+  var game = Game.new(seed)
+  while not game.is_over() {
+    play_week(edit game, :patient)
+    book = game.say("look").cut_text("\nLooms").0
+    expect book.lines().all(line => line.char_count() <= 80)
+    _ = game.say("next")
+  }
 }
