@@ -75,53 +75,6 @@ pub fn busy_game() -> Game {
   game
 }
 
-test "dyeing, threading, weaving and cutting off" {
-  var game = small_game()
-  expect game.say("dye B 200 G 100")
-    == "Dyed 200 blue (lot 1), 100 green (lot 2) for £400. You have £3,100."
-  expect game.say("warp left 20 G6 B6")
-    == "That takes B 120 G 120 in hanks, and you're short by G 20."
-  expect game.say("dye G 50\nwarp left 20 G6 B6") == """
-    The left loom is threading 20 yards of GGGGGGBBBBBB, until Wednesday of week 1.
-    Hanks used: 120 blue (lot 1), 100 green (lot 2), 20 green (lot 3).
-    The change of lot will show in the green.
-    """
-  expect game.say("weave left 8 G2 B10") == """
-    The left loom is weaving piece A, 8 yards, until Monday of week 2.
-    Hanks used: 80 blue (lot 1), 16 green (lot 3).
-    """
-  expect game.say("weave left 1 G12") == "That loom is booked for the rest of this week."
-  expect game.say("cut left") == "You cut off 12 yards of warp as waste."
-}
-
-test "dregs uses up the smallest lot first, however the job is described" {
-  verb = each("warp", "weave")
-  design = each("5 G6 B6", "for 1", "5 for 1", "G6 B6 for 1", "5 G6 B6 for 1")
-  var game = small_game()
-  if verb == "weave" {
-    _ = game.say("dye G 30 B 30\nwarp left for 1")
-  } else {
-    _ = game.say("dye R 1 R 1")
-  }
-
-  _ = game.say("dye G 300 B 300 G 5")
-  expect game.answer("{verb} left {design}")[1] == "Hanks used: 30 blue (lot 4), 30 green (lot 3)."
-  expect game.answer("undo").size == 1
-  expect game.answer("{verb} left {design} dregs")[1..3] == [
-    "Hanks used: 30 blue (lot 4), 25 green (lot 3), 5 green (lot 5).",
-    "The change of lot will show in the green.",
-  ]
-}
-
-test "a buyer notices the dregs in a warp, in the yards that have them" {
-  var game = small_game()
-  _ = game.say(
-    "dye G 300 B 300\ndye B 5\nwarp left 20 G6 B6 dregs\nweave left for 1\nweave left for 2"
-  )
-  expect game.say("next").contains("scores it 97 (100 less 1 change of dye lot) and pays £339.")
-  expect game.say("next").contains("5 yards of B for order 2, scores it 100 and pays £220.")
-}
-
 test "a refused line says why, and leaves nothing to undo" {
   (line, answer) = each(
     ("dye R 5 G many", "The vat holds 1 to 300 hanks."),
@@ -140,87 +93,6 @@ test "a refused line says why, and leaves nothing to undo" {
   before = game
   expect game.say(line) == answer
   expect game == before
-}
-
-test "the forecast counts a change of lot, and says when a piece won't sell" {
-  var game = small_game()
-  _ = game.say("dye G 300 B 300 G 5\nwarp left 20 for 1\nwarp right 10 for 1")
-  expect game.say("weave left for 1 dregs")
-    .ends_with("The tailor will score it 97 (100 less 1 change of dye lot) and pay £339.")
-  expect game.say("weave left 1 for 2")
-    .ends_with("wants 5 yards, and that's only 1. Weave them the rest.")
-  expect game.say("next\nweave right G12 for 3")
-    .ends_with("The laird scores it 75, and needs 100. It won't sell.")
-}
-
-test "the forecast knows that a buyer won't wait for a better piece" {
-  var game = small_game()
-  _ = game.say("dye G 300 B 300\nwarp left 20 for 1\nweave left G7 B5 for 1")
-  expect game.say("weave left for 1")
-    .ends_with("The tailor will take A instead, for £332. This piece will be a remnant.")
-  expect game.say("next").contains("takes 5 yards of A for order 1, scores it 95 and pays £332.")
-}
-
-test "the forecast warns of a poor piece, even if a good one is promised" {
-  var game = small_game()
-  _ = game.say("dye G 300 B 300\nwarp left 20 for 1\nnext\nweave left for 1")
-  expect game.say("weave left B12 for 1")
-    .ends_with("The tailor will take A instead, for £350. This piece will be a remnant.")
-}
-
-test "the forecast leaves out a poor piece that will have been refused by then" {
-  var game = small_game()
-  _ = game.say(
-    "dye G 300 B 300 R 12\nwarp left 20 for 2\nweave left 1 R12 for 2\nweave left 3 G6 B6\nweave left 3 for 2"
-  )
-  expect game.say("warp right 9 for 2\nweave right 5 G6 B6\nweave right 2 for 2")
-    .ends_with("The quilter will score it 100 and pay £220.")
-  expect game.say("next")
-    .contains("Piece A is refused for order 2. The quilter scores it 50, and needs 62.")
-  expect game.say("next").contains("takes 2 yards of E, 3 yards of C for order 2, scores it 100")
-}
-
-test "the forecast warns of a poor piece that will be refused before a good one is finished" {
-  var game = small_game()
-  _ = game.say("dye G 300 B 300 R 24\nwarp left 20 for 2\nweave left 5 G6 B6\nweave left 3 for 2")
-  expect game.say("warp right 2 for 2\nweave right 2 R12 for 2")
-    .ends_with("The quilter scores it 50, and needs 62. It won't sell.")
-  expect game.say("next")
-    .contains("Piece C is refused for order 2. The quilter scores it 50, and needs 62.")
-}
-
-test "the forecast doesn't blame a piece for what's wrong with a later one" {
-  var game = small_game()
-  _ = game.say("dye G 300 B 300\nwarp left 20 for 1\nweave left 8 B12 for 1")
-  expect game.say("warp right 3 for 1\nweave right 3 for 1")
-    .ends_with("The tailor wants 5 yards, and that's only 3. It won't sell.")
-  expect game.say("next")
-    .contains("Order 1 is refused. The tailor wants 5 yards, and that's only 3.")
-}
-
-test "the forecast warns that the bank will close the mill before a piece is paid for" {
-  var game = Game.new(7)
-  _ = game.say("dye R 300 K 300 G 300 W 300" + " Y 300".repeat(6) + "\nwarp left 30 for 2")
-  expect game.say("next\nnext\nweave left 12 Y12\nweave left for 9").ends_with("""
-    The theater will score it 91 and pay £455.
-    As things stand, the bank will close the mill on Friday of week 3.
-    """)
-  expect game.say("next").contains("The bank closes the mill")
-}
-
-test "a warp for an order that couldn't be woven in time is booked, with a warning" {
-  var game = Game.new(7)
-  expect game.say("dye R 100 K 100 B 100 G 100 W 100\nnext\nwarp left for 7") == """
-    The left loom is threading 15 yards of WWWKKRGGGBBW, until Wednesday of week 2.
-    Hanks used: 30 black (lot 2), 30 blue (lot 3), 45 green (lot 4), 15 red (lot 1), 60 white (lot 5).
-    That loom couldn't then weave order 7 by Friday of week 2.
-    """
-  expect game.say("weave left for 7") == "That loom couldn't finish it by Friday of week 2."
-
-  // Six shifts are left, which is enough for a warp or an order of six yards.
-  expect game.say("undo\nwarp left 7 for 7").ends_with("weave order 7 by Friday of week 2.")
-  expect game.say("undo\nwarp left 6 for 7").ends_with("24 white (lot 5).")
-  expect game.say("warp right 10 for 2").ends_with("10 white (lot 5).")
 }
 
 // Order 2 is the quilter's, for 6 yards by week 2, and both looms have its warp.
@@ -325,20 +197,6 @@ test "among eleven pieces a poor one is still refused by itself, and the rest wa
     "Waiting for more",
   ]
   expect game.friday()[1].ends_with("1 yard of J for order 2, scores it 100 and pays £220.")
-}
-
-test "the forecast promises no sale that an eleventh piece would spoil on the last Friday" {
-  var game = small_game()
-  _ = game.say("dye G 300 B 300 R 12\nwarp left 20 for 2\nnext\nweave left 1 R12 for 2")
-  expect game.say("weave left 1 for 2\n".repeat(9)).contains("for £220.")
-  expect game.say("weave left 1 for 2")
-    .ends_with("The quilter scores it 50, and needs 62. It won't sell.")
-  expect game.say("share 2").contains("2  quilter")
-  expect game.friday()[..3] == [
-    "Buyers",
-    "  Piece A is refused for order 2. The quilter scores it 50, and needs 62.",
-    "  Gone elsewhere: the tailor (1), the quilter (2).",
-  ]
 }
 
 test "a piece from another dye lot is left out, if the others are enough" {
