@@ -1,10 +1,8 @@
 import ./command { Verb }
-import ./drawing
 import ./fixtures { green_and_blue, market_of, small_market }
 import ./market { Market }
 import ./order { Buyer, Order }
 import ./plaid { Plaid }
-import ./sett { Sett }
 
 // A session as the tests play it. It's declared here, where it can look inside one.
 pub type Game { session: Session }
@@ -75,6 +73,13 @@ pub fn busy_game() -> Game {
   game
 }
 
+// There's one order, for two yards of this sample, and plenty of every color.
+pub fn game_for(sample: Plaid, buyer: Buyer = :quilter) -> Game {
+  var game = Game.with_market(market_of([(buyer, 2, 2)], sample))
+  _ = game.say("dye K 300 B 300 G 300 R 300 Y 300 W 300")
+  game
+}
+
 test "a refused line says why, and leaves nothing to undo" {
   (line, answer) = each(
     ("dye R 5 G many", "The vat holds 1 to 300 hanks."),
@@ -93,280 +98,6 @@ test "a refused line says why, and leaves nothing to undo" {
   before = game
   expect game.say(line) == answer
   expect game == before
-}
-
-test "Friday's swatches and an order's are colored too" {
-  var game = Game.with_mill(busy_game().mill(), :colored)
-  expect game.answer(each("order 1", "next")).count(line => line.starts_with("\u{1b}[48;5;28;")) > 0
-}
-
-// The claims take each buyer's terms from the table, so they're written out again here.
-test "each buyer keeps to the terms that the player is shown" {
-  (buyer, takes_remnants, needs, eye, price) = each(
-    (Buyer.laird, false, 100, 6, 210),
-    (Buyer.kiltmaker, false, 95, 5, 180),
-    (Buyer.pipe_band, false, 91, 4, 152),
-    (Buyer.tailor, false, 87, 3, 140),
-    (Buyer.draper, false, 83, 2, 120),
-    (Buyer.innkeeper, true, 80, 3, 112),
-    (Buyer.theater, true, 74, 1, 100),
-    (Buyer.quilter, true, 62, 1, 88),
-  )
-  var game = game_for(Plaid { warp: green_and_blue, weft: green_and_blue }, buyer)
-  _ = game.say("warp left 2 for 1\nweave left 1 G6 B6\nweave left 1 G6 B6\nnext")
-  row = game.answer("look").first_where(line => line.starts_with("1 ")) else ""
-  expect row.words().list().join(" ")
-    == "1 {buyer.title()} 2{if takes_remnants { "+" } else { "" }} GGGGGGBBBBBB the same {needs} {eye} £{price} 2 - -"
-  expect game.say("order 1")
-    .contains(if takes_remnants { "in any number of pieces" } else { "in one continuous piece" })
-  expect game.say("sell 1 A B")
-    .ends_with(if takes_remnants { "pays £{price}." } else { "not remnants." })
-}
-
-test "look lists every lot that has yarn left" {
-  var game = small_game()
-  expect game.say("dye G 12 G 30 R 7 G 40\nwarp left 1 G12\nlook")
-    .contains("\n  G green  30 in lot 2, 40 in lot 4\n  R red    7 in lot 3\n")
-}
-
-test "the next fashion is announced two weeks ahead" {
-  var game = Game.new(7)
-  expect not game.say("look").contains("coming")
-  expect game.say("next").contains("coming in week 4")
-}
-
-test "look shows the orders, and how well each warp would suit them" {
-  var game = busy_game()
-  expect game.say("next\nlook") == """
-    == Week 2 of 12, with £2,938 in hand =========================================
-    In fashion: none
-    Orders
-    #  Buyer    Yd   Warp          Weft      Need  Eye  Pays  Due    L  R
-    2  quilter   5+  GGGGGGBBBBBB  the same    62    1  £220    2       C
-    3  laird     2   GGGGGGBBBBBB  the same   100    6  £210    3  100  -
-    Looms
-      left   4 yards of GGGGGGBBBBBB to spare, 15 shifts free this week
-      right  2 yards of GGGGGGGBBBBB to spare, 13 shifts free this week
-             weaving piece C, 8 yards, until Monday of week 2
-    Yarn, in hanks
-      B blue   62 in lot 2
-      G green  92 in lot 1
-    Shelf
-      B  1 yard  GGGGGGBBBBBB / RRRRRRRRRRRR  evenly dyed
-    """
-}
-
-test "a promised piece is shown under the loom that weaves it" {
-  var game = Game.new(7)
-  _ = game.say("book right for 3 4 5 2")
-  expect loom_columns(game.answer("look"))[..5]
-    == [("-", "-"), ("", "B"), ("", "A"), ("", "C"), ("", "D")]
-  _ = game.say("undo\nbook right 20 for 1 2 6")
-  expect loom_columns(game.answer("look"))[..3] == [("", "C"), ("", "A"), ("-", "-")]
-  _ = game.say("undo\nbook right for 7 6\ncancel A")
-  expect loom_columns(game.answer("look"))[5..] == [("", "B"), ("-", "100")]
-}
-
-test "each loom shows its last piece for an order, and a held piece keeps its column" {
-  var game = Game.new(7)
-  _ = game.say("""
-    dye R 300 K 100 G 300 W 100 Y 20
-    warp left 10 for 1
-    warp right 20 for 1
-    weave right 1 for 2
-    weave left 2 for 2
-    weave right 1 for 2
-    weave right for 1
-    """)
-  expect loom_columns(game.answer("next"))[..6]
-    == [("", "D"), ("B", "C"), ("-", "-"), ("-", "-"), ("-", "-"), ("95", "95")]
-}
-
-test "the last piece is the last that was booked, though an earlier one has been cut since" {
-  var game = small_game()
-  _ = game.say("dye G 300 B 300\nwarp right 20 for 2\nweave right 3 for 2\nweave right 1 for 2")
-  expect game.say("next\nsell 3 A").ends_with("pays £210.")
-  expect loom_columns(game.answer("look"))[1] == ("", "B")
-}
-
-test "share lists the waiting orders that a warp would suit" {
-  var game = small_game()
-  expect game.say("share G8 B4") == """
-    A warp of GGGGGGGGBBBB would suit 10 yards of orders, worth £518:
-      1  tailor   5 yards  scores 91  £318  by week 2
-      2  quilter  5 yards  scores 91  £200  by week 2
-    """
-  expect game.say("share G12").starts_with("A warp of GGGGGGGGGGGG would suit 5 yards")
-  expect game.say("share 1").contains("10 yards of orders, worth £570")
-  game = busy_game()
-  expect game.say("share 1") == "No waiting order could be woven on GGGGGGBBBBBB."
-}
-
-test "share still lists an order whose promised pieces won't fill it" {
-  piece = each("3", "R12")
-  var game = small_game()
-  _ = game.say(
-    "dye G 300 B 300 R 60\nwarp left 20 for 1\nweave left {piece} for 2\nweave left for 1"
-  )
-  expect game.say("share 2") == """
-    A warp of GGGGGGBBBBBB would suit 5 yards of orders, worth £220:
-      2  quilter  5 yards  scores 100  £220  by week 2
-    """
-}
-
-test "order sets the sample beside each loom" {
-  var game = busy_game()
-  lines = game.answer("order 1")
-  expect lines[..3] == [
-    "The sample                 On the left loom           On the right loom",
-    "needs 87                   likeness 100               likeness 95",
-    "GGGGGGggbbggbbggbbGGGGGG   GGGGGGggbbggbbggbbGGGGGG   GGGGGGGgbbggbbggbGGGGGGG",
-  ]
-  expect lines.has("The tailor wants 5 yards in one continuous piece, by Friday of week 2.")
-  expect game.say("order 3") == "Order 3 isn't open."
-}
-
-// There's one order, for two yards of this sample, and plenty of every color.
-fn game_for(sample: Plaid, buyer: Buyer = :quilter) -> Game {
-  var game = Game.with_market(market_of([(buyer, 2, 2)], sample))
-  _ = game.say("dye K 300 B 300 G 300 R 300 Y 300 W 300")
-  game
-}
-
-test "swatch draws any warp crossed with any weft" (warp: Sett, weft: Sett) {
-  var game = small_game()
-  expect game.answer("swatch {warp.letters()} / {weft.letters()}")
-    == drawing.rows(warp, weft, 72, 24)
-  expect game.answer("swatch {warp.letters()}") == drawing.rows(warp, warp, 72, 24)
-}
-
-test "order draws the buyer's own sample, and its weft on each loom's warp" (
-  sample: Plaid,
-  left: Sett,
-  right: Sett,
-) {
-  var game = game_for(sample)
-  _ = game.say("warp left 1 {left.letters()}\nwarp right 1 {right.letters()}")
-  lines = game.answer("order 1")
-  expect drawing.card_titled(lines, "The sample")
-    == drawing.card("needs 62", sample.warp, sample.weft)
-  for (side, warp) in [("left", left), ("right", right)] {
-    likeness = Plaid { warp, weft: sample.weft }.likeness(sample)
-    expect drawing.card_titled(lines, "On the {side} loom")
-      == drawing.card("likeness {likeness}", warp, sample.weft)
-  }
-}
-
-test "Friday draws each piece from its loom's warp and its own weft" (
-  sample: Plaid,
-  warp: Sett,
-  wefts: [Sett; 3],
-) {
-  var game = game_for(sample)
-  _ = game.say("""
-    warp left 9 for 1
-    warp right 3 {warp.letters()}
-    weave left for 1
-    weave right 1 {wefts[0].letters()}
-    weave right {wefts[1].letters()} for 1
-    weave left 7 {wefts[2].letters()}
-    """)
-  lines = game.answer("next")
-  expect drawing.card_titled(lines, "Piece A, left")
-    == drawing.card("2 yards", sample.warp, sample.weft)
-  expect drawing.card_titled(lines, "Piece B, right") == drawing.card("1 yard", warp, wefts[0])
-  expect drawing.card_titled(lines, "Piece C, right") == drawing.card("2 yards", warp, wefts[1])
-  expect drawing.card_titled(lines, "Piece D, left")
-    == drawing.card("4 of 7 yards so far", sample.warp, wefts[2])
-  expect drawing.card_titled(game.answer("next"), "Piece D, left")
-    == drawing.card("7 yards", sample.warp, wefts[2])
-}
-
-test "Friday shows no swatch of a piece that isn't begun, even if it's next on the loom" {
-  var game = small_game()
-  _ = game.say("dye G 300 B 300\nwarp left 25 G6 B6\nweave left 6 G6 B6")
-  var works = copy game.mill()
-  for yards in [14, 2, 1] {
-    _ = works.weave(:left, green_and_blue, yards, :even, :when_free)
-  }
-
-  game = Game.with_mill(works)
-
-  for begun in ["A", "BC", "CD"] {
-    report = game.say("next")
-    for label in "ABCD".chars {
-      expect report.contains("Piece {label}, left loom") == begun.contains("{label}")
-    }
-  }
-}
-
-test "look and share keep an order's warp apart from its weft" {
-  var game = game_for(Plaid { warp: sett.parse("G6 B6"), weft: sett.parse("R4 W8") })
-  _ = game.say("warp left 2 G8 B4\nwarp right 2 for 1")
-  expect game.say("look")
-    .contains("\n1  quilter   2+  GGGGGGBBBBBB  RRRRWWWWWWWW    62    1   £88    2  91  100\n")
-  expect game.say("share 1") == """
-    A warp of GGGGGGBBBBBB would suit 2 yards of orders, worth £88:
-      1  quilter  2 yards  scores 100  £88  by week 2
-    """
-}
-
-test "a remnant that would fill an order is pointed out, and sells at that price" {
-  var game = small_game()
-  expect game.say("dye G 24 B 24\nwarp left 2 G6 B6\nweave left 2 G6 B6\nnext")
-    .ends_with("\nThe laird would pay £210 now: sell 3 A")
-  expect game.say("sell 3 A")
-    == "The laird takes 2 yards of A for order 3, scores it 100 and pays £210."
-}
-
-test "every remnant that would do is pointed out, and no other" {
-  var game = small_game()
-  _ = game.say(
-    "dye G 300 B 300\nwarp left 6 G6 B6\nweave left 2 G6 B6\nweave left 2 G7 B5\nweave left 2 G6 B6"
-  )
-  expect game.answer("next").filter(line => line.contains("would pay"))
-    == ["The laird would pay £210 now: sell 3 A", "The laird would pay £210 now: sell 3 C"]
-}
-
-test "a piece that's held for one order isn't pointed out as a remnant for another" {
-  var game = small_game()
-  _ = game.say("dye G 300 B 300\nwarp left 20 for 2\nweave left 3 for 2")
-  expect not game.say("next").contains("would pay")
-  expect game.say("weave left 2 for 2").ends_with("The quilter will score it 100 and pay £220.")
-  expect not game.say("look").contains("would pay")
-
-  // The player may still choose to sell it.
-  expect game.say("sell 3 A").ends_with("pays £210.")
-}
-
-test "a sale is suggested unless the promised pieces will fill the order for more" {
-  hint = "The quilter would pay £208 now: sell 2 A"
-  var game = Game.new(7)
-  _ = game.say("dye R 300 K 100 G 300 W 100\nwarp left 20 for 1\nweave left 6 R5 K G4 K W\nnext")
-  expect game.say("weave left for 2").ends_with("and pay £264.")
-  expect game.answer("look").filter(line => line.contains("would pay"))
-    == ["The laird would pay £525 now: sell 1 A", "The quilter would pay £95 now: sell 6 A"]
-  expect game.say("sell 2 A").ends_with("pays £208.")
-  expect game.say("undo\ncancel B\nweave left 6 R5 K G4 K W for 2").ends_with("and pay £208.")
-  expect game.answer("look").has(hint)
-  expect game.say("undo\nweave left 3 for 2").ends_with("Weave them the rest.")
-  expect game.answer("look").has(hint)
-}
-
-test "a sale is still suggested if the bank would close the mill before a better one" {
-  hint = "The theater would pay £415 now: sell 9 A"
-  var game = Game.new(7)
-  _ = game.say("""
-    dye R 300 K 300 G 300 W 300 B 300 Y 300 R 300 K 300 G 300 W 300
-    warp left 40 for 1
-    weave left 10 R5 K G4 K W
-    next
-    next
-    """)
-
-  // Buyers pay before the bank steps in, so a piece for this Friday is in time.
-  expect not game.say("weave left for 9\nlook").contains(hint)
-  expect game.say("undo\nweave left 14 B12\nweave left for 9\nlook").contains(hint)
 }
 
 test "undo takes back moves one at a time, but not past Monday" {
