@@ -161,3 +161,42 @@ test "a piece that's booked between cancels takes the earliest spare yards, and 
   _ = game.say("cancel B\ncancel F\ncancel D\nundo\ncancel D")
   expect game.say("plan left for 1 3 5 6 7").ends_with("pays £3,708, and leaves 0 yards of warp.")
 }
+
+test "a cancel lowers an order's pay if a poorer piece then reaches its buyer first" {
+  var game = Game.new(7)
+  expect game.say("""
+    dye R 300 K 100 G 300 W 100
+    warp left 7 RRRRRKGGGGKW
+    warp right 7 RRRRRKGGGGKW
+    weave left 1 GGGGGGGGGGGG
+    weave left 6 RRRRRKGGGGKW for 2
+    weave right 1 GGGGGGGGGGGG
+    weave right 6 GGGGGKGGGGKW for 2
+    """)
+    .ends_with("The quilter will score it 100 and pay £264.")
+  expect game.say("cancel A") == "Piece A is canceled. The left loom has 1 yard of warp to spare."
+  expect game.friday()[1]
+    == "  The quilter takes 6 yards of B for order 2, scores it 79 and pays £208."
+}
+
+test "the warp that a cancel wastes between two runs is in the season's closing account" {
+  var game = Game.new(7)
+  expect game.say("book left for 2\nbook left 20 for 4\ncancel A") == """
+    Piece A is canceled. The left loom has 8 yards of warp to spare.
+    You cut off its 6 yards of warp as waste, since a new warp follows it.
+    """
+  _ = game.say("next\n".repeat(11) + "dye G 120\nwarp right 7 GGGGGGGGGGGG")
+  expect game.say("weave right 7 BBBBBBBBBBBB") == "The season would be over before that was done."
+  expect game.say("next").ends_with("""
+              Dyed  Sold  Rags  On looms  Cut off  In store
+      black     88    48     0        16       12        12
+      blue     176   144     0        32        0         0
+      green    278    48     0       116       24        90
+      red       30     0     0         0       30         0
+      yellow    32    24     0         8        0         0
+      white     44    24     0         8        6         6
+    You filled 1 of 50 orders with 12 yards, and the ragman had 0.
+    You end with £552, a loss of £2,948.
+    The moths did better out of it than you did.
+    """)
+}

@@ -1,5 +1,5 @@
 // The end of a season, and the bank.
-import ../session { busy_game, small_game }
+import ../session { Game, busy_game, small_game }
 
 test "the season ends after twelve weeks, with the remnants sold and the yarn accounted for" {
   var game = busy_game()
@@ -33,4 +33,38 @@ test "a closed mill stays closed, even if its rags bring the debt back within th
   _ = game.say("dye" + " W 250".repeat(11) + " W 55\nwarp left 1 W12\nweave left 1 W12\nnext\nnext")
   closing = game.say("next")
   expect closing.contains("The bank closes the mill") and closing.contains("You end with -£495")
+}
+
+test "a whole season of runs ends with a profit, and with nearly all its yarn sold" {
+  weeks = [
+    ("book left for 3 5 4 2\nbook right for 7 6", 1428),
+    ("book right for 10 8", 2488),
+    ("book left for 13 12 15", 2970),
+    ("book right for 16 17 18", 2787),
+    ("book left for 19 20 21 23 22", 3069),
+    ("book right for 28 24", 3799),
+    ("", 4561),
+    ("book right for 29 35", 5869),
+    ("book left for 37 34 40 39 33", 5187),
+    ("book right for 46 38 43", 5130),
+    ("", 7229),
+  ]
+  var game = Game.new(7)
+  for (moves, cash_after_friday) in weeks {
+    _ = game.say("{moves}\nnext")
+    expect game.mill().cash == cash_after_friday
+  }
+
+  expect game.say("next").ends_with("""
+              Dyed  Sold  Rags  On looms  Cut off  In store
+      black    913   913     0         0        0         0
+      blue    1196  1196     0         0        0         0
+      green   1717  1713     0         0        0         4
+      red     1231  1231     0         0        0         0
+      yellow   310   310     0         0        0         0
+      white    733   709     0         0        0        24
+    You filled 31 of 50 orders with 253 yards, and the ragman had 0.
+    You end with £8,022, a profit of £4,522.
+    Tailors two glens away ask for your cloth by name.
+    """)
 }

@@ -80,3 +80,26 @@ test "the forecast promises no sale that an eleventh piece would spoil on the la
     "  Gone elsewhere: the tailor (1), the quilter (2).",
   ]
 }
+
+test "undoing an eleventh piece saves the sale that it would have spoiled" {
+  var game = Game.new(7)
+  _ = game.say("dye R 300 K 100 G 300 W 100 B 12\nwarp left 20 RRRRRKGGGGKW\nnext")
+  poor = "The quilter scores it 50, and needs 62. It won't sell."
+  expect game.say("weave left 1 BBBBBBBBBBBB for 2").ends_with(poor)
+
+  good_yard = "weave left 1 GGGGGKGGGGKW for 2"
+  for yards in 1..=5 {
+    expect game.say(good_yard).ends_with("and that's only {yards}. Weave them the rest.")
+  }
+
+  expect game.say(good_yard).ends_with("The quilter will score it 100 and pay £264.")
+  for _ in 0..3 {
+    expect game.say(good_yard).ends_with(
+      "The quilter will take B and C and D and E and F and G instead, for £264. This piece will be a remnant."
+    )
+  }
+
+  expect game.say(good_yard).ends_with(poor)
+  expect game.say("undo") == "Undone. You have £2,238."
+  expect game.friday()[1].ends_with("1 yard of G for order 2, scores it 100 and pays £264.")
+}

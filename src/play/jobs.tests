@@ -62,3 +62,36 @@ test "a warp for an order that couldn't be woven in time is booked, with a warni
   expect game.say("undo\nwarp left 6 for 7").ends_with("24 white (lot 5).")
   expect game.say("warp right 10 for 2").ends_with("10 white (lot 5).")
 }
+
+test "a job is refused for want of warp or yarn, and a streaked warp spoils the laird's piece" {
+  var game = Game.new(7)
+  expect game.say("weave left 1 RRRRRKGGGGKW") == "That loom has no warp to spare."
+  expect game.say("cut left") == "That loom has no warp to spare."
+  expect game.say("dye R 200 R 7 K 60 G 20 W 30\nwarp left 10 RRRRRKGGGGKW")
+    == "That takes K 20 G 40 R 50 W 10 in hanks, and you're short by G 20."
+  expect game.say("dye G 100\nwarp left 10 RRRRRKGGGGKW dregs") == """
+    The left loom is threading 10 yards of RRRRRKGGGGKW, until Wednesday of week 1.
+    Hanks used: 20 black (lot 3), 20 green (lot 4), 20 green (lot 6), 43 red (lot 1), 7 red (lot 2), 10 white (lot 5).
+    The change of lot will show in the green and the red.
+    """
+  expect game.say("warp left 5 RRRRRKGGGGKW")
+    == "That loom still has 10 yards of warp. Weave it or cut it first."
+  expect game.say("weave left 11 RRRRRKGGGGKW") == "That loom has only 10 yards of warp to spare."
+
+  spoiled = "The laird scores it 94 (100 less 1 change of dye lot), and needs 100. It won't sell."
+  expect game.say("weave left 3 RRRRRKGGGGKW for 1 dregs").ends_with(spoiled)
+  expect game.say("undo") == "Undone. You have £2,783."
+  expect game.say("weave left 5 RRRRRKGGGGKW for 1").ends_with(spoiled)
+  expect game.say("cut left") == "You cut off 5 yards of warp as waste."
+  expect game.looms_and_yarn() == """
+      left   no warp to spare, 1 shift free this week
+             threading 10 yards of RRRRRKGGGGKW, until Wednesday of week 1
+             weaving piece A, 5 yards, until Friday of week 1
+      right  no warp to spare, 15 shifts free this week
+    Yarn, in hanks
+      K black  30 in lot 3
+      G green  60 in lot 6
+      R red    132 in lot 1
+      W white  15 in lot 5
+    """
+}

@@ -58,3 +58,34 @@ test "a sale is still suggested if the bank would close the mill before a better
   expect not game.say("weave left for 9\nlook").contains(hint)
   expect game.say("undo\nweave left 14 B12\nweave left for 9\nlook").contains(hint)
 }
+
+test "sell offers just the pieces that are named, and the ragman takes what's left" {
+  var game = Game.new(7)
+  _ = game.say("""
+    dye R 300 K 100 G 300 W 100 B 12
+    warp left 6 RRRRRKGGGGKW
+    warp right 6 RRRRRKGGGGKW
+    weave left 3 RRRRRKGGGGKW
+    weave left 2 RRRRRKGGGGKW
+    weave left 1 BBBBBBBBBBBB
+    weave right 6 RRRRRKGGGGKW
+    """)
+  expect game.answer("next").last_items(4) == [
+    "The laird would pay £525 now: sell 1 D",
+    "The quilter would pay £208 now: sell 2 D",
+    "The quilter would pay £95 now: sell 6 A",
+    "The quilter would pay £95 now: sell 6 D",
+  ]
+  expect game.say("sell 1 A B") == "The laird wants one continuous piece, not remnants."
+  expect game.say("sell 1 A") == "The laird wants 5 yards, and that's only 3."
+  expect game.say("sell 2 C D") == "The quilter scores it 50, and needs 62."
+  expect game.say("sell 2 E") == "There's no piece E on the shelf."
+  expect game.say("sell 1 D")
+    == "The laird takes 5 yards of D for order 1, scores it 100 and pays £525."
+  expect game.say("sell 1 A") == "Order 1 isn't open."
+  expect game.say("sell 2 A B D")
+    == "The quilter takes 1 yard of D, 2 yards of B, 3 yards of A for order 2, scores it 79 and pays £208."
+  expect game.say("rag C C") == "The ragman pays £10."
+  expect game.say("rag C") == "There's no piece C on the shelf."
+  expect game.say("look").ends_with("Shelf: none") and game.mill().cash == 2981
+}

@@ -141,3 +141,30 @@ test "look and share keep an order's warp apart from its weft" {
       1  quilter  2 yards  scores 100  £88  by week 2
     """
 }
+
+test "order and share take a reversed sett as the same stripes, and cover near matches" {
+  var game = Game.new(7)
+  _ = game.say("""
+    dye R 100 K 100 G 100 W 100 B 100 Y 100
+    warp left 10 W K G4 K R5
+    warp right 10 B4 K2 G5 Y
+    """)
+  expect game.answer("order 1")[1]
+    == "needs 100                  likeness 100               likeness 70"
+  theater = game.answer("order 4")
+  expect theater[1] == "needs 74                   likeness 66                likeness 95"
+  expect theater.last_items(2) == [
+    "The theater wants 12 yards in any number of pieces, by Friday of week 3.",
+    "It pays up to £600. Each change of dye lot takes 1 off the score.",
+  ]
+  expect game.say("order 9") == "Order 9 isn't open."
+  expect game.say("share B4 K2 G5 Y") == """
+    A warp of BBBBKKGGGGGY would suit 38 yards of orders, worth £1,983:
+      2  quilter     6 yards  scores 70  £184  by week 2
+      3  kiltmaker   8 yards  scores 95  £684  by week 2
+      4  theater    12 yards  scores 95  £570  by week 3
+      5  innkeeper   9 yards  scores 91  £458  by week 3
+      6  quilter     3 yards  scores 66   £87  by week 2
+    """
+  expect game.say("share Y12") == "No waiting order could be woven on YYYYYYYYYYYY."
+}
