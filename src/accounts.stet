@@ -18,16 +18,16 @@ pub data YarnAccount {
   in_store: Int,
 }
 
-fn hanks_in(yarns: [YardOfYarn], color: Color) -> Int {
+fn hanks_in_yarn(yarns: [YardOfYarn], color: Color) -> Int {
   yarns.sum(yard => yard.count(hank => hank.color == color))
 }
 
 fn hanks_in_warp(warp: Warp, color: Color) -> Int {
-  hanks_in(warp.yards.map(yard => yard.hanks), color)
+  hanks_in_yarn(warp.yards.map(yard => yard.hanks), color)
 }
 
 fn hanks_in_cloth(pieces: [Piece], color: Color) -> Int {
-  hanks_in(pieces.flat_map(cloth => cloth.yards.map(yard => yard.warp + yard.weft)), color)
+  hanks_in_yarn(pieces.flat_map(cloth => cloth.yards.map(yard => yard.warp + yard.weft)), color)
 }
 
 pub fn yarn_account(works: Mill, color: Color) -> YarnAccount {

@@ -57,15 +57,15 @@ fn run_sheet(proposal: Proposal) -> List<Text> {
     lines.push("Thread {yards(length)} of {stripes.letters()}, until {day_ending(job.ends)}.")
   }
 
-  rows: List<List<Text>> = booking.promises.map(promise => [
-    "{promise.order.number}",
-    promise.order.buyer.title(),
-    yards(promise.order.yards),
-    "scores {promise.score}",
-    pounds(promise.price),
-    day_ending(promise.job.ends),
+  rows: List<List<Text>> = booking.quotes.map(quote => [
+    "{quote.order.number}",
+    quote.order.buyer.title(),
+    yards(quote.order.yards),
+    "scores {quote.score}",
+    pounds(quote.price),
+    day_ending(quote.job.ends),
   ])
-  income = booking.promises.sum(promise => promise.price)
+  income = booking.quotes.sum(quote => quote.price)
   lines
     + screen.columns(rows, [:right, :left, :right, :left, :right])
     + wording.left_out(proposal.left_out)

@@ -25,19 +25,19 @@ pub fn Audit.record(edit self, before: Mill, obeyed: Command) {
       @dyed.get_or_insert(batch.color, 0) += batch.hanks
       @spent += 50 + batch.hanks
     }
-    :warp(plan) => {
-      (stripes, yards) = wanted(before, plan.design, true)
+    :warp(job) => {
+      (stripes, yards) = wanted(before, job.design, true)
       @use_yarn(stripes, yards)
-      expect @warp_left(plan.side) == 0
-      @warps[plan.side] = (stripes, yards)
-      @on_newest_warp.retain((_, side) => side != plan.side)
+      expect @warp_left(job.side) == 0
+      @warps[job.side] = (stripes, yards)
+      @on_newest_warp.retain((_, side) => side != job.side)
     }
-    :weave(plan) => {
-      (weft, yards) = wanted(before, plan.design, false)
+    :weave(job) => {
+      (weft, yards) = wanted(before, job.design, false)
       @use_yarn(weft, yards)
-      (warp, left) = @warps.get(plan.side) else panic("it wove with no warp")
-      @warps[plan.side] = (warp, left - yards)
-      @on_newest_warp[piece.label(@pieces.size)] = plan.side
+      (warp, left) = @warps.get(job.side) else panic("it wove with no warp")
+      @warps[job.side] = (warp, left - yards)
+      @on_newest_warp[piece.label(@pieces.size)] = job.side
       @pieces.push((warp, weft, yards))
     }
     :cancel(label) => {

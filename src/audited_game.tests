@@ -47,11 +47,11 @@ pub fn AuditedGame.answer(edit self, line: Str) -> List<Text> {
     @books.record(before, typed)
     if typed is :book(request) { @books.record_run(before, request.side, answer) }
     if typed is :cancel(label) { hindsight.check_cancel(before, @mill(), label) }
-    if typed is :warp(plan) and plan.design is :for_order(number, _, _) {
-      hindsight.check_threading(answer, @mill(), plan.side, @mill().order(number))
+    if typed is :warp(job) and job.design is :for_order(number, _, _) {
+      hindsight.check_threading(answer, @mill(), job.side, @mill().order(number))
     }
 
-    if typed is :weave(plan) and plan.design is :for_order(number, _, _) {
+    if typed is :weave(job) and job.design is :for_order(number, _, _) {
       hindsight.check_forecast(answer, @mill(), @mill().order(number))
     }
   } else if @game.moves_to_undo() < moves {

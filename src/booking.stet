@@ -1,15 +1,15 @@
 // Books a run: several orders that are woven one after another on one warp.
 part of mill
 
-import ./dyeing { Need }
+import ./dyeing { JobYarn }
 
 // With no `new_warp`, it uses the loom's spare one. The orders are woven in this order.
-pub data Run { side: Side, new_warp: Need?, orders: List<Order> }
+pub data Run { side: Side, new_warp: JobYarn?, orders: List<Order> }
 
 // The job that weaves an order's piece, and what the buyer will make of it.
-pub data Promise { order: Order, job: Job, score: Int, price: Int }
+pub data Quote { order: Order, job: Job, score: Int, price: Int }
 
-pub data Booking { threading: Job?, promises: List<Promise>, batches: List<Batch>, warp_left: Size }
+pub data Booking { threading: Job?, quotes: List<Quote>, batches: List<Batch>, warp_left: Size }
 
 // The thread counts times the lengths, for its warp and all its wefts.
 spec fn Run.hanks(self, color: Color) -> Int { @warp_hanks(color) + weft_hanks(@orders, color) }
@@ -22,13 +22,13 @@ spec fn weft_hanks(orders: [Order], color: Color) -> Int {
   orders.sum(wanted => wanted.sample.weft.count(color) * wanted.yards)
 }
 
-spec fn batches_of(store: Store) -> [Batch] {
+spec fn batches_dyed(store: Store) -> [Batch] {
   store.lots.map(lot => Batch { color: lot.color, hanks: lot.dyed })
 }
 
-// Each order has a whole piece of its own weft on the loom, in time and worth the promised price.
+// Each order has a whole piece of its own weft on the loom, in time and worth the quoted price.
 spec fn is_booked(works: Mill, run: Run, booking: Booking) -> Bool {
-  booking.promises.size == run.orders.size and every at, each in booking.promises {
+  booking.quotes.size == run.orders.size and every at, each in booking.quotes {
     each.order == run.orders[at]
       and works.looms[Int(run.side)].jobs.has(each.job)
       and is_in_time(each.job, each.order.number, works.orders)
@@ -43,12 +43,12 @@ spec fn is_woven_for(job: Job, wanted: Order) -> Bool {
     and cloth.plaid.weft == wanted.sample.weft
 }
 
-spec fn is_fairly_priced(promised: Promise) -> Bool {
-  wanted = promised.order
-  promised.job.work is :weaving(cloth)
-    and promised.price == worth(wanted, cloth)
-    and promised.price == wanted.yards * wanted.buyer.rate * promised.score / 100
-    and promised.score >= wanted.buyer.needs
+spec fn is_fairly_priced(quoted: Quote) -> Bool {
+  wanted = quoted.order
+  quoted.job.work is :weaving(cloth)
+    and quoted.price == worth(wanted, cloth)
+    and quoted.price == wanted.yards * wanted.buyer.rate * quoted.score / 100
+    and quoted.score >= wanted.buyer.needs
 }
 
 // Returns what booking this run would do, money aside.
@@ -69,7 +69,7 @@ pub fn Mill.book(edit self, run: Run) -> Booking {
 
   claim if succeeds {
     @cash == old @cash - dyeing_cost(result.batches)
-      and batches_of(@store) == batches_of(old @store) + result.batches
+      and batches_dyed(@store) == batches_dyed(old @store) + result.batches
   }
 
   claim if succeeds {
@@ -94,7 +94,7 @@ pub fn Mill.book(edit self, run: Run) -> Booking {
 fn Mill.carry_out(edit self, run: Run) -> Booking {
   claim @cash == old @cash
   claim if succeeds {
-    batches_of(@store) == batches_of(old @store) + result.batches
+    batches_dyed(@store) == batches_dyed(old @store) + result.batches
   }
 
   claim if succeeds {
@@ -106,7 +106,7 @@ fn Mill.carry_out(edit self, run: Run) -> Booking {
 
   claim if succeeds { is_booked(self, run, result) }
 
-  wefts = run.orders.map(wanted => Need { stripes: wanted.sample.weft, yards: wanted.yards })
+  wefts = run.orders.map(wanted => JobYarn { stripes: wanted.sample.weft, yards: wanted.yards })
   var batches = List<Batch>(), threading: Job? = none, jobs = List<Job>()
   if run.new_warp is some(warp) {
     batches.extend(dye_for(edit @store, warp, wefts))
@@ -114,7 +114,7 @@ fn Mill.carry_out(edit self, run: Run) -> Booking {
   }
 
   for at, wanted in run.orders {
-    invariant @cash == old @cash and batches_of(@store) == batches_of(old @store) + batches
+    invariant @cash == old @cash and batches_dyed(@store) == batches_dyed(old @store) + batches
     invariant every color: Color {
       @store.stock(color)
         == (old @store).stock(color)
@@ -135,13 +135,13 @@ fn Mill.carry_out(edit self, run: Run) -> Booking {
   }
 
   // The buyers come last, so that a run that's both late and spoiled is refused for being late.
-  promises = List.filled_by(jobs.size, at => promise(run.orders[at], jobs[at]))
-  Booking { threading, promises, batches, warp_left: @loom(run.side).warp_left() }
+  quotes = List.filled_by(jobs.size, at => quote(run.orders[at], jobs[at]))
+  Booking { threading, quotes, batches, warp_left: @loom(run.side).warp_left() }
 }
 
 // A job can't draw on the batches of later ones, so each is dyed only when its job comes up.
-fn dye_for(edit store: Store, job: Need, later: [Need]) -> List<Batch> {
-  claim batches_of(store) == batches_of(old store) + result
+fn dye_for(edit store: Store, job: JobYarn, later: [JobYarn]) -> List<Batch> {
+  claim batches_dyed(store) == batches_dyed(old store) + result
   claim every color: Color {
     store.stock(color) == (old store).stock(color) + dyeing.hanks_in(result, color)
   }
@@ -153,12 +153,12 @@ fn dye_for(edit store: Store, job: Need, later: [Need]) -> List<Batch> {
   batches
 }
 
-fn promise(wanted: Order, job: Job) -> Promise {
+fn quote(wanted: Order, job: Job) -> Quote {
   claim if succeeds {
     result.order == wanted and result.job == job and is_fairly_priced(result)
   }
 
-  :weaving(cloth) = job.work else panic("only a piece is promised")
+  :weaving(cloth) = job.work else panic("only a piece is quoted for")
   deal = wanted.consider([cloth]) catch objection { fail Refusal.declined(wanted, objection) }
-  Promise { order: wanted, job, score: deal.verdict.score, price: deal.price }
+  Quote { order: wanted, job, score: deal.verdict.score, price: deal.price }
 }

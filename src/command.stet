@@ -1,21 +1,22 @@
 // Reads the lines that the player types.
 import ./mill { Batch, Side }
 import ./plaid { Plaid }
-import ./planner { Request }
+import ./planner { RunRequest }
 import ./sett { Color, Sett, sett_size }
 import ./yarn { BatchSize, Preference, Yards }
 
 // An order supplies whatever the player leaves out.
 pub type Design = own(Yards, Sett) | for_order(number: Int, yards: Yards?, stripes: Sett?)
 
-pub data Plan { side: Side, design: Design, preference: Preference }
+// One job that's booked by hand, with `warp` or `weave`.
+pub data JobRequest { side: Side, design: Design, preference: Preference }
 
 pub type Command =
   | dye(List<Batch>)
-  | warp(Plan)
-  | weave(Plan)
-  | plan(Request)
-  | book(Request)
+  | warp(JobRequest)
+  | weave(JobRequest)
+  | plan(RunRequest)
+  | book(RunRequest)
   | cancel(label: Text)
   | cut(Side)
   | sell(order: Int, labels: List<Text>)
@@ -83,10 +84,10 @@ pub fn parse(line: Str) -> Command {
   rest = words[1..]
   match (verb, rest) {
     (:dye, [_, _, ..]) if rest.size % 2 == 0 => :dye(parse_batches(rest))
-    (:warp, [side, ..]) => :warp(parse_plan(verb, side, rest[1..]))
-    (:weave, [side, ..]) => :weave(parse_plan(verb, side, rest[1..]))
-    (:plan, [side, ..]) => :plan(parse_request(verb, side, rest[1..]))
-    (:book, [side, ..]) => :book(parse_request(verb, side, rest[1..]))
+    (:warp, [side, ..]) => :warp(parse_job(verb, side, rest[1..]))
+    (:weave, [side, ..]) => :weave(parse_job(verb, side, rest[1..]))
+    (:plan, [side, ..]) => :plan(parse_run(verb, side, rest[1..]))
+    (:book, [side, ..]) => :book(parse_run(verb, side, rest[1..]))
     (:cancel, [label]) => :cancel(label.upper_ascii())
     (:cut, [side]) => :cut(parse_side(side))
     (:sell, [number, _, ..]) => :sell(parse_order(number), parse_labels(rest[1..]))
@@ -132,7 +133,7 @@ fn parse_order(word: Str) -> Int { word.to_int() else fail Mistake.bad_order }
 fn parse_labels(words: [Text]) -> List<Text> { words.map(word => word.upper_ascii()) }
 
 // Reads [YARDS] [SETT] [for ORDER] [dregs].
-fn parse_plan(verb: Verb, side_name: Str, words: [Text]) -> Plan {
+fn parse_job(verb: Verb, side_name: Str, words: [Text]) -> JobRequest {
   side = parse_side(side_name)
   var rest = words, preference = Preference.even
   if rest is [.., "dregs"] {
@@ -153,17 +154,17 @@ fn parse_plan(verb: Verb, side_name: Str, words: [Text]) -> Plan {
     else => fail Mistake.usage(verb)
   }
 
-  Plan { side, design, preference }
+  JobRequest { side, design, preference }
 }
 
 // Reads [YARDS] [SETT] for ORDER ...
-fn parse_request(verb: Verb, side_name: Str, words: [Text]) -> Request {
+fn parse_run(verb: Verb, side_name: Str, words: [Text]) -> RunRequest {
   side = parse_side(side_name)
   at = words.find("for") else fail Mistake.usage(verb)
   numbers = words[at + 1..].map(word => parse_order(word))
   if numbers.is_empty() { fail Mistake.usage(verb) }
   (yards, stripes) = parse_yards_and_sett(verb, words[..at])
-  Request { side, yards, stripes, numbers }
+  RunRequest { side, yards, stripes, numbers }
 }
 
 fn parse_yards_and_sett(verb: Verb, words: [Text]) -> (Yards?, Sett?) {

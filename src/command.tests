@@ -17,16 +17,16 @@ expect parse("dye G 0") fails :bad_batch_size
 expect parse("dye mauve 10") fails :bad_color
 
 expect parse("warp left 60 G6 B6")
-  == :warp(Plan { side: :left, design: :own(60, stripes("G6B6")), preference: :even })
+  == :warp(JobRequest { side: :left, design: :own(60, stripes("G6B6")), preference: :even })
 
 expect parse("weave r 1 R12 dregs")
-  == :weave(Plan { side: :right, design: :own(1, stripes("R12")), preference: :dregs })
+  == :weave(JobRequest { side: :right, design: :own(1, stripes("R12")), preference: :dregs })
 
 expect parse("weave l for 3 dregs")
-  == :weave(Plan { side: :left, design: :for_order(3, none, none), preference: :dregs })
+  == :weave(JobRequest { side: :left, design: :for_order(3, none, none), preference: :dregs })
 
 expect parse("weave l 4 R12 for 3")
-  == :weave(Plan { side: :left, design: :for_order(3, 4, stripes("R12")), preference: :even })
+  == :weave(JobRequest { side: :left, design: :for_order(3, 4, stripes("R12")), preference: :even })
 
 expect parse("weave left 4") fails :usage(:weave)
 expect parse("warp left G12") fails :usage(:warp)
@@ -36,13 +36,13 @@ expect parse("weave left -1 G12") fails :bad_yards
 expect parse("cut middle") fails :bad_loom
 
 expect parse("plan r for 3 1 3")
-  == :plan(Request { side: :right, yards: none, stripes: none, numbers: [3, 1, 3] })
+  == :plan(RunRequest { side: :right, yards: none, stripes: none, numbers: [3, 1, 3] })
 
 expect parse("PLAN left 20 G6 B6 FOR 2")
-  == :plan(Request { side: :left, yards: 20, stripes: stripes("G6B6"), numbers: [2] })
+  == :plan(RunRequest { side: :left, yards: 20, stripes: stripes("G6B6"), numbers: [2] })
 
 expect parse("book l G12 for 2")
-  == :book(Request { side: :left, yards: none, stripes: stripes("G12"), numbers: [2] })
+  == :book(RunRequest { side: :left, yards: none, stripes: stripes("G12"), numbers: [2] })
 
 expect parse("book middle for 1") fails :bad_loom
 expect parse("plan left 20") fails :usage(:plan)
@@ -59,16 +59,16 @@ expect parse("sell 3 a Bc") == :sell(3, ["A", "BC"])
 expect parse("sell A 3") fails :bad_order
 expect parse("rag") fails :usage(:rag)
 
-test "every way to describe a job is read back as it was meant" (plan: Plan, is_warp: Bool) {
-  design = match plan.design {
+test "every way to describe a job is read back as it was meant" (job: JobRequest, is_warp: Bool) {
+  design = match job.design {
     :own(yards, given) => "{yards} {given.letters()}"
     :for_order(number, yards, given) => "{yards.map(count => "{count}") else ""} {given.map(each => each.letters()) else ""} for {number}"
   }
 
-  rest = "{plan.side.name} {design} {if plan.preference is :dregs { "dregs" } else { "" }}"
+  rest = "{job.side.name} {design} {if job.preference is :dregs { "dregs" } else { "" }}"
   if is_warp {
-    expect parse("warp {rest}") == :warp(plan)
+    expect parse("warp {rest}") == :warp(job)
   } else {
-    expect parse("weave {rest}") == :weave(plan)
+    expect parse("weave {rest}") == :weave(job)
   }
 }

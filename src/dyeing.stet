@@ -4,20 +4,20 @@ import ./sett { Color, Sett }
 import ./yarn { Store, Yards, vat_hanks }
 
 // The yarn that one job takes, for a warp or for a weft.
-pub data Need { stripes: Sett, yards: Yards }
+pub data JobYarn { stripes: Sett, yards: Yards }
 
-pub fn Need.hanks(self, color: Color) -> Int { @stripes.count(color) * @yards }
+pub fn JobYarn.hanks(self, color: Color) -> Int { @stripes.count(color) * @yards }
 
 pub spec fn hanks_in(batches: [Batch], color: Color) -> Int {
   batches.sum(batch => if batch.color == color { batch.hanks } else { 0 })
 }
 
-pub spec fn hanks_for(jobs: [Need], color: Color) -> Int {
+pub spec fn hanks_for(jobs: [JobYarn], color: Color) -> Int {
   jobs.sum(job => job.stripes.count(color) * job.yards)
 }
 
 // Returns what to dye before this job. It dyes ahead for the later ones, which saves the vat's fee.
-pub fn batches_before(store: Store, job: Need, later: [Need]) -> List<Batch> {
+pub fn batches_before(store: Store, job: JobYarn, later: [JobYarn]) -> List<Batch> {
   // The job is never left short, and nothing is dyed beyond what the jobs take.
   claim every color: Color {
     store.stock(color) + hanks_in(result, color) >= job.stripes.count(color) * job.yards
@@ -36,14 +36,16 @@ pub fn batches_before(store: Store, job: Need, later: [Need]) -> List<Batch> {
       }
     }
 
-    batches.extend(batches_of(color, store, job.hanks(color), later.sum(each => each.hanks(color))))
+    batches.extend(
+      batches_in_color(color, store, job.hanks(color), later.sum(each => each.hanks(color)))
+    )
   }
 
   batches
 }
 
 // `needed` is what this job takes of the color, and `ahead` is what the later ones take.
-fn batches_of(color: Color, store: Store, needed: Size, ahead: Size) -> List<Batch> {
+fn batches_in_color(color: Color, store: Store, needed: Size, ahead: Size) -> List<Batch> {
   claim needed - store.stock(color) <= hanks_in(result, color) <= needed + ahead
   claim every other: Color {
     if other != color { hanks_in(result, other) == 0 }

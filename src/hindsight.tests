@@ -203,11 +203,11 @@ pub fn chances(works: Mill) -> List<Chance> {
 pub fn check_hints(lines: [Text], works: Mill) {
   var hints = List<Text>()
   for line in lines {
-    (promise, some(hint)) = line.cut_text(" now: ") else continue
+    (offer, some(hint)) = line.cut_text(" now: ") else continue
     hints.push(hint)
     :sell(number, labels) = command.parse(hint) else panic("a hint is a line to type")
     var after = works
-    expect promise.ends_with(" would pay {pounds(after.sell(number, labels).deal.price)}")
+    expect offer.ends_with(" would pay {pounds(after.sell(number, labels).deal.price)}")
     for wanted in after.orders {
       expect price_to_come(after, wanted) == price_to_come(works, wanted)
     }

@@ -27,7 +27,7 @@ pub data Batch { color: Color, hanks: BatchSize }
 pub data Sale { order: Order, deal: Deal }
 
 // The number of the order that a piece was woven for, and the loom that weaves or wove it.
-pub data Earmark { number: Int, side: Side }
+pub data Promise { number: Int, side: Side }
 
 // Both lengths are yards of warp: all that the loom has to spare, and what had to be cut off.
 pub data Cancellation { label: Text, side: Side, warp_left: Size, wasted: Size }
@@ -50,7 +50,7 @@ pub type Mill {
   pub readonly looms: [Loom; 2] = [Loom.new(), Loom.new()],
   pub readonly shelf: List<Piece> = [],
   // These go by the piece's letter.
-  pub readonly promises: Map<Text, Earmark> = Map(),
+  pub readonly promises: Map<Text, Promise> = Map(),
   pub readonly pieces_booked: Size = 0,
   pub readonly wasted: List<Warp> = [],
   pub readonly rags: List<Piece> = [],
@@ -164,7 +164,7 @@ pub fn Mill.weave_for(
 
   label = piece.label(@pieces_booked)
   job = @weave(side, weft, yards, preference, start)
-  @promises[label] = Earmark { number, side }
+  @promises[label] = Promise { number, side }
   job
 }
 

@@ -220,7 +220,11 @@ test "Friday compares the selections of ten pieces, and makes the simple choice 
 
 // Threads this many yards on the left loom, for the tailor's five and then the quilter's.
 fn both_orders(mill: Mill, yards: Yards) -> Run {
-  Run { side: :left, new_warp: dyeing.Need { stripes: green_and_blue, yards }, orders: mill.orders }
+  Run {
+    side: :left,
+    new_warp: dyeing.JobYarn { stripes: green_and_blue, yards },
+    orders: mill.orders,
+  }
 }
 
 test "a run is dyed, paid for and woven as it was rehearsed" {
@@ -229,7 +233,7 @@ test "a run is dyed, paid for and woven as it was rehearsed" {
   rehearsed = mill.rehearse(run)
   expect mill.book(run) == rehearsed
   expect rehearsed.batches.map(batch => (batch.color, batch.hanks)) == [(:blue, 132), (:green, 132)]
-  expect rehearsed.promises.map(each => (each.job.ends, each.price)) == [(14, 350), (19, 220)]
+  expect rehearsed.quotes.map(each => (each.job.ends, each.price)) == [(14, 350), (19, 220)]
   expect (mill.cash, rehearsed.warp_left, mill.store.stock(:green)) == (3136, 2, 0)
   for _ in 0..2 { _ = mill.run_week() }
   expect mill.sales.map(sale => sale.deal.price) == [350, 220]

@@ -1,14 +1,14 @@
 // A plain mill, written from NOTES.md and the game's help. It decides for itself which commands are
 // obeyed, which lots are drawn, and what each buyer takes and pays. It borrows the game's records,
 // the buyers' table, the dealt orders and `likeness`, which has a proof and a model of its own.
-import ./command { Command, Plan }
+import ./command { Command, JobRequest }
 import ./loom { WarpYard }
 import ./market { Market }
 import ./mill { Mill, Side }
 import ./order { Order }
 import ./piece { Piece, Yard }
 import ./plaid { Plaid }
-import ./planner { Request }
+import ./planner { RunRequest }
 import ./sett { Color, Sett }
 import ./yarn { Hank }
 
@@ -64,8 +64,8 @@ pub fn Model.obey(edit self, command: Command) {
   var after = @now
   is_made = match command {
     :dye(batches) => after.dye(batches)
-    :warp(plan) => after.warp(plan)
-    :weave(plan) => after.weave(plan)
+    :warp(job) => after.warp(job)
+    :weave(job) => after.weave(job)
     :book(request) => after.run(request).is_booked
     :cancel(label) => after.cancel(label)
     :cut(side) => after.looms[Int(side)].cut()
@@ -87,7 +87,7 @@ pub fn Model.obey(edit self, command: Command) {
 }
 
 // Returns the lines that say which orders this run would leave out.
-pub fn Model.left_out(self, request: Request) -> List<Text> {
+pub fn Model.left_out(self, request: RunRequest) -> List<Text> {
   var trial = @now
   trial.run(request).left_out
 }
@@ -152,8 +152,8 @@ fn State.dye(edit self, batches: [mill.Batch]) -> Bool {
 }
 
 // Returns the job's stripes and length, and the order that it's for.
-fn State.details(self, plan: Plan, is_warp: Bool) -> (Sett, Int, Order?)? {
-  match plan.design {
+fn State.details(self, job: JobRequest, is_warp: Bool) -> (Sett, Int, Order?)? {
+  match job.design {
     :own(yards, stripes) => (stripes, yards, none)
     :for_order(number, yards, stripes) => {
       order = try @orders.first_where(each => each.number == number)
@@ -186,11 +186,11 @@ fn State.draw_color(edit self, color: Color, needed: Int, uses_dregs: Bool) -> L
   hanks
 }
 
-fn State.draw(edit self, stripes: Sett, yards: Int, plan: Plan) -> List<List<Hank>>? {
+fn State.draw(edit self, stripes: Sett, yards: Int, job: JobRequest) -> List<List<Hank>>? {
   var piles = List<List<Hank>>()
   for color in Color.all {
     needed = stripes.threads.count(thread => thread == color) * yards
-    piles.push(try @draw_color(color, needed, plan.preference is :dregs))
+    piles.push(try @draw_color(color, needed, job.preference is :dregs))
   }
 
   var drawn = List.filled(yards, List<Hank>())
@@ -201,21 +201,21 @@ fn State.draw(edit self, stripes: Sett, yards: Int, plan: Plan) -> List<List<Han
   drawn
 }
 
-fn State.warp(edit self, plan: Plan, can_wait: Bool = false) -> Bool {
-  (stripes, yards, _) = @details(plan, true) else return false
-  if @looms[Int(plan.side)].is_spare.has(true) { return false }
-  @looms[Int(plan.side)].warp = @draw(stripes, yards, plan) else return false
-  @looms[Int(plan.side)].is_spare = List.filled(yards, true)
-  @looms[Int(plan.side)].stripes = stripes
-  @looms[Int(plan.side)].warps_threaded += 1
-  @book(plan.side, 9, 12, can_wait)
+fn State.warp(edit self, job: JobRequest, can_wait: Bool = false) -> Bool {
+  (stripes, yards, _) = @details(job, true) else return false
+  if @looms[Int(job.side)].is_spare.has(true) { return false }
+  @looms[Int(job.side)].warp = @draw(stripes, yards, job) else return false
+  @looms[Int(job.side)].is_spare = List.filled(yards, true)
+  @looms[Int(job.side)].stripes = stripes
+  @looms[Int(job.side)].warps_threaded += 1
+  @book(job.side, 9, 12, can_wait)
 }
 
-fn State.weave(edit self, plan: Plan, can_wait: Bool = false) -> Bool {
-  (weft, length, order) = @details(plan, false) else return false
-  picks = @draw(weft, length, plan) else return false
-  if not @book(plan.side, length, order?.due else 12, can_wait) { return false }
-  edit loom = @looms[Int(plan.side)]
+fn State.weave(edit self, job: JobRequest, can_wait: Bool = false) -> Bool {
+  (weft, length, order) = @details(job, false) else return false
+  picks = @draw(weft, length, job) else return false
+  if not @book(job.side, length, order?.due else 12, can_wait) { return false }
+  edit loom = @looms[Int(job.side)]
   warp = loom.stripes else return false
 
   var yards = List<Yard>()
@@ -226,11 +226,11 @@ fn State.weave(edit self, plan: Plan, can_wait: Bool = false) -> Bool {
   }
 
   label = letters(@ever_booked.size)
-  @ever_booked.push((label, plan.side))
+  @ever_booked.push((label, job.side))
   if order is some(wanted) { @promises.push((label, wanted.number)) }
   cloth = Piece { label, plaid: Plaid { warp, weft }, yards }
   @booked.push(Booked {
-    side: plan.side,
+    side: job.side,
     cloth,
     warp_number: loom.warps_threaded,
     ends: loom.busy_until,
@@ -261,7 +261,7 @@ fn State.cancel(edit self, label: Str) -> Bool {
 
 data PlainRun { is_booked: Bool = false, left_out: List<Text> = [] }
 
-fn State.run(edit self, request: Request) -> PlainRun {
+fn State.run(edit self, request: RunRequest) -> PlainRun {
   var named = List<Order>()
   for number in request.numbers {
     named.push_unique(@orders.first_where(each => each.number == number) else return PlainRun {})
@@ -293,7 +293,7 @@ fn State.run(edit self, request: Request) -> PlainRun {
 // Books these orders and one more, on credit. Returns why they wouldn't all be filled.
 fn State.add_to_run(
   edit self,
-  request: Request,
+  request: RunRequest,
   stripes: Sett,
   kept: [Order],
   new: Order,
@@ -317,8 +317,8 @@ fn State.add_to_run(
   var to_come: List<(Sett, Int)> = orders.map(order => (order.sample.weft, order.yards))
   if spare == 0 {
     @dye_ahead([(stripes, warp_yards)] + to_come)
-    plan = Plan { side: request.side, design: :own(warp_yards, stripes), preference: :even }
-    if not @warp(plan, true) { return "there isn't the time" }
+    job = JobRequest { side: request.side, design: :own(warp_yards, stripes), preference: :even }
+    if not @warp(job, true) { return "there isn't the time" }
   }
 
   var is_spoiled = false
@@ -326,8 +326,8 @@ fn State.add_to_run(
     @dye_ahead(to_come)
     _ = to_come.remove(0)
     design: command.Design = :for_order(order.number, none, none)
-    plan = Plan { side: request.side, design, preference: :even }
-    if not @weave(plan, true) { return "there isn't the time" }
+    job = JobRequest { side: request.side, design, preference: :even }
+    if not @weave(job, true) { return "there isn't the time" }
     if reply(order, [@booked[@booked.size - 1].cloth]).sold is none { is_spoiled = true }
   }
 

@@ -1,13 +1,13 @@
 // Decides which of the orders that the player names can be woven in one run.
-import ./dyeing { Need }
+import ./dyeing { JobYarn }
 import ./loom
 import ./mill { Booking, Mill, Run, Side }
 import ./order { Order }
 import ./sett { Sett }
 import ./yarn { Yards }
 
-// `yards` and `stripes` are for a new warp.
-pub data Request { side: Side, yards: Yards?, stripes: Sett?, numbers: List<Int> }
+// What `plan` or `book` asks for. `yards` and `stripes` are for a new warp.
+pub data RunRequest { side: Side, yards: Yards?, stripes: Sett?, numbers: List<Int> }
   where numbers.size > 0
 
 pub table Reason | message: Str {
@@ -24,7 +24,7 @@ pub data Proposal { run: Run, booking: Booking, left_out: List<LeftOut> }
 
 pub data NothingToWeave { left_out: List<LeftOut> }
 
-pub fn propose(works: Mill, request: Request) -> Proposal {
+pub fn propose(works: Mill, request: RunRequest) -> Proposal {
   claim if succeeds { result.booking == works.rehearse(result.run) }
 
   named = Set.of(request.numbers).keys().map(number => works.order(number))
@@ -52,7 +52,7 @@ pub fn propose(works: Mill, request: Request) -> Proposal {
 // the yards of warp that each piece gets.
 fn try_adding(
   works: Mill,
-  request: Request,
+  request: RunRequest,
   stripes: Sett,
   kept: [Order],
   wanted: Order,
@@ -65,7 +65,12 @@ fn try_adding(
   spare = works.loom(request.side).warp?.yards.size
   if length > (spare else request.yards else yarn.longest_warp) { fail Reason.short_of_warp }
 
-  new_warp = if spare is none { Need { stripes, yards: request.yards else length } } else { none }
+  new_warp = if spare is none {
+    JobYarn { stripes, yards: request.yards else length }
+  } else {
+    none
+  }
+
   run = Run { side: request.side, new_warp, orders }
   booking = works.rehearse(run) catch e {
     match e {

@@ -1,12 +1,12 @@
 import ./fixtures { all_red, green_and_blue, market_of }
 import ./mill { Batch }
 
-fn asking(numbers: [Int], yards: Yards? = none, stripes: Sett? = none) -> Request {
-  Request { side: :left, yards, stripes, numbers }
+fn asking(numbers: [Int], yards: Yards? = none, stripes: Sett? = none) -> RunRequest {
+  RunRequest { side: :left, yards, stripes, numbers }
 }
 
 // Lists the orders as they'd be woven, and then those that are left out.
-fn outcome(works: Mill, request: Request) -> Text {
+fn outcome(works: Mill, request: RunRequest) -> Text {
   proposal = propose(works, request)
   woven = proposal.run.orders.map(wanted => "{wanted.number}")
   (woven + proposal.left_out.map(each => "({each.number} {each.reason.name})")).join(" ")

@@ -1,12 +1,12 @@
 // One sitting at the game: a line goes in, and the lines to print come out.
 import ./accounts
 import ./advice
-import ./command { Command, Plan }
+import ./command { Command, JobRequest }
 import ./help
 import ./loom
 import ./market
 import ./mill { Mill }
-import ./planner { Request }
+import ./planner { RunRequest }
 import ./report
 import ./screen
 import ./swatch { Ink }
@@ -77,8 +77,8 @@ fn Session.obey(edit self, command: Command) -> List<Text> {
       lots = @mill.dye(batches)
       [wording.dyed(batches, lots, @mill.cash)]
     }
-    :warp(plan) => @warp(plan)
-    :weave(plan) => @weave(plan)
+    :warp(request) => @warp(request)
+    :weave(request) => @weave(request)
     :plan(request) => advice.plan(@mill, planner.propose(@mill, request))
     :book(request) => @book(request)
     :cancel(label) => wording.canceled(@mill.cancel(label))
@@ -100,45 +100,45 @@ fn Session.obey(edit self, command: Command) -> List<Text> {
   }
 }
 
-fn Session.warp(edit self, plan: Plan) -> List<Text> {
+fn Session.warp(edit self, request: JobRequest) -> List<Text> {
   before = @mill.store
   var warning = List<Text>()
-  job = match plan.design {
-    :own(yards, stripes) => @mill.thread(plan.side, stripes, yards, plan.preference)
+  job = match request.design {
+    :own(yards, stripes) => @mill.thread(request.side, stripes, yards, request.preference)
     :for_order(number, yards, stripes) => {
       wanted = @mill.order(number)
       threading = @mill.thread(
-        plan.side,
+        request.side,
         stripes else wanted.sample.warp,
         yards else wanted.yards,
-        plan.preference,
+        request.preference,
       )
       warning = wording.late_warning(wanted, threading)
       threading
     }
   }
 
-  [wording.booked(plan.side, job)] + wording.yarn_used(before, @mill.store) + warning
+  [wording.booked(request.side, job)] + wording.yarn_used(before, @mill.store) + warning
 }
 
-fn Session.weave(edit self, plan: Plan) -> List<Text> {
+fn Session.weave(edit self, request: JobRequest) -> List<Text> {
   before = @mill.store
   var forecast = List<Text>()
-  job = match plan.design {
-    :own(yards, weft) => @mill.weave(plan.side, weft, yards, plan.preference)
+  job = match request.design {
+    :own(yards, weft) => @mill.weave(request.side, weft, yards, request.preference)
     :for_order(number, length, stripes) => {
       wanted = @mill.order(number)
       (yards, weft) = (length else wanted.yards, stripes else wanted.sample.weft)
-      promised = @mill.weave_for(number, plan.side, weft, yards, plan.preference)
+      promised = @mill.weave_for(number, request.side, weft, yards, request.preference)
       forecast = wording.forecast(@mill, wanted, promised)
       promised
     }
   }
 
-  [wording.booked(plan.side, job)] + wording.yarn_used(before, @mill.store) + forecast
+  [wording.booked(request.side, job)] + wording.yarn_used(before, @mill.store) + forecast
 }
 
-fn Session.book(edit self, request: Request) -> List<Text> {
+fn Session.book(edit self, request: RunRequest) -> List<Text> {
   proposal = planner.propose(@mill, request)
   lines = advice.plan(@mill, proposal)
   _ = @mill.book(proposal.run)
