@@ -1,7 +1,7 @@
 // Why different lists of letters, or of pieces, can name the same pieces.
-part of mill
+part of selection
 
-proof fn named_in_part(shelf: [Piece], labels: [Text], is_in_part: fn(Piece) -> Bool) {
+pub proof fn named_in_part(shelf: [Piece], labels: [Text], is_in_part: fn(Piece) -> Bool) {
   require every cloth in shelf {
     if labels.has(cloth.label) { is_in_part(cloth) }
   }
