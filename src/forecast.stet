@@ -1,0 +1,59 @@
+// What will happen to an order if the mill is left to run. Nothing here changes the mill.
+part of mill
+
+// For each promised piece, by its letter, what the buyer says as they refuse it, or else what they
+// say of the pieces that are still held when the order lapses.
+pub data Unfilled { objections: Map<Text, Objection> }
+
+// What the buyer will make of the pieces that are promised to them. It goes a Friday at a time, as
+// `deliver` will, since a buyer doesn't wait for a better piece that's still on a loom.
+pub fn Mill.forecast(self, wanted: Order) -> Deal {
+  var held = @held_for(wanted), objections = Map<Text, Objection>()
+  for week in @week..=wanted.due {
+    held.extend(@coming_off(week).filter(cloth => @promised_to(cloth) == wanted.number))
+    if held.is_empty() { continue }
+    return offer(wanted, picked(held, best_choice(wanted, held))) catch objection {
+      if wanted.buyer.wants_one_piece {
+        for cloth in held { objections[cloth.label] = objection }
+        held.clear()
+        continue
+      }
+
+      for (label, fault) in poor_pieces(wanted, held) {
+        objections[label] = fault
+        held.retain(cloth => cloth.label != label)
+      }
+
+      // The rest can only be good enough together if there were too many pieces to compare. Then
+      // they wait for next Friday, and if there isn't one, this Friday's objection stands.
+      together = objection_to(wanted, held) else objection
+      for cloth in held { objections[cloth.label] = together }
+      continue
+    }
+  }
+
+  fail Unfilled { objections }
+}
+
+// Returns the booked pieces that will be finished in this week.
+fn Mill.coming_off(self, week: Int) -> List<Piece> {
+  @looms.flat_map(loom => loom.jobs).filter_map(job => {
+    if job.work is :weaving(cloth) and calendar.week_ending(job.ends) == week {
+      cloth
+    } else {
+      none
+    }
+  })
+}
+
+// Returns the week in which the bank will close the mill if it's left to run, provided that this
+// order will still be open then.
+pub fn Mill.closure_before(self, wanted: Order) -> Week? {
+  var future = self
+  while future.orders.has(wanted) {
+    if future.is_closed { return future.week }
+    _ = future.run_week()
+  }
+
+  none
+}
