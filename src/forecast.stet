@@ -12,24 +12,20 @@ pub fn Mill.forecast(self, wanted: Order) -> Deal {
   for week in @week..=wanted.due {
     held.extend(@coming_off(week).filter(cloth => @promised_to(cloth) == wanted.number))
     if held.is_empty() { continue }
-    return offer(wanted, picked(held, best_choice(wanted, held))) catch objection {
-      if wanted.buyer.wants_one_piece {
-        for cloth in held { objections[cloth.label] = objection }
-        held.clear()
-        continue
-      }
-
-      for (label, fault) in poor_pieces(wanted, held) {
-        objections[label] = fault
-        held.retain(cloth => cloth.label != label)
-      }
-
-      // The rest can only be good enough together if there were too many pieces to compare. Then
-      // they wait for next Friday, and if there isn't one, this Friday's objection stands.
-      together = objection_to(wanted, held) else objection
-      for cloth in held { objections[cloth.label] = together }
-      continue
+    objection = match reply_to(wanted, picked(held, best_choice(wanted, held))) {
+      :taken(deal) => return deal
+      :refused(reason) => reason
     }
+
+    for (label, fault) in let_go(wanted, held, objection) {
+      objections[label] = fault
+      held.retain(cloth => cloth.label != label)
+    }
+
+    // The rest can only be good enough together if there were too many pieces to compare. Then
+    // they wait for next Friday, and if there isn't one, this Friday's objection stands.
+    together = if reply_to(wanted, held) is :refused(reason) { reason } else { objection }
+    for cloth in held { objections[cloth.label] = together }
   }
 
   fail Unfilled { objections }

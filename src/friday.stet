@@ -122,14 +122,10 @@ fn Mill.held_for(self, wanted: Order) -> List<Piece> {
   @shelf.filter(cloth => @promised_to(cloth) == wanted.number)
 }
 
-// Makes remnants of the held pieces that are no use for an order that they didn't fill.
+// Makes remnants of the held pieces that the buyer lets go of, and returns what there is to tell.
 fn Mill.release(edit self, wanted: Order, held: [Piece], objection: Objection) -> List<Delivery> {
-  if wanted.buyer.wants_one_piece {
-    for cloth in held { _ = @promises.swap_remove(cloth.label) }
-    return [:turned_down(wanted, objection)]
-  }
-
-  poor = poor_pieces(wanted, held)
-  for (label, _) in poor { _ = @promises.swap_remove(label) }
-  poor.map(((label, fault)) => :piece_refused(wanted, label, fault))
+  refused = let_go(wanted, held, objection)
+  for (label, _) in refused { _ = @promises.swap_remove(label) }
+  if wanted.buyer.wants_one_piece { return [:turned_down(wanted, objection)] }
+  refused.map(((label, fault)) => :piece_refused(wanted, label, fault))
 }

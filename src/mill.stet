@@ -7,9 +7,7 @@ import ./loom { Job, Loom, Start, Warp }
 import ./market { Market }
 import ./order { Deal, Objection, Order, worth }
 import ./piece { Piece }
-import ./selection {
-  best_choice, named, objection_to, offer, picked, poor_pieces, price_of, shortest_first,
-}
+import ./selection { best_choice, let_go, named, offer, picked, price_of, reply_to, shortest_first }
 import ./sett { Color, Sett }
 import ./yarn { BatchSize, Hank, Preference, Store, Yards }
 

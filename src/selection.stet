@@ -1,4 +1,5 @@
-// What a buyer makes of several pieces, and which selection of them would fetch the most.
+// What a buyer makes of several pieces: which selection of them would fetch the most, and which
+// they let go of if none would do. Friday and the forecast both go by this.
 part proofs/selection
 
 import ./order { Deal, Objection, Order, worth }
@@ -37,9 +38,11 @@ pub fn price_of(wanted: Order, pieces: [Piece]) -> Int {
   offer(wanted, pieces).price catch _ { 0 }
 }
 
-pub fn objection_to(wanted: Order, pieces: [Piece]) -> Objection? {
-  _ = offer(wanted, pieces) catch objection { return objection }
-  none
+pub type Reply = taken(Deal) | refused(Objection)
+
+pub fn reply_to(wanted: Order, pieces: [Piece]) -> Reply {
+  deal = offer(wanted, pieces) catch objection { return :refused(objection) }
+  :taken(deal)
 }
 
 // The shortest pieces are used first, so that what's left is as long as it can be.
@@ -151,10 +154,12 @@ pub spec fn named(shelf: [Piece], labels: [Text]) -> [Piece] {
   shelf.filter(cloth => labels.has(cloth.label))
 }
 
-// Returns the letter of each piece that's below the buyer's standard by itself, with their
-// objection. The earliest letter comes first.
-pub fn poor_pieces(wanted: Order, pieces: [Piece]) -> List<(Text, Objection)> {
-  pieces
+// Returns the letter of each held piece that a buyer lets go of after refusing the best choice with
+// this objection, and what they say of it. One who wants one piece lets go of them all. Any other
+// keeps those that aren't below their standard, and names the rest in the order of the letters.
+pub fn let_go(wanted: Order, held: [Piece], objection: Objection) -> List<(Text, Objection)> {
+  if wanted.buyer.wants_one_piece { return held.map(cloth => (cloth.label, objection)) }
+  held
     .sorted_by(cloth => piece.label_order(cloth.label))
     .filter_map(cloth => (cloth.label, try wanted.fault_in(cloth)))
 }
