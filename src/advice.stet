@@ -1,5 +1,6 @@
 // Views that help the player to plan. They change nothing, and use the buyers' own judgment.
 import ./calendar { day_ending }
+import ./loom { Job }
 import ./mill { Mill, Side }
 import ./order { Order }
 import ./planner { Proposal }
@@ -38,6 +39,24 @@ fn is_waiting(works: Mill, wanted: Order) -> Bool {
   false
 }
 
+// Says what a job that's just been booked on this loom means for the order that it's for.
+pub fn outlook(works: Mill, wanted: Order, side: Side, job: Job) -> List<Text> {
+  match job.work {
+    :threading(_, length) => {
+      // A short warp only has to leave time for as much of the order as it holds.
+      is_in_time = works.can_finish(wanted, side, min(wanted.yards, length))
+      if is_in_time { [] } else { [wording.late_warning(wanted)] }
+    }
+    :weaving(cloth) =>
+      [wording.forecast(wanted, works.fate_of(cloth.label, wanted))] + bank_warning(works, wanted)
+  }
+}
+
+fn bank_warning(works: Mill, wanted: Order) -> List<Text> {
+  week = works.closure_before(wanted) else return []
+  [wording.bank_warning(week)]
+}
+
 // Sets out a run, and then what stands in its way if it's booked.
 pub fn plan(works: Mill, proposal: Proposal) -> List<Text> {
   var booked = works
@@ -47,7 +66,7 @@ pub fn plan(works: Mill, proposal: Proposal) -> List<Text> {
 
   // If any of the run's orders is still open when the bank steps in, the last one is.
   last = proposal.run.orders.last() else panic("a proposal keeps an order")
-  run_sheet(proposal) + wording.bank_warning(booked, last)
+  run_sheet(proposal) + bank_warning(booked, last)
 }
 
 fn run_sheet(proposal: Proposal) -> List<Text> {

@@ -31,6 +31,23 @@ pub fn Mill.forecast(self, wanted: Order) -> Deal {
   fail Unfilled { objections }
 }
 
+// What will become of one promised piece.
+pub type Fate =
+  | sold(Deal)
+  | passed_over(Deal)      // Other pieces fill the order.
+  | needs_more(Objection)  // It's good enough, but the order is still short.
+  | unsold(Objection)
+
+pub fn Mill.fate_of(self, label: Str, wanted: Order) -> Fate {
+  deal = @forecast(wanted) catch unfilled {
+    reason =
+      unfilled.objections.get(label) else panic("it's promised, and finished before it's due")
+    return if wanted.can_be_topped_up(reason) { :needs_more(reason) } else { :unsold(reason) }
+  }
+
+  if deal.taken.any(cloth => cloth.label == label) { :sold(deal) } else { :passed_over(deal) }
+}
+
 // Returns the booked pieces that will be finished in this week.
 fn Mill.coming_off(self, week: Int) -> List<Piece> {
   @looms.flat_map(loom => loom.jobs).filter_map(job => {

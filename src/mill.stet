@@ -154,14 +154,17 @@ pub fn Mill.weave_for(
   }
 
   wanted = @order(number)
-  if @loom(side).free_at(@week) + yards > calendar.end_of(wanted.due) {
-    fail Refusal.too_late(wanted)
-  }
+  if not @can_finish(wanted, side, yards) { fail Refusal.too_late(wanted) }
 
   label = piece.label(@pieces_booked)
   job = @weave(side, weft, yards, preference, start)
   @promises[label] = Promise { number, side }
   job
+}
+
+// Says whether this many yards, woven next on this loom, would be done by the order's last Friday.
+pub fn Mill.can_finish(self, wanted: Order, side: Side, yards: Size) -> Bool {
+  @loom(side).free_at(@week) + yards <= calendar.end_of(wanted.due)
 }
 
 // The order is open, and the job ends by the Friday that it's due.

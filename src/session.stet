@@ -113,7 +113,7 @@ fn Session.warp(edit self, request: JobRequest) -> List<Text> {
         yards else wanted.yards,
         request.preference,
       )
-      warning = wording.late_warning(wanted, threading)
+      warning = advice.outlook(@mill, wanted, request.side, threading)
       threading
     }
   }
@@ -130,7 +130,7 @@ fn Session.weave(edit self, request: JobRequest) -> List<Text> {
       wanted = @mill.order(number)
       (yards, weft) = (length else wanted.yards, stripes else wanted.sample.weft)
       promised = @mill.weave_for(number, request.side, weft, yards, request.preference)
-      forecast = wording.forecast(@mill, wanted, promised)
+      forecast = advice.outlook(@mill, wanted, request.side, promised)
       promised
     }
   }

@@ -1,8 +1,8 @@
-// The sentences that answer a command.
+// The sentences that answer a command. They're given what to say, and never ask the mill.
 import printf
-import ./calendar
+import ./calendar { Week }
 import ./loom { Job }
-import ./mill { Batch, Cancellation, Mill, Sale, Side }
+import ./mill { Batch, Cancellation, Fate, Sale, Side }
 import ./order { Objection, Order, Verdict }
 import ./piece { Piece }
 import ./planner { LeftOut }
@@ -68,37 +68,25 @@ pub fn objection(wanted: Order, reason: Objection) -> Text {
   }
 }
 
-// Warns if the order, or as much of it as this warp holds, would be late though it was woven next.
-pub fn late_warning(wanted: Order, threading: Job) -> List<Text> {
-  :threading(_, length) = threading.work else panic("only a new warp is warned of")
-  if threading.ends + min(wanted.yards, length) <= calendar.end_of(wanted.due) { return [] }
-  ["That loom couldn't then weave order {wanted.number} by Friday of week {wanted.due}."]
+pub fn late_warning(wanted: Order) -> Text {
+  "That loom couldn't then weave order {wanted.number} by Friday of week {wanted.due}."
 }
 
-// Follows the booking of this job for the order.
-pub fn forecast(works: Mill, wanted: Order, booking: Job) -> List<Text> {
-  [buyers_answer(works, wanted, booking)] + bank_warning(works, wanted)
+pub fn bank_warning(week: Week) -> Text {
+  "As things stand, the bank will close the mill on Friday of week {week}."
 }
 
-pub fn bank_warning(works: Mill, wanted: Order) -> List<Text> {
-  week = works.closure_before(wanted) else return []
-  ["As things stand, the bank will close the mill on Friday of week {week}."]
-}
-
-fn buyers_answer(works: Mill, wanted: Order, booking: Job) -> Text {
-  :weaving(booked) = booking.work else panic("only a piece is promised")
-  deal = works.forecast(wanted) catch unfilled {
-    reason = unfilled.objections.get(booked.label) else panic("it's finished before it's due")
-    advice = if wanted.can_be_topped_up(reason) { "Weave them the rest." } else { "It won't sell." }
-    return "{objection(wanted, reason)} {advice}"
+pub fn forecast(wanted: Order, fate: Fate) -> Text {
+  buyer = "The {wanted.buyer.title()}"
+  match fate {
+    :sold(deal) => "{buyer} will score it {score(deal.verdict)} and pay {pounds(deal.price)}."
+    :passed_over(deal) => {
+      others = deal.taken.map(cloth => cloth.label).join(" and ")
+      "{buyer} will take {others} instead, for {pounds(deal.price)}. This piece will be a remnant."
+    }
+    :needs_more(reason) => "{objection(wanted, reason)} Weave them the rest."
+    :unsold(reason) => "{objection(wanted, reason)} It won't sell."
   }
-
-  labels = deal.taken.map(cloth => cloth.label)
-  if not labels.has(booked.label) {
-    return "The {wanted.buyer.title()} will take {labels.join(" and ")} instead, for {pounds(deal.price)}. This piece will be a remnant."
-  }
-
-  "The {wanted.buyer.title()} will score it {score(deal.verdict)} and pay {pounds(deal.price)}."
 }
 
 pub fn left_out(orders: [LeftOut]) -> List<Text> {
