@@ -1,17 +1,19 @@
 // One sitting at the game: a line goes in, and the lines to print come out.
 import ./accounts
 import ./advice
-import ./command { Command, JobRequest }
+import ./command { Command, Design, JobRequest }
 import ./help
 import ./loom
 import ./market
 import ./mill { Mill }
+import ./order { Order }
 import ./planner { RunRequest }
 import ./report
 import ./screen
+import ./sett { Sett }
 import ./swatch { Ink }
 import ./wording
-import ./yarn
+import ./yarn { Yards }
 
 pub type Session {
   mill: Mill,
@@ -77,10 +79,10 @@ fn Session.obey(edit self, command: Command) -> List<Text> {
       lots = @mill.dye(batches)
       [wording.dyed(batches, lots, @mill.cash)]
     }
-    :warp(request) => @warp(request)
-    :weave(request) => @weave(request)
+    :warp(request) => @book_job(:warp, request)
+    :weave(request) => @book_job(:weave, request)
     :plan(request) => advice.plan(@mill, planner.propose(@mill, request))
-    :book(request) => @book(request)
+    :book(request) => @book_run(request)
     :cancel(label) => wording.canceled(@mill.cancel(label))
     :cut(side) => ["You cut off {wording.yards(@mill.cut_off(side))} of warp as waste."]
     :sell(number, labels) => [wording.sale(@mill.sell(number, labels))]
@@ -100,45 +102,36 @@ fn Session.obey(edit self, command: Command) -> List<Text> {
   }
 }
 
-fn Session.warp(edit self, request: JobRequest) -> List<Text> {
+type JobKind = warp | weave
+
+fn Session.book_job(edit self, kind: JobKind, request: JobRequest) -> List<Text> {
+  (side, preference) = (request.side, request.preference)
+  (yards, stripes, wanted) = fill_in(@mill, kind, request.design)
   before = @mill.store
-  var warning = List<Text>()
-  job = match request.design {
-    :own(yards, stripes) => @mill.thread(request.side, stripes, yards, request.preference)
+  job = match (kind, wanted) {
+    (:warp, _) => @mill.thread(side, stripes, yards, preference)
+    (:weave, none) => @mill.weave(side, stripes, yards, preference)
+    (:weave, some(order)) => @mill.weave_for(order.number, side, stripes, yards, preference)
+  }
+
+  outlook = wanted.map(order => advice.outlook(@mill, order, side, job)) else []
+  [wording.booked(side, job)] + wording.yarn_used(before, @mill.store) + outlook
+}
+
+// Returns a job's length and stripes, and the order that it's for, which supplies any that the
+// player left out.
+fn fill_in(works: Mill, kind: JobKind, design: Design) -> (Yards, Sett, Order?) {
+  match design {
+    :own(yards, stripes) => (yards, stripes, none)
     :for_order(number, yards, stripes) => {
-      wanted = @mill.order(number)
-      threading = @mill.thread(
-        request.side,
-        stripes else wanted.sample.warp,
-        yards else wanted.yards,
-        request.preference,
-      )
-      warning = advice.outlook(@mill, wanted, request.side, threading)
-      threading
+      wanted = works.order(number)
+      usual = if kind is :warp { wanted.sample.warp } else { wanted.sample.weft }
+      (yards else wanted.yards, stripes else usual, wanted)
     }
   }
-
-  [wording.booked(request.side, job)] + wording.yarn_used(before, @mill.store) + warning
 }
 
-fn Session.weave(edit self, request: JobRequest) -> List<Text> {
-  before = @mill.store
-  var forecast = List<Text>()
-  job = match request.design {
-    :own(yards, weft) => @mill.weave(request.side, weft, yards, request.preference)
-    :for_order(number, length, stripes) => {
-      wanted = @mill.order(number)
-      (yards, weft) = (length else wanted.yards, stripes else wanted.sample.weft)
-      promised = @mill.weave_for(number, request.side, weft, yards, request.preference)
-      forecast = advice.outlook(@mill, wanted, request.side, promised)
-      promised
-    }
-  }
-
-  [wording.booked(request.side, job)] + wording.yarn_used(before, @mill.store) + forecast
-}
-
-fn Session.book(edit self, request: RunRequest) -> List<Text> {
+fn Session.book_run(edit self, request: RunRequest) -> List<Text> {
   proposal = planner.propose(@mill, request)
   lines = advice.plan(@mill, proposal)
   _ = @mill.book(proposal.run)
