@@ -21,16 +21,27 @@ pub fn sharing(works: Mill, warp: Sett) -> List<Text> {
 
   length = suited.sum(((wanted, _)) => wanted.yards)
   income = suited.sum(((wanted, score)) => wanted.price_at(score))
-  rows: List<List<Text>> = suited.map(((wanted, score)) => [
+  rows = suited.map(((wanted, score)) => {
+    price_row(wanted, score, wanted.price_at(score), "by week {wanted.due}")
+  })
+
+  ["A warp of {warp.letters()} would suit {yards(length)} of orders, worth {pounds(income)}:"]
+    + price_table(rows)
+}
+
+fn price_row(wanted: Order, score: Int, price: Int, date: Str) -> List<Text> {
+  [
     "{wanted.number}",
     wanted.buyer.title(),
     yards(wanted.yards),
     "scores {score}",
-    pounds(wanted.price_at(score)),
-    "by week {wanted.due}",
-  ])
-  ["A warp of {warp.letters()} would suit {yards(length)} of orders, worth {pounds(income)}:"]
-    + screen.columns(rows, [:right, :left, :right, :left, :right])
+    pounds(price),
+    date,
+  ]
+}
+
+fn price_table(rows: [List<Text>]) -> List<Text> {
+  screen.columns(rows, [:right, :left, :right, :left, :right])
 }
 
 // An order waits until the pieces that are promised to it would fill it.
@@ -57,16 +68,21 @@ fn bank_warning(works: Mill, wanted: Order) -> List<Text> {
   [wording.bank_warning(week)]
 }
 
-// Sets out a run, and then what stands in its way if it's booked.
+// Books a run on a copy of the mill, to say what `book` would, or else why it would be refused.
 pub fn plan(works: Mill, proposal: Proposal) -> List<Text> {
-  var booked = works
-  _ = booked.book(proposal.run) catch mill.Refusal(refusal) {
+  var trial = works
+  _ = trial.book(proposal.run) catch mill.Refusal(refusal) {
     return run_sheet(proposal) + [wording.mill_refusal(refusal)]
   }
 
+  booked_run(trial, proposal)
+}
+
+// Sets out a run that this mill has just booked, and warns if the bank would cut it short.
+pub fn booked_run(works: Mill, proposal: Proposal) -> List<Text> {
   // If any of the run's orders is still open when the bank steps in, the last one is.
   last = proposal.run.orders.last() else panic("a proposal keeps an order")
-  run_sheet(proposal) + bank_warning(booked, last)
+  run_sheet(proposal) + bank_warning(works, last)
 }
 
 fn run_sheet(proposal: Proposal) -> List<Text> {
@@ -76,22 +92,15 @@ fn run_sheet(proposal: Proposal) -> List<Text> {
     lines.push("Thread {yards(length)} of {stripes.letters()}, until {day_ending(job.ends)}.")
   }
 
-  rows: List<List<Text>> = booking.quotes.map(quote => [
-    "{quote.order.number}",
-    quote.order.buyer.title(),
-    yards(quote.order.yards),
-    "scores {quote.score}",
-    pounds(quote.price),
-    day_ending(quote.job.ends),
-  ])
+  rows = booking.quotes.map(quote => {
+    price_row(quote.order, quote.score, quote.price, day_ending(quote.job.ends))
+  })
+
   income = booking.quotes.sum(quote => quote.price)
-  lines
-    + screen.columns(rows, [:right, :left, :right, :left, :right])
-    + wording.left_out(proposal.left_out)
-    + [
-      wording.to_dye(booking.batches),
-      "The run pays {pounds(income)}, and leaves {yards(booking.warp_left)} of warp.",
-    ]
+  lines + price_table(rows) + wording.left_out(proposal.left_out) + [
+    wording.to_dye(booking.batches),
+    "The run pays {pounds(income)}, and leaves {yards(booking.warp_left)} of warp.",
+  ]
 }
 
 // Sets a buyer's sample beside what each loom would make with its weft.

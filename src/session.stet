@@ -133,9 +133,8 @@ fn fill_in(works: Mill, kind: JobKind, design: Design) -> (Yards, Sett, Order?) 
 
 fn Session.book_run(edit self, request: RunRequest) -> List<Text> {
   proposal = planner.propose(@mill, request)
-  lines = advice.plan(@mill, proposal)
   _ = @mill.book(proposal.run)
-  lines + ["Booked. You have {wording.pounds(@mill.cash)}."]
+  advice.booked_run(@mill, proposal) + ["Booked. You have {wording.pounds(@mill.cash)}."]
 }
 
 fn Session.undo(edit self) -> Text {

@@ -1,4 +1,4 @@
-// The sentences that answer a command. They're given what to say, and never ask the mill.
+// The sentences that answer a command. They're handed the facts, and decide no rule.
 import printf
 import ./calendar { Week }
 import ./loom { Job }
