@@ -27,7 +27,10 @@ fn hanks_in_warp(warp: Warp, color: Color) -> Int {
 }
 
 fn hanks_in_cloth(pieces: [Piece], color: Color) -> Int {
-  hanks_in_yarn(pieces.flat_map(cloth => cloth.yards.map(yard => yard.warp + yard.weft)), color)
+  hanks_in_yarn(
+    pieces.flat_map(cloth => cloth.yards.map(yard => yard.warp.hanks + yard.weft)),
+    color,
+  )
 }
 
 pub fn yarn_account(works: Mill, color: Color) -> YarnAccount {

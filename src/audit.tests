@@ -133,7 +133,7 @@ fn Audit.compare_cloth(self, works: Mill) {
     for cloth in parts {
       expect (cloth.plaid.warp, cloth.plaid.weft) == (warp, weft)
       for yard in cloth.yards {
-        expect yard.warp.map(hank => hank.color) == warp.threads[..]
+        expect yard.warp.hanks.map(hank => hank.color) == warp.threads[..]
         expect yard.weft.map(hank => hank.color) == weft.threads[..]
       }
     }

@@ -1,15 +1,12 @@
 // A loom, with its warp and the work that's booked on it. A job takes its yarn when it's booked,
 // so that all it needs afterward is time.
 import ./calendar { Time, Week }
-import ./piece { Piece, Yard }
+import ./piece { Piece, WarpYard, Yard }
 import ./plaid { Plaid }
 import ./sett { Color, Sett }
 import ./yarn { Hank, Preference, Store, YardOfYarn, Yards }
 
 pub const threading_days = 3
-
-// A warp's yards are given their places as it's threaded, counting from 0.
-pub data WarpYard { place: Size, hanks: YardOfYarn }
 
 // The part of a warp that no piece is booked on.
 pub data Warp { stripes: Sett, yards: List<WarpYard> } where yards.size > 0
@@ -17,10 +14,6 @@ pub data Warp { stripes: Sett, yards: List<WarpYard> } where yards.size > 0
 // How many hanks of this color and lot are in it.
 pub spec fn Warp.tally(self, hank: Hank) -> Int {
   @yards.sum(yard => yard.hanks.count(each => each == hank))
-}
-
-fn warp_yards(cloth: Piece) -> List<WarpYard> {
-  cloth.yards.map(yard => WarpYard { place: yard.place, hanks: yard.warp })
 }
 
 pub type Work = threading(stripes: Sett, yards: Yards) | weaving(Piece)
@@ -199,11 +192,8 @@ pub fn Loom.weave(
       and result.work is :weaving(cloth)
       and cloth.plaid == Plaid { warp: before.stripes, weft }
       and cloth.yards.size == yards
-      and warp_yards(cloth) == before.yards[..yards]
       and (every at, yard in cloth.yards {
-        yard.place == before.yards[at].place
-          and yard.warp == before.yards[at].hanks
-          and yarn.follows(yard.weft, weft)
+        yard.warp == before.yards[at] and yarn.follows(yard.weft, weft)
       })
       and @warp_left() == before.yards.size - yards
       and if @warp is some(after) {
@@ -223,9 +213,7 @@ pub fn Loom.weave(
   cloth = Piece {
     label,
     plaid: Plaid { warp: warp.stripes, weft },
-    yards: List.filled_by(yards, at => {
-      Yard { place: warp.yards[at].place, warp: warp.yards[at].hanks, weft: picks[at] }
-    }),
+    yards: List.filled_by(yards, at => Yard { warp: warp.yards[at], weft: picks[at] }),
   }
 
   @warp = if warp.yards.size == yards {
@@ -275,10 +263,11 @@ pub fn Loom.cancel(edit self, edit store: Store, week: Week, at: Size) -> Warp? 
   }
 
   claim if succeeds and booked[at].work is :weaving(gone) {
+    its_warp = gone.yards.map(yard => yard.warp)
     if booked[at + 1..].any(each => each.work is :threading(_, _)) {
-      @warp == old @warp and result is some(waste) and waste.yards == warp_yards(gone)
+      @warp == old @warp and result is some(waste) and waste.yards == its_warp
     } else {
-      result is none and is_permutation(spare_yards(self), warp_yards(gone) + spare_yards(old self))
+      result is none and is_permutation(spare_yards(self), its_warp + spare_yards(old self))
     }
   }
 
@@ -304,7 +293,7 @@ pub fn Loom.cancel(edit self, edit store: Store, week: Week, at: Size) -> Warp? 
     + later.map(each => Job { ..each, starts: each.starts - shifts, ends: each.ends - shifts })
   @booked_until -= shifts
 
-  freed = Warp { stripes: cloth.plaid.warp, yards: warp_yards(cloth) }
+  freed = Warp { stripes: cloth.plaid.warp, yards: cloth.yards.map(yard => yard.warp) }
   prove every hank: Hank {
     piece.woven_into(cloth.yards, hank)
       == freed.tally(hank) + yarn.tally(cloth.yards.map(yard => yard.weft), hank)

@@ -107,14 +107,14 @@ test "a new piece takes the earliest spare yards, whatever was booked and cancel
   _ = loom.thread(edit store, 1, sett.parse("G12"), 20, :even)
   for turn in turns {
     pieces = loom.pieces()
-    taken = pieces.flat_map(cloth => cloth.yards.map(yard => yard.warp[0].lot))
+    taken = pieces.flat_map(cloth => cloth.yards.map(yard => yard.warp.hanks[0].lot))
     spare = lots.filter(lot => not taken.has(lot))
     expect (loom.warp?.yards else []).map(yard => yard.hanks[0].lot) == spare
     match turn {
       :weave(yards) if yards <= spare.size => {
         expect loom.weave(edit store, 1, "A", all_red, yards, :even, :when_free).work
             is :weaving(cloth)
-          and cloth.yards.map(yard => yard.warp[0].lot) == spare[..yards]
+          and cloth.yards.map(yard => yard.warp.hanks[0].lot) == spare[..yards]
       }
       :cancel(which) if not pieces.is_empty() =>
         _ = loom.cancel(edit store, 1, 1 + which % pieces.size)

@@ -2,11 +2,10 @@
 // obeyed, which lots are drawn, and what each buyer takes and pays. It borrows the game's records,
 // the buyers' table, the dealt orders and `likeness`, which has a proof and a model of its own.
 import ./command { Command, JobRequest }
-import ./loom { WarpYard }
 import ./market { Market }
 import ./mill { Mill, Side }
 import ./order { Order }
-import ./piece { Piece, Yard }
+import ./piece { Piece, WarpYard, Yard }
 import ./plaid { Plaid }
 import ./planner { RunRequest }
 import ./sett { Color, Sett }
@@ -222,7 +221,7 @@ fn State.weave(edit self, job: JobRequest, can_wait: Bool = false) -> Bool {
   for pick in picks {
     place = loom.is_spare.find(true) else return false
     loom.is_spare[place] = false
-    yards.push(Yard { place, warp: loom.warp[place], weft: pick })
+    yards.push(Yard { warp: WarpYard { place, hanks: loom.warp[place] }, weft: pick })
   }
 
   label = letters(@ever_booked.size)
@@ -253,7 +252,7 @@ fn State.cancel(edit self, label: Str) -> Bool {
   edit loom = @looms[Int(gone.side)]
   loom.busy_until -= length
   if gone.warp_number == loom.warps_threaded {
-    for yard in gone.cloth.yards { loom.is_spare[yard.place] = true }
+    for yard in gone.cloth.yards { loom.is_spare[yard.warp.place] = true }
   }
 
   true
@@ -377,7 +376,7 @@ fn State.rag(edit self, labels: [Text]) -> Bool {
 
 fn lot_changes(yards: [Yard]) -> Int {
   var changes = 0
-  for hanks in [yards.flat_map(yard => yard.warp), yards.flat_map(yard => yard.weft)] {
+  for hanks in [yards.flat_map(yard => yard.warp.hanks), yards.flat_map(yard => yard.weft)] {
     for color in Color.all {
       var lots = List<Int>()
       for hank in hanks {

@@ -1,4 +1,4 @@
-import ./piece { Yard }
+import ./piece { WarpYard, Yard }
 import ./sett { Color, Sett }
 import ./yarn { Hank }
 
@@ -15,7 +15,8 @@ fn hanks(threads: Sett, green_lot: Int) -> List<Hank> {
 
 // It has a yard for each number, which is the lot of that yard's green weft.
 fn woven(label: Str, green_lots: [Int], warp: Sett = stripes) -> Piece {
-  yards = green_lots.map(lot => Yard { place: 0, warp: hanks(warp, 1), weft: hanks(stripes, lot) })
+  warp_yard = WarpYard { place: 0, hanks: hanks(warp, 1) }
+  yards = green_lots.map(lot => Yard { warp: warp_yard, weft: hanks(stripes, lot) })
   Piece { label, plaid: Plaid { warp, weft: stripes }, yards }
 }
 
@@ -68,8 +69,7 @@ test "a buyer sees a change of lot in any color, in the warp and in the weft" {
   solid = Sett { threads: [color; 12] }
   plaid = Plaid { warp: solid, weft: solid }
   yards = [(1, 1), (warp_lot, weft_lot)].map(((ends, picks)) => Yard {
-    place: 0,
-    warp: List.filled(12, Hank { color, lot: ends }),
+    warp: WarpYard { place: 0, hanks: List.filled(12, Hank { color, lot: ends }) },
     weft: List.filled(12, Hank { color, lot: picks }),
   })
 

@@ -4,8 +4,10 @@ part proofs/piece
 import ./plaid { Plaid }
 import ./yarn { Hank, YardOfYarn }
 
-// Its `place` is how far along the warp it was woven.
-pub data Yard { place: Size, warp: YardOfYarn, weft: YardOfYarn }
+// One yard of warp, on a loom or in cloth. Its `place` is how far along it was threaded, from 0.
+pub data WarpYard { place: Size, hanks: YardOfYarn }
+
+pub data Yard { warp: WarpYard, weft: YardOfYarn }
 
 // One continuous length. Pieces are cut shorter, but never joined.
 pub data Piece { label: Text, plaid: Plaid, yards: List<Yard> } where yards.size > 0
@@ -32,7 +34,7 @@ pub spec fn all_yards(pieces: [Piece]) -> [Yard] {
 // The yarn in every yard has the stripes that its swatch is drawn from.
 pub spec fn is_true_to_plaid(cloth: Piece) -> Bool {
   every yard in cloth.yards {
-    yarn.follows(yard.warp, cloth.plaid.warp) and yarn.follows(yard.weft, cloth.plaid.weft)
+    yarn.follows(yard.warp.hanks, cloth.plaid.warp) and yarn.follows(yard.weft, cloth.plaid.weft)
   }
 }
 
@@ -42,7 +44,9 @@ pub spec fn tally(pieces: [Piece], hank: Hank) -> Int {
 }
 
 pub spec fn woven_into(yards: [Yard], hank: Hank) -> Int {
-  yards.sum(yard => yard.warp.count(each => each == hank) + yard.weft.count(each => each == hank))
+  yards.sum(
+    yard => yard.warp.hanks.count(each => each == hank) + yard.weft.count(each => each == hank)
+  )
 }
 
 // It's the end of the whole that was woven first, or all of it.
@@ -117,9 +121,11 @@ pub fn lot_changes(yards: [Yard]) -> Size {
 
   // Cloth passes as evenly dyed exactly when no color comes from two lots, either way.
   claim (result == 0)
-    == (is_even(yards.flat_map(yard => yard.warp)) and is_even(yards.flat_map(yard => yard.weft)))
+    == (is_even(yards.flat_map(yard => yard.warp.hanks))
+      and is_even(yards.flat_map(yard => yard.weft)))
 
-  extra_lots(yards.flat_map(yard => yard.warp)) + extra_lots(yards.flat_map(yard => yard.weft))
+  extra_lots(yards.flat_map(yard => yard.warp.hanks))
+    + extra_lots(yards.flat_map(yard => yard.weft))
 }
 
 fn extra_lots(hanks: [Hank]) -> Size {
@@ -135,7 +141,8 @@ fn extra_lots(hanks: [Hank]) -> Size {
 }
 
 pub spec fn changes_in(yards: [Yard]) -> Int {
-  new_shades(yards.flat_map(yard => yard.warp)) + new_shades(yards.flat_map(yard => yard.weft))
+  new_shades(yards.flat_map(yard => yard.warp.hanks))
+    + new_shades(yards.flat_map(yard => yard.weft))
 }
 
 // Goes along the yarn, and counts each hank whose color has been seen before, but not from its lot.

@@ -3,8 +3,7 @@ import ./sett { Color }
 // A yard with one hank each way.
 fn yard_of(warp: (Color, Int), weft: (Color, Int)) -> Yard {
   Yard {
-    place: 0,
-    warp: [Hank { color: warp.0, lot: warp.1 }],
+    warp: WarpYard { place: 0, hanks: [Hank { color: warp.0, lot: warp.1 }] },
     weft: [Hank { color: weft.0, lot: weft.1 }],
   }
 }

@@ -65,7 +65,7 @@ test "seasons of small pieces and mixed lots reach the sales that are hardest to
   )
   expect deals.any(deal => deal.taken.any(cloth => cloth.plaid != deal.taken[0].plaid))
   expect deals.any(
-    deal => deal.taken.any(cloth => Set.of(cloth.yards.flat_map(yard => yard.warp)).size > 2)
+    deal => deal.taken.any(cloth => Set.of(cloth.yards.flat_map(yard => yard.warp.hanks)).size > 2)
   )
 }
 
