@@ -15,7 +15,7 @@ test "a job's colors are dyed in order, for the later jobs too, and no others ye
   expect dyed([], job_of(10, "G6 B6"), [job_of(3, "G2 R10"), job_of(2, "G12")]) == "B 60 G 90"
 }
 
-test "a color is dyed unless one lot covers it, whatever the lots come to together" {
+test "up to 300 hanks have to come from one lot, whatever the lots come to together" {
   expect dyed([60], job_of(5, "G12"), [job_of(5, "G12")]) == ""
   expect dyed([59, 59], job_of(5, "G12"), [job_of(5, "G12")]) == "G 120"
 }

@@ -21,7 +21,14 @@ test "the changes in each color add up" {
   expect lot_changes(warps.map(warp => yard_of(warp, (:green, 7)))) == 3
 }
 
-// Commands and promises name pieces by their letters. Two looms have 360 shifts in a season.
-test "no two pieces in a season have the same letters" {
-  expect Set.of(List.filled_by(360, number => label(number))).size == 360
+// Commands and promises name pieces by their letters. A canceled piece uses one up and takes no
+// shifts, so a season has no last letter. These run to four letters, and the next test goes on.
+test "no two of the first 20,000 pieces have the same letters" {
+  expect Set.of(List.filled_by(20_000, number => label(number))).size == 20_000
+}
+
+test "any piece's letters can be read back as its number, so no other has them" (number: Size) {
+  var counted = 0
+  for letter in label(number).bytes { counted = 26 * counted + (letter - 'A') + 1 }
+  expect counted == number + 1
 }
