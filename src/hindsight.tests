@@ -222,6 +222,9 @@ pub fn check_sharing(answer: [Text], works: Mill, wanted: Order) {
   expect is_listed == (price_to_come(works, wanted) == 0)
 }
 
+// Returns what this order pays if the mill is left to run, and the bank doesn't step in.
 fn price_to_come(works: Mill, wanted: Order) -> Int {
-  works.forecast(wanted).price catch _ { 0 }
+  var future = mill.without_the_bank(works)
+  while future.orders.has(wanted) { _ = future.run_week() }
+  future.sales.filter(sale => sale.order == wanted).sum(sale => sale.deal.price)
 }

@@ -1,6 +1,9 @@
 import ./fixtures { green_and_blue, small_market }
 import ./sett
 
+// Returns a copy that the bank will never close. It's here because it has to set the cash.
+pub fn without_the_bank(mill: Mill) -> Mill { Mill { ..mill, cash: 1_000_000 } }
+
 fn stocked() -> Mill {
   var mill = Mill.new(small_market())
   _ = mill.dye([Batch { color: :green, hanks: 300 }, Batch { color: :blue, hanks: 300 }])
