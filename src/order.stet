@@ -49,16 +49,12 @@ pub fn Order.consider(self, offered: [Piece]) -> Deal {
     piece.yardage(result.kept) == piece.yardage(offered) - @yards
   }
 
-  // No number of remnants can be passed off as one piece.
+  // No number of remnants can be passed off as one piece. `would_do` says so too, but this must
+  // hold even if that's wrong.
   claim if @buyer.wants_one_piece and offered.size != 1 { fails }
 
-  // One piece that's long enough is judged on the yards that would be cut from it, and is taken
-  // exactly when they're good enough.
-  claim if offered is [only] and only.yards.size >= @yards {
-    score = likeness_of(only.plaid, @sample) - @buyer.eye * piece.changes_in(only.yards[..@yards])
-    if score >= @buyer.needs { succeeds and result.verdict.score == score } else { fails }
-  }
-
+  // `would_do` and `is_honest` say as much, but the proof of selection's `simple_choice` needs it
+  // in terms of `worth`.
   claim if offered is [only] {
     worth(self, only) == if succeeds { result.price } else { 0 }
   }
@@ -167,8 +163,6 @@ pub spec fn worth(order: Order, cloth: Piece) -> Int {
 
 // Several pieces are only as like the sample as the worst of them.
 fn Order.judge(self, taken: [Piece]) -> Verdict {
-  claim result.score == result.likeness - @buyer.eye * result.lot_changes
-  claim every cloth in taken { result.likeness <= cloth.plaid.likeness(@sample) }
   claim is_fair(self, taken, result)
 
   likeness = taken.map(cloth => cloth.plaid.likeness(@sample)).min()
