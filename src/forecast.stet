@@ -8,7 +8,7 @@ pub data Unfilled { objections: Map<Text, Objection> }
 // What the buyer will make of the pieces that are promised to them. It goes a Friday at a time, as
 // `deliver` will, since a buyer doesn't wait for a better piece that's still on a loom.
 pub fn Mill.forecast(self, wanted: Order) -> Deal {
-  var held = @held_for(wanted), objections = Map<Text, Objection>()
+  var held = @held_for(wanted), objections = Map<Text, Objection>(), latest: Objection? = none
   for week in @week..=wanted.due {
     held.extend(@coming_off(week).filter(cloth => @promised_to(cloth) == wanted.number))
     if held.is_empty() { continue }
@@ -17,13 +17,14 @@ pub fn Mill.forecast(self, wanted: Order) -> Deal {
       :refused(reason) => reason
     }
 
-    for (label, fault) in let_go(wanted, held, objection) {
-      objections[label] = fault
-      held.retain(cloth => cloth.label != label)
-    }
+    for (label, fault) in let_go(wanted, held, objection) { objections[label] = fault }
+    held.retain(cloth => not objections.has(cloth.label))
+    latest = objection
+  }
 
-    // The rest can only be good enough together if there were too many pieces to compare. Then
-    // they wait for next Friday, and if there isn't one, this Friday's objection stands.
+  // What's still held can only be good enough together if there were too many pieces to compare.
+  // Then the last Friday's objection stands.
+  if latest is some(objection) and not held.is_empty() {
     together = if reply_to(wanted, held) is :refused(reason) { reason } else { objection }
     for cloth in held { objections[cloth.label] = together }
   }
