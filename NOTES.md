@@ -92,4 +92,4 @@ README.md and the game's `help` give the prices and the main rules. These are th
 - Orders needn't be accepted, and letting one lapse costs nothing. None arrive in the last week.
 - Three tartans are in fashion at a time, and the next is announced two weeks ahead.
 - Wages can put the mill in debt, and dyeing can't. When it closes, the ragman buys the shelf.
-- A season isn't saved. It takes one sitting, and its seed deals the same orders again.
+- A season isn't saved, so it takes one sitting.

@@ -1,6 +1,7 @@
-// A plain mill, written from NOTES.md and the game's help. It decides for itself which commands are
-// obeyed, which lots are drawn, and what each buyer takes and pays. It borrows the game's records,
-// the buyers' table, the dealt orders and `likeness`, which has a proof and a model of its own.
+// A plain mill, written from README.md, NOTES.md and the game's help. It decides for itself which
+// commands are obeyed, which lots are drawn, and what each buyer takes and pays. It borrows the
+// game's records, the buyers' table, the dealt orders and `likeness`, which has a proof and a model
+// of its own.
 import ./command { Command, JobRequest }
 import ./market { Market }
 import ./mill { Mill, Side }

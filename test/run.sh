@@ -12,7 +12,7 @@ expect_text RRRRkkrrkkrrykrrkkrrRRRRRRRR
 "$PROGRAM" --help > out
 expect_text usage
 
-# The opening in README.md, and then the rest of the season with the looms idle.
+# A first week by hand, and then the rest of the season with the looms idle.
 {
   cat <<'MOVES'
 share 1
@@ -26,6 +26,23 @@ MOVES
 expect_text 'The laird takes 5 yards of A for order 1, scores it 100 and pays £525.'
 expect_text 'The quilter takes 3 yards of B for order 6, scores it 95 and pays £125.'
 expect_text 'You end with £830, a loss of £2,670.'
+
+# The example in README.md, and what it shows of the answers.
+"$PROGRAM" --seed 7 > out <<'MOVES'
+share 1
+dye R 250 K 100 G 250 W 50 Y 20
+warp left 30 for 1
+weave left for 1
+weave left for 6
+book right for 3 4 5 2
+next
+MOVES
+expect_text 'A warp of RRRRRKGGGGKW would suit 14 yards of orders, worth £914:'
+expect_text 'The laird will score it 100 and pay £525.'
+expect_text 'Dye 142 black, 298 blue, 269 green, 73 yellow, 12 white for £1,044.'
+expect_text 'The run pays £1,888, and leaves 0 yards of warp.'
+expect_text 'Booked. You have £1,536.'
+expect_text 'The laird takes 5 yards of A for order 1, scores it 100 and pays £525.'
 
 # The longest warp, from full vats, woven as one piece.
 {
